@@ -1,0 +1,19 @@
+# Notes
+
+## Open questions
+- **Can a shift be part of a square?** Here it can't, since the moved strokes would no longer run
+  between grid points. So an X that's 3 squares wide, whose arms cross in the middle of a square,
+  isn't inside one that's 4 wide, whose arms cross at a grid point. They are 3 strokes apart.
+- **How many strokes are "a few"?** Two, unless `--near` gives another number.
+- **Should a near miss stop a design?** Here it's a clash like the others, with the same exit code.
+
+## Rules that must always hold
+1. A design that contains a registered brand is never passed as clear, however the brand has been
+   shifted, turned or mirrored.
+2. Nor is a design that's inside a registered brand, or only a few strokes from one.
+3. Every reported containment holds exactly under the printed movement.
+4. A long stroke and the same stroke entered in several pieces count as the same mark.
+5. The strokes shown with a clash are those that need adding: with them, the two marks are the same.
+6. No registered brand is skipped. If a line can't be read, there is no verdict.
+
+## Other rules
