@@ -41,6 +41,43 @@ pub fn runs(links: Set<Link>) -> List<List<Link>> {
   found
 }
 
+pub fn moved(links: Set<Link>, move: fn(Dot) -> Dot) -> Set<Link> {
+  Set.of(links.map(((a, b)) => link(move(a), move(b))))
+}
+
+pub fn mirrored(links: Set<Link>) -> Set<Link> { moved(links, ((x, y)) => (-x, y)) }
+pub fn quarter_turned(links: Set<Link>) -> Set<Link> { moved(links, ((x, y)) => (-y, x)) }
+
+pub fn slid(links: Set<Link>, shift: Dot) -> Set<Link> {
+  moved(links, ((x, y)) => (x + shift.0, y + shift.1))
+}
+
+fn number(text: Str) -> Int { text.to_int() else panic("not a number") }
+
+pub fn dot(text: Str) -> Dot {
+  (x, some(y)) = text.cut(',') else panic("not a point")
+  (number(x), number(y))
+}
+
+// Follows a printed movement, as a reader with squared paper would.
+pub fn follow(movement: Str, links: Set<Link>) -> Set<Link> {
+  var now = links
+  for step in movement.split_text(", then ") {
+    match step.words().list() {
+      ["none"] => {}
+      ["mirror", "x", "to", "-x"] => now = mirrored(now)
+      ["turn", degrees, "degrees", "anticlockwise", "about", "0,0"] => for _ in 0
+          ..number(degrees) / 90 {
+        now = quarter_turned(now)
+      }
+      ["shift", "by", shift] => now = slid(now, dot(shift))
+      else => panic("not a step")
+    }
+  }
+
+  now
+}
+
 pub fn stroke_of(ends: Link) -> Stroke {
   (a, b) = link(ends.0, ends.1)
   Segment { start: Point { x: a.0, y: a.1 }, end: Point { x: b.0, y: b.1 } }

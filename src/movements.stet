@@ -1,0 +1,70 @@
+// The ways to move a mark: mirror it or not, turn it about 0,0, and then shift it.
+import ./geometry { Point, Segment }
+import ./marks { GridPoint, Stroke, grid_limit }
+
+// Mirroring swaps left and right, and comes first. Turns are anticlockwise.
+pub table Orientation     | is_mirrored: Bool | degrees: Int {
+  upright                 | false             | 0
+  quarter_turn            | false             | 90
+  half_turn               | false             | 180
+  three_quarters          | false             | 270
+  mirrored                | true              | 0
+  mirrored_quarter_turn   | true              | 90
+  mirrored_half_turn      | true              | 180
+  mirrored_three_quarters | true              | 270
+}
+
+pub fn Orientation.turn_point(self, point: GridPoint) -> GridPoint {
+  Point { x, y } = point
+  match self {
+    :upright => Point { x, y }
+    :quarter_turn => Point { x: -y, y: x }
+    :half_turn => Point { x: -x, y: -y }
+    :three_quarters => Point { x: y, y: -x }
+    :mirrored => Point { x: -x, y }
+    :mirrored_quarter_turn => Point { x: -y, y: -x }
+    :mirrored_half_turn => Point { x, y: -y }
+    :mirrored_three_quarters => Point { x: y, y: x }
+  }
+}
+
+pub fn Orientation.turn(self, stroke: Stroke) -> Stroke {
+  Segment.between(@turn_point(stroke.start), @turn_point(stroke.end))
+}
+
+// A longer shift would take every point of a mark off the grid.
+const shift_limit = 2 * grid_limit
+
+pub type Shift = Point
+  where -shift_limit <= it.x <= shift_limit and -shift_limit <= it.y <= shift_limit
+
+pub const no_shift: Shift = Point { x: 0, y: 0 }
+
+pub fn shift_between(from: GridPoint, to: GridPoint) -> Shift {
+  Point { x: to.x - from.x, y: to.y - from.y }
+}
+
+pub fn shifted(stroke: Stroke, shift: Shift) -> Segment {
+  Segment {
+    start: Point { x: stroke.start.x + shift.x, y: stroke.start.y + shift.y },
+    end: Point { x: stroke.end.x + shift.x, y: stroke.end.y + shift.y },
+  }
+}
+
+pub data Movement { orientation: Orientation, shift: Shift }
+
+pub fn Movement.apply(self, stroke: Stroke) -> Segment {
+  shifted(@orientation.turn(stroke), @shift)
+}
+
+// Says how to make the movement by hand, one step after another.
+pub fn Movement.describe(self) -> Text {
+  var steps = List<Text>()
+  if @orientation.is_mirrored { steps.push("mirror x to -x") }
+  if @orientation.degrees != 0 {
+    steps.push("turn {@orientation.degrees} degrees anticlockwise about 0,0")
+  }
+
+  if @shift != no_shift { steps.push("shift by {@shift.x},{@shift.y}") }
+  if steps.is_empty() { "none" } else { steps.join(", then ") }
+}
