@@ -39,3 +39,25 @@ pub fn Segment.shares_line_with(self, other: Segment) -> Bool {
 pub fn Segment.joins(self, other: Segment) -> Bool {
   @start <= other.end and other.start <= @end and @shares_line_with(other)
 }
+
+// A segment that's a single point is parallel to everything.
+pub fn Segment.is_parallel_to(self, other: Segment) -> Bool {
+  @run() * other.rise() == @rise() * other.run()
+}
+
+// The grid point at which two segments cross. It's none if they're parallel, miss each other or
+// cross between grid points.
+pub fn Segment.crossing(self, other: Segment) -> Point? {
+  if @is_parallel_to(other) { return none }
+
+  // The lines meet at part / whole of the way along this segment.
+  whole = @run() * other.rise() - @rise() * other.run()
+  part = (other.start.x - @start.x) * other.rise() - (other.start.y - @start.y) * other.run()
+  point = Point {
+    x: try Coordinate.of(@start.x + i128(@run()) * part / whole),
+    y: try Coordinate.of(@start.y + i128(@rise()) * part / whole),
+  }
+
+  // A point that had to be rounded can't be on both lines.
+  if @has(point) and other.has(point) { point } else { none }
+}
