@@ -52,6 +52,44 @@ pub fn slid(links: Set<Link>, shift: Dot) -> Set<Link> {
   moved(links, ((x, y)) => (x + shift.0, y + shift.1))
 }
 
+// How many of one mark's strokes the other lacks.
+pub fn lacking(mark: Set<Link>, other: Set<Link>) -> Int {
+  runs(mark).count(run => not run.all(each => other.has(each)))
+}
+
+// Returns how two marks lie as they are, and how many strokes apart: 0 is identical, 1 that the
+// design contains the brand, 2 the reverse, and 3 neither.
+pub fn standing(design: Set<Link>, brand: Set<Link>) -> (Int, Int) {
+  kind = match (design.has_all(brand), brand.has_all(design)) {
+    (true, true) => 0
+    (true, false) => 1
+    (false, true) => 2
+    (false, false) => 3
+  }
+
+  (kind, lacking(design, brand) + lacking(brand, design))
+}
+
+// The closest standing, of every movement that lays some link on another and one that lays none.
+pub fn closest(design: Set<Link>, brand: Set<Link>) -> (Int, Int) {
+  var best = standing(design, slid(brand, (1000, 1000))), turned = brand
+  for _ in 0..4 {
+    turned = quarter_turned(turned)
+    for facing in [turned, mirrored(turned)] {
+      var shifts = Set<Dot>()
+      for (a, b) in facing {
+        for (c, d) in design {
+          if (c.0 - a.0, c.1 - a.1) == (d.0 - b.0, d.1 - b.1) { shifts.add((c.0 - a.0, c.1 - a.1)) }
+        }
+      }
+
+      for shift in shifts { best = min(best, standing(design, slid(facing, shift))) }
+    }
+  }
+
+  best
+}
+
 fn number(text: Str) -> Int { text.to_int() else panic("not a number") }
 
 pub fn dot(text: Str) -> Dot {
