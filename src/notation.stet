@@ -1,0 +1,116 @@
+// Reads designs and registers. A path such as "0,4 0,0 3,0" draws a stroke from each point to the
+// next, and paths are separated by semicolons. A design may take several lines, and a register has
+// one line for each brand, as in "Lazy T: 0,0 0,4; 0,2 4,2".
+import unicode
+import ./geometry { Point, Segment }
+import ./marks { GridPoint, Mark, Stroke, grid_limit }
+
+pub data Brand { name: Text, line_number: Int, mark: Mark }
+
+pub type Problem =
+  | control_character
+  | no_name
+  | no_strokes
+  | not_a_point(Text)
+  | off_grid(Text)
+  | lone_point(Text)
+  | repeated_point(Text)
+
+// There's no line number if the whole text is at fault.
+pub data Invalid { line_number: Int?, problem: Problem }
+
+pub fn Invalid.message(self) -> Text {
+  reason: Text = match @problem {
+    :control_character => "there's a control character"
+    :no_name => "expected a name and a colon, as in 'Bar: 0,0 4,0'"
+    :no_strokes => "there are no strokes"
+    :not_a_point(word) => "expected a point such as 3,-1, but found '{word}'"
+    :off_grid(word) => "{word} has a coordinate more than {grid_limit.with_commas()} from 0"
+    :lone_point(word) => "the stroke from {word} needs a second point"
+    :repeated_point(word) => "the stroke from {word} ends where it starts"
+  }
+
+  if @line_number is some(number) { "line {number}: {reason}" } else { reason }
+}
+
+pub fn parse_design(text: Str) -> Mark {
+  var strokes = List<Stroke>()
+  for index, line in lines_of(text) {
+    if is_blank_or_comment(line) { continue }
+    more = parse_paths(line) catch problem { fail Invalid { line_number: index + 1, problem } }
+    strokes.append(more)
+  }
+
+  if strokes.is_empty() { fail Invalid { line_number: none, problem: :no_strokes } }
+  Mark(strokes)
+}
+
+pub fn parse_register(text: Str) -> List<Brand> {
+  var brands = List<Brand>()
+  for index, line in lines_of(text) {
+    if is_blank_or_comment(line) { continue }
+    line_number = index + 1
+    brand = parse_brand(line, line_number) catch problem { fail Invalid { line_number, problem } }
+    brands.push(brand)
+  }
+
+  brands
+}
+
+// Some editors begin a file with a byte-order mark.
+fn lines_of(text: Str) -> List<Str> { text.trim_prefix("\u{feff}").lines() }
+
+// A comment needs a space after its #, so that a brand named "#12" isn't skipped. It can't hold a
+// control character, which an editor may show as the end of the line with a brand after it.
+fn is_blank_or_comment(line: Str) -> Bool {
+  first_word = line.words().first() else return true
+  first_word == "#" and not has_control_character(line)
+}
+
+fn has_control_character(text: Str) -> Bool {
+  text.char_list().any(char => char != '\t' and char.is_unsafe_to_print())
+}
+
+fn parse_brand(line: Str, line_number: Int) -> Brand {
+  (label, some(paths)) = line.cut(':') else fail Problem.no_name
+  if has_control_character(label) { fail Problem.control_character }
+  name = unicode.trim(label)
+  if name.is_empty() { fail Problem.no_name }
+
+  strokes = parse_paths(paths)
+  if strokes.is_empty() { fail Problem.no_strokes }
+  Brand { name, line_number, mark: Mark(strokes) }
+}
+
+fn parse_paths(text: Str) -> List<Stroke> {
+  if has_control_character(text) { fail Problem.control_character }
+  text.split(';').list().flat_map(path => parse_path(path))
+}
+
+fn parse_path(path: Str) -> List<Stroke> {
+  words = path.words().list()
+  points = words.map(word => parse_point(word))
+  if words is [only] { fail Problem.lone_point(only) }
+
+  var strokes = List<Stroke>()
+  for at in 1..points.size {
+    if points[at - 1] == points[at] { fail Problem.repeated_point(words[at]) }
+    strokes.push(Segment.between(points[at - 1], points[at]))
+  }
+
+  strokes
+}
+
+fn parse_point(word: Str) -> GridPoint {
+  (left, some(right)) = word.cut(',') else fail Problem.not_a_point(word)
+  (some(x), some(y)) = (left.to_int(), right.to_int()) else fail Problem.not_a_point(word)
+  if not (-grid_limit <= x <= grid_limit and -grid_limit <= y <= grid_limit) {
+    fail Problem.off_grid(word)
+  }
+
+  Point { x, y }
+}
+
+pub fn format_strokes(strokes: [Segment]) -> Text {
+  strokes.map(each => "{each.start.x},{each.start.y} {each.end.x},{each.end.y}").join("; ")
+}

@@ -1,0 +1,75 @@
+import ./model { Sketch, strokes_of }
+
+fn design_as_read(text: Str) -> Text {
+  mark = parse_design(text) catch invalid { return invalid.message() }
+  format_strokes(mark.strokes)
+}
+
+fn register_as_read(text: Str) -> Text {
+  brands = parse_register(text) catch invalid { return invalid.message() }
+  brands.map(brand => "{brand.line_number}={brand.name}").join(", ")
+}
+
+test "a design's paths are split by semicolons or lines, and then joined" {
+  expect design_as_read("0,4 0,0 3,0") == "0,0 0,4; 0,0 3,0"
+  expect design_as_read("# A bar\n\n-1,0\t1,0; 1,0 2,0;\r\n4,0 2,0") == "-1,0 4,0"
+}
+
+test "a design that can't be read is refused" {
+  expect design_as_read(each("", "# nothing\n", ";")) == "there are no strokes"
+  expect design_as_read("0,0 1,1\n2,2") == "line 2: the stroke from 2,2 needs a second point"
+  expect design_as_read("0,0 1,1 1,1") == "line 1: the stroke from 1,1 ends where it starts"
+  expect design_as_read("0,0 1,1\r2,2 3,0") == "line 1: there's a control character"
+}
+
+test "a point is two whole numbers" {
+  word = each("1", "1,", ",1", "1,2,3", "1.5,2", "a,b", "99999999999999999999,0")
+  expect design_as_read("0,0 {word}") == "line 1: expected a point such as 3,-1, but found '{word}'"
+}
+
+test "the edges of the grid" {
+  corners = "-100000000,-100000000 100000000,100000000"
+  expect design_as_read(corners) == corners
+
+  word = each("100000001,0", "-100000001,0", "0,100000001", "0,-9223372036854775808")
+  expect design_as_read("0,0 {word}")
+    == "line 1: {word} has a coordinate more than 100,000,000 from 0"
+}
+
+test "a register keeps each brand's name and line" {
+  expect register_as_read("") == ""
+  expect register_as_read("\u{feff}# Note: old\r\n#\n Peña Bar : 0,0 4,0\n\nPeña Bar:0,0 0,1")
+    == "3=Peña Bar, 5=Peña Bar"
+}
+
+test "a brand is never taken for a comment or for part of a name" {
+  expect register_as_read("#12: 0,0 4,0") == "1=#12"
+  expect register_as_read("# Brands\rBar: 0,0 4,0\r") == "line 1: there's a control character"
+  expect register_as_read("Bar: 0,0 4,0 Post: 0,0 0,4")
+    == "line 1: expected a point such as 3,-1, but found 'Post:'"
+}
+
+test "one bad line refuses the whole register" {
+  expect register_as_read("Bar: 0,0 4,0\nBlank:") == "line 2: there are no strokes"
+  expect register_as_read(each("0,0 4,0", " : 0,0 4,0"))
+    == "line 1: expected a name and a colon, as in 'Bar: 0,0 4,0'"
+}
+
+test "printed strokes read back as the same mark" (first: Sketch, rest: List<Sketch>) {
+  strokes = strokes_of([first] + rest)
+  expect parse_design(format_strokes(strokes)) == Mark(strokes)
+  expect parse_register("A: {format_strokes(strokes)}")
+    == [Brand { name: "A", line_number: 1, mark: Mark(strokes) }]
+}
+
+test "changing any one byte loses no brand without an error" {
+  intact = "A: 0,0 4,0; -1,2 3,4 5,6\nB: 0,0 0,1\n"
+  for at in 0..intact.size {
+    for byte in 0..128 {
+      var damaged = copy intact.bytes
+      damaged[at] = u8(byte)
+      brands = parse_register(damaged.utf8_lossy()) catch _ { continue }
+      expect brands.size == 2
+    }
+  }
+}
