@@ -1,4 +1,3 @@
-import ./geometry { Point }
 import ./model { Dot, Link, stroke_of }
 
 fn tried(moving: [Link], fixed: [Link]) -> List<Dot> {

@@ -1,0 +1,36 @@
+// Puts the findings into words.
+import ./clashes { Kind }
+import ./findings { Finding }
+import ./notation { format_strokes }
+
+table heading(kind: Kind) -> Str {
+  :identical      => "The design is identical to"
+  :contains_brand => "The design contains"
+  :inside_brand   => "The design is contained in"
+  :near           => "The design is close to"
+}
+
+pub fn describe(finding: Finding) -> Text {
+  Finding { brand, clash } = finding
+  difference = clash.difference()
+  apart = difference.strokes_apart()
+
+  var text = "{heading(difference.kind())} {brand.name} (line {brand.line_number})"
+  if apart > 0 { text += ", {apart.with_noun("stroke", "strokes")} apart" }
+  text += "\n  Movement of the brand: {clash.movement.describe()}\n"
+  if not clash.add_to_brand.is_empty() {
+    text += "  Add to the moved brand: {format_strokes(clash.add_to_brand)}\n"
+  }
+
+  if not clash.add_to_design.is_empty() {
+    text += "  Add to the design: {format_strokes(clash.add_to_design)}\n"
+  }
+
+  text
+}
+
+pub fn summary(clash_count: Size, brand_count: Size) -> Text {
+  brands = brand_count.with_noun("registered brand", "registered brands")
+  if clash_count == 0 { return "CLEAR: no clashes among {brands}" }
+  "NOT CLEAR: {clash_count.with_noun("clash", "clashes")} among {brands}"
+}
