@@ -37,16 +37,16 @@ fn read_input<T: Owned>(path: Path?, parse: fn(Str) -> T fails notation.Invalid)
   parse(text) catch e { fail BadInput { message: "{name}: {e.message()}" } }
 }
 
-fn print_report(found: [Finding], brand_count: Size) {
+fn print_report(design: Mark, found: [Finding], brand_count: Size) {
   io.with_stdout(add => {
-    for finding in found { add("{report.describe(finding)}\n") }
+    for finding in found { add("{report.describe(design, finding)}\n") }
     add("{report.summary(found.size, brand_count)}\n")
   })
 }
 
 fn judge(design: Mark, register: [Brand], near_limit: Size) -> Outcome {
   found = findings.search(design, register, near_limit)
-  print_report(found, register.size)
+  print_report(design, found, register.size)
   if found.is_empty() { :clear } else { :clash }
 }
 

@@ -24,9 +24,25 @@ test "clashes are listed with the most serious first" with scenarios {
       Movement of the brand: none
       Add to the moved brand: 2,0 2,2
 
+        #   .   +
+        #       +
+        #   .   +
+        #       +
+        ########+
+
+        # in both   + add to the brand   (0,0 to 2,2)
+
     The design is contained in Box (line 4), 1 stroke apart
       Movement of the brand: shift by -5,-5
       Add to the design: 0,2 2,2
+
+        ooooooooo
+        #       #
+        #   .   #
+        #       #
+        #########
+
+        # in both   o add to the design   (0,0 to 2,2)
 
     NOT CLEAR: 2 clashes among 3 registered brands
 

@@ -1,6 +1,8 @@
-// Puts the findings into words.
+// Puts the findings into words and pictures.
 import ./clashes { Kind }
+import ./drawing
 import ./findings { Finding }
+import ./marks { Mark }
 import ./notation { format_strokes }
 
 table heading(kind: Kind) -> Str {
@@ -10,7 +12,7 @@ table heading(kind: Kind) -> Str {
   :near           => "The design is close to"
 }
 
-pub fn describe(finding: Finding) -> Text {
+pub fn describe(design: Mark, finding: Finding) -> Text {
   Finding { brand, clash } = finding
   difference = clash.difference()
   apart = difference.strokes_apart()
@@ -24,6 +26,12 @@ pub fn describe(finding: Finding) -> Text {
 
   if not clash.add_to_design.is_empty() {
     text += "  Add to the design: {format_strokes(clash.add_to_design)}\n"
+  }
+
+  text += "\n"
+  moved = brand.mark.strokes.map(stroke => clash.movement.apply(stroke))
+  for line in drawing.draw(design.strokes, moved) {
+    text += if line.is_empty() { "\n" } else { "    {line}\n" }
   }
 
   text
