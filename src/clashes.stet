@@ -48,10 +48,8 @@ pub fn find(design: Mark, brand: Mark, near_limit: Size) -> Clash? {
   for orientation in Orientation.all {
     turned = brand.strokes.map(stroke => orientation.turn(stroke))
     for shift in shifts.worth_trying(turned, design.strokes) {
-      clash = overlay(design, brand, Movement { orientation, shift })
-      difference = clash.difference()
-      if not difference.is_clash(near_limit) { continue }
-      if best is some(known) and known.difference().rank() <= difference.rank() { continue }
+      clash = overlay(design, brand, Movement { orientation, shift }, near_limit) else continue
+      if best is some(known) and known.difference().rank() <= clash.difference().rank() { continue }
       best = clash
     }
   }
@@ -59,16 +57,38 @@ pub fn find(design: Mark, brand: Mark, near_limit: Size) -> Clash? {
   best
 }
 
-fn overlay(design: Mark, brand: Mark, movement: Movement) -> Clash {
+// The clash under just this movement, if there is one.
+fn overlay(design: Mark, brand: Mark, movement: Movement, near_limit: Size) -> Clash? {
   moved = brand.strokes.map(stroke => movement.apply(stroke))
-  Clash {
-    movement,
-    add_to_design: uncovered(moved, design.strokes),
-    add_to_brand: uncovered(design.strokes, moved),
+
+  // Nearly every movement is hopeless, and a few strokes are enough to show it.
+  if lacks_more_than(0, design.strokes, moved)
+      and lacks_more_than(near_limit, moved, design.strokes) {
+    return none
   }
+
+  clash = Clash {
+    movement,
+    add_to_design: lacking(design.strokes, moved),
+    add_to_brand: lacking(moved, design.strokes),
+  }
+
+  if clash.difference().is_clash(near_limit) { clash } else { none }
 }
 
 // A mark's strokes are joined, so if they cover a stroke, one of them does it alone.
-fn uncovered(strokes: [Segment], mark: [Segment]) -> List<Segment> {
-  strokes.filter(stroke => not mark.any(other => other.covers(stroke)))
+fn lacks(mark: [Segment], stroke: Segment) -> Bool { not mark.any(own => own.covers(stroke)) }
+
+fn lacking(mark: [Segment], strokes: [Segment]) -> List<Segment> {
+  strokes.filter(stroke => lacks(mark, stroke))
+}
+
+fn lacks_more_than(limit: Size, mark: [Segment], strokes: [Segment]) -> Bool {
+  var count = 0
+  for stroke in strokes {
+    if lacks(mark, stroke) { count += 1 }
+    if count > limit { return true }
+  }
+
+  false
 }

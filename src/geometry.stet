@@ -26,7 +26,7 @@ pub fn Segment.is_in_line_with(self, point: Point) -> Bool {
 }
 
 pub fn Segment.has(self, point: Point) -> Bool {
-  @start <= point <= @end and @is_in_line_with(point)
+  @is_in_line_with(point) and @start <= point <= @end
 }
 
 pub fn Segment.covers(self, other: Segment) -> Bool { @has(other.start) and @has(other.end) }
@@ -48,7 +48,7 @@ pub fn Segment.is_parallel_to(self, other: Segment) -> Bool {
 // The grid point at which two segments cross. It's none if they're parallel, miss each other or
 // cross between grid points.
 pub fn Segment.crossing(self, other: Segment) -> Point? {
-  if @is_parallel_to(other) { return none }
+  if @is_parallel_to(other) or @end < other.start or other.end < @start { return none }
 
   // The lines meet at part / whole of the way along this segment.
   whole = @run() * other.rise() - @rise() * other.run()

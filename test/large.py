@@ -1,0 +1,47 @@
+#!/usr/bin/env python3
+"""Hides a moved brand in large inputs, and checks that the built program finds it."""
+import os
+import random
+import subprocess
+import time
+
+GRID_LIMIT = 100_000_000
+rng = random.Random(1)
+
+
+def random_mark(count, size):
+    """Strokes within `size` of 0,0. They have few slopes, so that there are many shifts to try."""
+    strokes = []
+    for _ in range(count):
+        x, y = rng.randint(-size // 2, size // 2), rng.randint(-size // 2, size // 2)
+        dx, dy = rng.choice([(1, 0), (0, 1), (1, 1), (1, -1)])
+        length = rng.randint(1, size // 2)
+        strokes.append([(x, y), (x + dx * length, y + dy * length)])
+    return strokes
+
+
+def written(strokes):
+    return "; ".join(" ".join(f"{x},{y}" for x, y in stroke) for stroke in strokes)
+
+
+def expect_found(title, design, others):
+    hidden = [[(y, x) for x, y in stroke] for stroke in design[:-1]]
+    with open("register", "w") as register:
+        for number, mark in enumerate(others):
+            print(f"Brand {number}: {written(mark)}", file=register)
+        print(f"Hidden: {written(hidden)}", file=register)
+
+    started = time.monotonic()
+    command = [os.environ["PROGRAM"], "register", "-"]
+    run = subprocess.run(command, input=written(design), capture_output=True, text=True, timeout=120)
+    print(f"{title}: {time.monotonic() - started:.1f} s")
+    count = len(others) + 1
+    assert run.returncode == 1, run.stderr
+    assert f"The design contains Hidden (line {count}), 1 stroke apart" in run.stdout
+    assert f"among {count} registered" in run.stdout.splitlines()[-1].replace(",", "")
+
+
+expect_found("100,000 brands", random_mark(8, 8), [random_mark(6, 8) for _ in range(100_000)])
+expect_found("100 strokes", random_mark(100, 100), [random_mark(100, 100)])
+expect_found("the whole grid", random_mark(100, GRID_LIMIT), [random_mark(100, GRID_LIMIT)])
+expect_found("100,000 pieces", [[(x, 0), (x + 1, 0)] for x in range(100_000)], [])
