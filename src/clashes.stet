@@ -1,7 +1,7 @@
 // Decides whether a design clashes with a registered brand. The design stays where it is, and the
 // brand is moved onto it.
 import ./geometry { Segment }
-import ./marks { Mark }
+import ./marks { Mark, Stroke }
 import ./movements { Movement, Orientation }
 import ./shifts
 
@@ -42,8 +42,54 @@ pub fn Clash.difference(self) -> Difference {
   Difference { design_lacks: @add_to_design.size, brand_lacks: @add_to_brand.size }
 }
 
+// The design has this stroke of the brand, once that's moved.
+pub spec fn design_has(design: Mark, stroke: Stroke, movement: Movement) -> Bool {
+  any own in design.strokes { own.covers(movement.apply(stroke)) }
+}
+
+// The moved brand has this stroke of the design.
+pub spec fn brand_has(brand: Mark, stroke: Stroke, movement: Movement) -> Bool {
+  any own in brand.strokes { movement.apply(own).covers(stroke) }
+}
+
+pub spec fn design_contains(design: Mark, brand: Mark, movement: Movement) -> Bool {
+  every stroke in brand.strokes { design_has(design, stroke, movement) }
+}
+
+pub spec fn brand_contains(design: Mark, brand: Mark, movement: Movement) -> Bool {
+  every stroke in design.strokes { brand_has(brand, stroke, movement) }
+}
+
+pub spec fn distance(design: Mark, brand: Mark, movement: Movement) -> Int {
+  brand.strokes.count(stroke => not design_has(design, stroke, movement))
+    + design.strokes.count(stroke => not brand_has(brand, stroke, movement))
+}
+
+pub spec fn clashes_under(design: Mark, brand: Mark, movement: Movement, near_limit: Int) -> Bool {
+  design_contains(design, brand, movement)
+    or brand_contains(design, brand, movement)
+    or distance(design, brand, movement) <= near_limit
+}
+
+// All that the clash says is true under its own movement.
+pub spec fn Clash.is_accurate(self, design: Mark, brand: Mark) -> Bool {
+  kind = @difference().kind()
+  (kind is :identical | :contains_brand) == design_contains(design, brand, @movement)
+    and (kind is :identical | :inside_brand) == brand_contains(design, brand, @movement)
+    and @difference().strokes_apart() == distance(design, brand, @movement)
+    and @add_to_brand == design.strokes.filter(stroke => not brand_has(brand, stroke, @movement))
+    and @add_to_design
+      == brand.strokes
+        .filter(stroke => not design_has(design, stroke, @movement))
+        .map(stroke => @movement.apply(stroke))
+}
+
 // Returns the most serious clash under any movement, or none if the marks are clear of each other.
 pub fn find(design: Mark, brand: Mark, near_limit: Size) -> Clash? {
+  claim if result is some(clash) {
+    clash.is_accurate(design, brand) and clash.difference().is_clash(near_limit)
+  }
+
   var best: Clash? = none
   for orientation in Orientation.all {
     turned = brand.strokes.map(stroke => orientation.turn(stroke))
@@ -59,7 +105,31 @@ pub fn find(design: Mark, brand: Mark, near_limit: Size) -> Clash? {
 
 // The clash under just this movement, if there is one.
 fn overlay(design: Mark, brand: Mark, movement: Movement, near_limit: Size) -> Clash? {
+  claim (result is not none) == clashes_under(design, brand, movement, near_limit)
+  claim if result is some(clash) {
+    clash.movement == movement and clash.is_accurate(design, brand)
+  }
+
   moved = brand.strokes.map(stroke => movement.apply(stroke))
+  prove every stroke in design.strokes {
+    lacks(moved, stroke) == not brand_has(brand, stroke, movement)
+  }
+
+  prove every stroke in brand.strokes {
+    lacks(design.strokes, movement.apply(stroke)) == not design_has(design, stroke, movement)
+  }
+
+  prove design.strokes.filter(stroke => lacks(moved, stroke))
+    == design.strokes.filter(stroke => not brand_has(brand, stroke, movement))
+  prove moved.filter(stroke => lacks(design.strokes, stroke))
+    == brand.strokes
+      .filter(stroke => not design_has(design, stroke, movement))
+      .map(stroke => movement.apply(stroke))
+  spec design_lacks = moved.count(stroke => lacks(design.strokes, stroke))
+  spec brand_lacks = design.strokes.count(stroke => lacks(moved, stroke))
+  prove distance(design, brand, movement) == design_lacks + brand_lacks
+  prove design_contains(design, brand, movement) == (design_lacks == 0)
+  prove brand_contains(design, brand, movement) == (brand_lacks == 0)
 
   // Nearly every movement is hopeless, and a few strokes are enough to show it.
   if lacks_more_than(0, design.strokes, moved)
@@ -84,8 +154,12 @@ fn lacking(mark: [Segment], strokes: [Segment]) -> List<Segment> {
 }
 
 fn lacks_more_than(limit: Size, mark: [Segment], strokes: [Segment]) -> Bool {
+  claim result == (strokes.count(stroke => lacks(mark, stroke)) > limit)
+
   var count = 0
-  for stroke in strokes {
+  for at, stroke in strokes {
+    invariant count <= limit and count == strokes[..at].count(each => lacks(mark, each))
+
     if lacks(mark, stroke) { count += 1 }
     if count > limit { return true }
   }
