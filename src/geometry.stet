@@ -48,11 +48,23 @@ pub fn Segment.is_parallel_to(self, other: Segment) -> Bool {
 // The grid point at which two segments cross. It's none if they're parallel, miss each other or
 // cross between grid points.
 pub fn Segment.crossing(self, other: Segment) -> Point? {
+  claim every point: Point {
+    (result == point) == (@has(point) and other.has(point) and not @is_parallel_to(other))
+  }
+
   if @is_parallel_to(other) or @end < other.start or other.end < @start { return none }
 
   // The lines meet at part / whole of the way along this segment.
   whole = @run() * other.rise() - @rise() * other.run()
   part = (other.start.x - @start.x) * other.rise() - (other.start.y - @start.y) * other.run()
+  prove every common: Point {
+    if @has(common) and other.has(common) {
+      common.x == @start.x + @run() * part / whole and common.y == @start.y + @rise() * part / whole
+    }
+  } by {
+    cramers_rule(self, other, common, part, whole)
+  }
+
   point = Point {
     x: try Coordinate.of(@start.x + i128(@run()) * part / whole),
     y: try Coordinate.of(@start.y + i128(@rise()) * part / whole),
@@ -60,4 +72,47 @@ pub fn Segment.crossing(self, other: Segment) -> Point? {
 
   // A point that had to be rounded can't be on both lines.
   if @has(point) and other.has(point) { point } else { none }
+}
+
+pub spec data Vector { x: Int, y: Int }
+
+pub spec fn Point.toward(self, other: Point) -> Vector {
+  Vector { x: other.x - @x, y: other.y - @y }
+}
+
+pub spec fn Segment.vector(self) -> Vector { @start.toward(@end) }
+pub spec fn are_parallel(a: Vector, b: Vector) -> Bool { a.x * b.y == a.y * b.x }
+
+// Two vectors that are parallel to a third are parallel to each other.
+pub proof fn parallel_through(via: Vector, a: Vector, b: Vector) {
+  claim if (via.x != 0 or via.y != 0) and are_parallel(via, a) and are_parallel(via, b) {
+    are_parallel(a, b)
+  }
+}
+
+pub proof fn chord_is_parallel(segment: Segment, a: Point, b: Point) {
+  require segment.is_in_line_with(a)
+  claim segment.is_in_line_with(b) == are_parallel(segment.vector(), a.toward(b))
+}
+
+// Parallel lines that share a point are the same line.
+pub proof fn same_line(a: Segment, b: Segment, common: Point, point: Point) {
+  require a.start < a.end, a.is_parallel_to(b)
+  require a.is_in_line_with(common), b.is_in_line_with(common)
+  claim if a.is_in_line_with(point) { b.is_in_line_with(point) }
+
+  chord_is_parallel(a, common, point)
+  chord_is_parallel(b, common, point)
+  parallel_through(a.vector(), b.vector(), common.toward(point))
+}
+
+proof fn cramers_rule(a: Segment, b: Segment, point: Point, part: Int, whole: Int) {
+  require a.is_in_line_with(point), b.is_in_line_with(point)
+  require whole == a.run() * b.rise() - a.rise() * b.run(), whole != 0
+  require part == (b.start.x - a.start.x) * b.rise() - (b.start.y - a.start.y) * b.run()
+  claim point.x == a.start.x + a.run() * part / whole
+  claim point.y == a.start.y + a.rise() * part / whole
+
+  prove a.run() * part == (point.x - a.start.x) * whole
+  prove a.rise() * part == (point.y - a.start.y) * whole
 }

@@ -35,8 +35,11 @@ pub fn Orientation.turn(self, stroke: Stroke) -> Stroke {
 // A longer shift would take every point of a mark off the grid.
 const shift_limit = 2 * grid_limit
 
-pub type Shift = Point
-  where -shift_limit <= it.x <= shift_limit and -shift_limit <= it.y <= shift_limit
+pub fn is_shift(point: Point) -> Bool {
+  -shift_limit <= point.x <= shift_limit and -shift_limit <= point.y <= shift_limit
+}
+
+pub type Shift = Point where is_shift(it)
 
 pub const no_shift: Shift = Point { x: 0, y: 0 }
 

@@ -5,20 +5,57 @@
 // shift is on slides that aren't parallel, it's where they cross. Otherwise it can run back along
 // them, without leaving any, until it reaches the start of one. So the starts and the crossings are
 // all that we have to try.
+part proofs/shifts
+
 import ./geometry { Segment }
 import ./marks { Stroke }
-import ./movements { Shift, no_shift, shift_between }
+import ./movements { Shift, is_shift, no_shift, shift_between, shifted }
 
-pub fn worth_trying(moving: [Stroke], fixed: [Stroke]) -> Set<Shift> {
-  landmarks(slides_between(moving, fixed))
+type Slide = Segment where is_shift(it.start) and is_shift(it.end)
+
+// Whichever of the two strokes covers the other at `shift` still does at `better`.
+pub spec fn keeps_cover(moving: Stroke, fixed: Stroke, shift: Shift, better: Shift) -> Bool {
+  (fixed.covers(shifted(moving, better)) or not fixed.covers(shifted(moving, shift)))
+    and (shifted(moving, better).covers(fixed) or not shifted(moving, shift).covers(fixed))
 }
 
-fn slide(moving: Stroke, fixed: Stroke) -> Segment {
+pub spec fn keeps_every_cover(
+  moving: [Stroke],
+  fixed: [Stroke],
+  shift: Shift,
+  better: Shift,
+) -> Bool {
+  every stroke in moving {
+    every other in fixed { keeps_cover(stroke, other, shift, better) }
+  }
+}
+
+pub fn worth_trying(moving: [Stroke], fixed: [Stroke]) -> Set<Shift> {
+  // No shift is better than all of those that are tried.
+  claim every shift: Shift {
+    any tried in result { keeps_every_cover(moving, fixed, shift, tried) }
+  }
+
+  slides = slides_between(moving, fixed)
+  found = landmarks(slides)
+  prove every shift: Shift {
+    any tried in found { keeps_every_cover(moving, fixed, shift, tried) }
+  } by {
+    prove found.has(landmark_for(slides, shift))
+    staying_keeps_covers(moving, fixed, slides, shift, landmark_for(slides, shift))
+  }
+
+  found
+}
+
+fn slide(moving: Stroke, fixed: Stroke) -> Slide {
   Segment.between(shift_between(moving.start, fixed.start), shift_between(moving.end, fixed.end))
 }
 
-fn slides_between(moving: [Stroke], fixed: [Stroke]) -> List<Segment> {
-  var slides = List<Segment>()
+fn slides_between(moving: [Stroke], fixed: [Stroke]) -> List<Slide> {
+  claim has_every_slide(result, moving, fixed)
+
+  var slides = List<Slide>()
   for stroke in moving {
     for other in fixed {
       if stroke.is_parallel_to(other) { slides.push(slide(stroke, other)) }
@@ -29,12 +66,21 @@ fn slides_between(moving: [Stroke], fixed: [Stroke]) -> List<Segment> {
 }
 
 // The starts and the crossings. `no_shift` stands for the shifts that are on no slide.
-fn landmarks(slides: [Segment]) -> Set<Shift> {
+fn landmarks(slides: [Slide]) -> Set<Shift> {
+  claim every shift: Shift {
+    if is_landmark(slides, shift) { result.has(shift) }
+  }
+
   var found = Set<Shift>()
   found.add(no_shift)
   for at, first in slides {
+    invariant has_landmarks(found, slides, at)
+
     found.add(first.start)
-    for second in slides[..at] {
+    for before, second in slides[..at] {
+      invariant has_landmarks(found, slides, at) and found.has(first.start)
+      invariant has_crossings(found, slides, at, before)
+
       if first.crossing(second) is some(shift) { found.add(shift) }
     }
   }
