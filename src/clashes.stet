@@ -1,8 +1,10 @@
 // Decides whether a design clashes with a registered brand. The design stays where it is, and the
 // brand is moved onto it.
+part proofs/clashes
+
 import ./geometry { Segment }
 import ./marks { Mark, Stroke }
-import ./movements { Movement, Orientation }
+import ./movements { Movement, Orientation, Shift }
 import ./shifts
 
 // From the most serious to the least.
@@ -60,15 +62,17 @@ pub spec fn brand_contains(design: Mark, brand: Mark, movement: Movement) -> Boo
   every stroke in design.strokes { brand_has(brand, stroke, movement) }
 }
 
-pub spec fn distance(design: Mark, brand: Mark, movement: Movement) -> Int {
-  brand.strokes.count(stroke => not design_has(design, stroke, movement))
-    + design.strokes.count(stroke => not brand_has(brand, stroke, movement))
+pub spec fn difference_under(design: Mark, brand: Mark, movement: Movement) -> Difference {
+  Difference {
+    design_lacks: brand.strokes.count(stroke => not design_has(design, stroke, movement)),
+    brand_lacks: design.strokes.count(stroke => not brand_has(brand, stroke, movement)),
+  }
 }
 
 pub spec fn clashes_under(design: Mark, brand: Mark, movement: Movement, near_limit: Int) -> Bool {
   design_contains(design, brand, movement)
     or brand_contains(design, brand, movement)
-    or distance(design, brand, movement) <= near_limit
+    or difference_under(design, brand, movement).strokes_apart() <= near_limit
 }
 
 // All that the clash says is true under its own movement.
@@ -76,12 +80,25 @@ pub spec fn Clash.is_accurate(self, design: Mark, brand: Mark) -> Bool {
   kind = @difference().kind()
   (kind is :identical | :contains_brand) == design_contains(design, brand, @movement)
     and (kind is :identical | :inside_brand) == brand_contains(design, brand, @movement)
-    and @difference().strokes_apart() == distance(design, brand, @movement)
+    and @difference() == difference_under(design, brand, @movement)
     and @add_to_brand == design.strokes.filter(stroke => not brand_has(brand, stroke, @movement))
     and @add_to_design
       == brand.strokes
         .filter(stroke => not design_has(design, stroke, @movement))
         .map(stroke => @movement.apply(stroke))
+}
+
+// If this movement gives a clash, then `found` is at least as serious.
+pub spec fn accounts_for(
+  found: Clash?,
+  design: Mark,
+  brand: Mark,
+  movement: Movement,
+  near_limit: Int,
+) -> Bool {
+  not clashes_under(design, brand, movement, near_limit)
+    or (found is some(clash)
+      and clash.difference().rank() <= difference_under(design, brand, movement).rank())
 }
 
 // Returns the most serious clash under any movement, or none if the marks are clear of each other.
@@ -90,14 +107,33 @@ pub fn find(design: Mark, brand: Mark, near_limit: Size) -> Clash? {
     clash.is_accurate(design, brand) and clash.difference().is_clash(near_limit)
   }
 
+  // No clash is missed, and none is reported as less serious than it is.
+  claim every movement: Movement { accounts_for(result, design, brand, movement, near_limit) }
+
   var best: Clash? = none
-  for orientation in Orientation.all {
+  for at, orientation in Orientation.all {
+    invariant every movement: Movement {
+      if Int(movement.orientation) < at { accounts_for(best, design, brand, movement, near_limit) }
+    }
+
     turned = brand.strokes.map(stroke => orientation.turn(stroke))
-    for shift in shifts.worth_trying(turned, design.strokes) {
+    tried = shifts.worth_trying(turned, design.strokes)
+    for shift in tried {
+      invariant every movement: Movement {
+        if Int(movement.orientation) < at
+            or (movement.orientation == orientation
+              and tried.has(movement.shift)
+              and not _rest.has(movement.shift)) {
+          accounts_for(best, design, brand, movement, near_limit)
+        }
+      }
+
       clash = overlay(design, brand, Movement { orientation, shift }, near_limit) else continue
       if best is some(known) and known.difference().rank() <= clash.difference().rank() { continue }
       best = clash
     }
+
+    proof tried_shifts_are_enough(best, design, brand, orientation, turned, tried, near_limit)
   }
 
   best
@@ -127,7 +163,7 @@ fn overlay(design: Mark, brand: Mark, movement: Movement, near_limit: Size) -> C
       .map(stroke => movement.apply(stroke))
   spec design_lacks = moved.count(stroke => lacks(design.strokes, stroke))
   spec brand_lacks = design.strokes.count(stroke => lacks(moved, stroke))
-  prove distance(design, brand, movement) == design_lacks + brand_lacks
+  prove difference_under(design, brand, movement) == Difference { design_lacks, brand_lacks }
   prove design_contains(design, brand, movement) == (design_lacks == 0)
   prove brand_contains(design, brand, movement) == (brand_lacks == 0)
 

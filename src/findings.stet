@@ -1,14 +1,39 @@
 // Checks a design against a whole register.
-import ./clashes { Clash }
+import ./clashes { Clash, accounts_for, clashes_under }
 import ./marks { Mark }
+import ./movements { Movement }
 import ./notation { Brand }
 
 pub data Finding { brand: Brand, clash: Clash }
 
+pub spec fn Finding.is_true(self, design: Mark, register: [Brand], near_limit: Int) -> Bool {
+  register.has(@brand)
+    and clashes_under(design, @brand.mark, @clash.movement, near_limit)
+    and @clash.is_accurate(design, @brand.mark)
+}
+
+// If the brand clashes under any movement, it's among the findings, with a clash that's as serious.
+pub spec fn is_reported(brand: Brand, found: [Finding], design: Mark, near_limit: Int) -> Bool {
+  every movement: Movement {
+    if clashes_under(design, brand.mark, movement, near_limit) {
+      any finding in found {
+        finding.brand == brand
+          and accounts_for(finding.clash, design, brand.mark, movement, near_limit)
+      }
+    }
+  }
+}
+
 // Lists the most serious clashes first. The design is clear if there are none.
 pub fn search(design: Mark, register: [Brand], near_limit: Size) -> List<Finding> {
+  claim every finding in result { finding.is_true(design, register, near_limit) }
+  claim every brand in register { is_reported(brand, result, design, near_limit) }
+
   var found = List<Finding>()
-  for brand in register {
+  for at, brand in register {
+    invariant every finding in found { finding.is_true(design, register, near_limit) }
+    invariant every each in register[..at] { is_reported(each, found, design, near_limit) }
+
     if clashes.find(design, brand.mark, near_limit) is some(clash) {
       found.push(Finding { brand, clash })
     }

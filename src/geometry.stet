@@ -14,6 +14,8 @@ pub data Segment { start: Point, end: Point } where start <= end
 pub Segment is Ordered
 
 pub fn Segment.between(a: Point, b: Point) -> Segment {
+  claim result.start == min(a, b), result.end == max(a, b)
+
   if a <= b { Segment { start: a, end: b } } else { Segment { start: b, end: a } }
 }
 
@@ -93,6 +95,20 @@ pub proof fn parallel_through(via: Vector, a: Vector, b: Vector) {
 pub proof fn chord_is_parallel(segment: Segment, a: Point, b: Point) {
   require segment.is_in_line_with(a)
   claim segment.is_in_line_with(b) == are_parallel(segment.vector(), a.toward(b))
+}
+
+pub proof fn line_between(a: Point, b: Point, point: Point) {
+  claim Segment.between(a, b).is_in_line_with(point) == are_parallel(a.toward(b), a.toward(point))
+
+  if a <= b {
+    chord_is_parallel(Segment { start: a, end: b }, a, point)
+  } else {
+    chord_is_parallel(Segment { start: b, end: a }, a, point)
+  }
+}
+
+pub proof fn sharing_a_line(a: Segment, b: Segment) {
+  claim a.shares_line_with(b) == (a.is_parallel_to(b) and a.is_in_line_with(b.start))
 }
 
 // Parallel lines that share a point are the same line.

@@ -2,8 +2,10 @@
 import cli
 import io
 import system
+import ./clashes { clashes_under, design_contains }
 import ./findings { Finding }
 import ./marks { Mark }
+import ./movements { Movement }
 import ./notation { Brand }
 import ./report
 
@@ -45,6 +47,20 @@ fn print_report(design: Mark, found: [Finding], brand_count: Size) {
 }
 
 fn judge(design: Mark, register: [Brand], near_limit: Size) -> Outcome {
+  // A design is clear exactly when no movement of any brand gives a clash.
+  claim if succeeds {
+    (result == :clear) == every brand in register {
+      every movement: Movement { not clashes_under(design, brand.mark, movement, near_limit) }
+    }
+  }
+
+  // A design that contains a registered brand never gets exit code 0.
+  claim if succeeds and result.exit_code == 0 {
+    every brand in register {
+      every movement: Movement { not design_contains(design, brand.mark, movement) }
+    }
+  }
+
   found = findings.search(design, register, near_limit)
   print_report(design, found, register.size)
   if found.is_empty() { :clear } else { :clash }

@@ -29,6 +29,8 @@ pub fn Orientation.turn_point(self, point: GridPoint) -> GridPoint {
 }
 
 pub fn Orientation.turn(self, stroke: Stroke) -> Stroke {
+  claim never panics
+
   Segment.between(@turn_point(stroke.start), @turn_point(stroke.end))
 }
 

@@ -74,13 +74,15 @@ proof fn slide_is_exact(moving: Stroke, fixed: Stroke, shift: Shift) {
   offset = starts.toward(shift)
   along = starts.toward(ends)
   is_in_line = moving.is_parallel_to(fixed) and geometry.are_parallel(fixed.vector(), offset)
+  geometry.sharing_a_line(fixed, moved)
+  geometry.sharing_a_line(moved, fixed)
   prove fixed.shares_line_with(moved) == is_in_line
   prove moved.shares_line_with(fixed) == is_in_line by {
     geometry.parallel_through(fixed.vector(), moving.vector(), offset)
     geometry.parallel_through(moving.vector(), fixed.vector(), offset)
   }
 
-  prove slide(moving, fixed).is_in_line_with(shift) == geometry.are_parallel(along, offset)
+  geometry.line_between(starts, ends, shift)
   prove moving.is_parallel_to(fixed) == geometry.are_parallel(along, fixed.vector())
   geometry.parallel_through(fixed.vector(), along, offset)
   geometry.parallel_through(along, fixed.vector(), offset)
