@@ -132,3 +132,15 @@ proof fn cramers_rule(a: Segment, b: Segment, point: Point, part: Int, whole: In
   prove a.run() * part == (point.x - a.start.x) * whole
   prove a.rise() * part == (point.y - a.start.y) * whole
 }
+
+// Two points fix a line.
+pub proof fn line_is_shared(a: Segment, b: Segment) {
+  require a.start < a.end, b.start < b.end
+  claim every point: Point {
+    if a.shares_line_with(b) { a.is_in_line_with(point) == b.is_in_line_with(point) }
+  } by {
+    sharing_a_line(a, b)
+    same_line(a, b, b.start, point)
+    same_line(b, a, b.start, point)
+  }
+}

@@ -1,4 +1,6 @@
 // A mark is what a list of strokes draws, whatever pieces they were entered in.
+part proofs/marks
+
 import ./geometry { Point, Segment }
 
 // The spec doesn't limit the grid. This limit keeps a moved mark within the range of a Coordinate.
@@ -13,17 +15,75 @@ pub type Stroke = Segment where it.start < it.end and is_on_grid(it.start) and i
 
 // The strokes are joined and sorted, so two marks that look the same are equal.
 pub type Mark { pub readonly strokes: List<Stroke> }
+  claim are_joined(@strokes), @strokes.is_sorted()
+
+// No two of the strokes overlap or meet end to end.
+pub spec fn are_joined(strokes: [Stroke]) -> Bool {
+  every at, stroke in strokes {
+    every other_at, other in strokes { at == other_at or not stroke.joins(other) }
+  }
+}
+
+// One of the pieces runs on from the point, along the stroke's line.
+pub spec fn runs_on(pieces: [Stroke], stroke: Stroke, point: Point) -> Bool {
+  any piece in pieces {
+    piece.shares_line_with(stroke) and piece.start <= point < piece.end
+  }
+}
+
+// Between them, the pieces draw all of the stroke, from each of its grid points to the next.
+pub spec fn draws(pieces: [Stroke], stroke: Stroke) -> Bool {
+  every point: Point {
+    if stroke.has(point) and point < stroke.end { runs_on(pieces, stroke, point) }
+  }
+}
+
+pub spec fn Mark.has(self, stroke: Stroke) -> Bool {
+  any own in @strokes { own.covers(stroke) }
+}
 
 pub fn Mark.new(pieces: [Stroke]) -> Mark {
+  // Whatever the pieces draw together is within one joined stroke, and nothing else is.
+  claim every stroke: Stroke { result.has(stroke) == draws(pieces, stroke) }
+
   var strokes = List<Stroke>()
-  for piece in pieces { strokes = joined_with(strokes, piece) }
-  Mark { strokes: strokes.sorted() }
+  for at, piece in pieces {
+    invariant are_joined(strokes) and have_same_ink(strokes, pieces[..at])
+
+    spec before = strokes
+    strokes = joined_with(strokes, piece)
+    proof one_more_piece(strokes, before, pieces, at)
+  }
+
+  spec unsorted = strokes
+  sorted = strokes.sorted()
+  proof order_is_ignored(unsorted, sorted, pieces)
+  mark = Mark { strokes: sorted }
+  prove every stroke: Stroke { mark.has(stroke) == draws(pieces, stroke) } by {
+    one_stroke_is_enough(mark, pieces, stroke)
+  }
+
+  mark
+}
+
+// Two lists of pieces that draw the same thing make the same mark.
+pub proof fn pieces_do_not_matter(first: List<Stroke>, second: List<Stroke>) {
+  require every stroke: Stroke { draws(first, stroke) == draws(second, stroke) }
+  claim Mark(first) == Mark(second)
+
+  look_alikes_are_equal(Mark(first), Mark(second))
 }
 
 // Adds a piece to strokes that are already joined.
 fn joined_with(strokes: [Stroke], piece: Stroke) -> List<Stroke> {
+  proved require are_joined(strokes)
+  claim are_joined(result), have_same_ink(result, strokes + [piece])
+
   var apart = List<Stroke>(), grown = piece
-  for stroke in strokes {
+  for at, stroke in strokes {
+    invariant is_partly_joined(strokes, piece, at, apart, grown)
+
+    proof joining_step(strokes, piece, at, apart, grown)
     if grown.joins(stroke) { grown = span(grown, stroke) } else { apart.push(stroke) }
   }
 
@@ -31,5 +91,7 @@ fn joined_with(strokes: [Stroke], piece: Stroke) -> List<Stroke> {
 }
 
 fn span(a: Stroke, b: Stroke) -> Stroke {
+  claim never panics
+
   Segment { start: min(a.start, b.start), end: max(a.end, b.end) }
 }
