@@ -110,6 +110,13 @@ pub fn find(design: Mark, brand: Mark, near_limit: Size) -> Clash? {
   // No clash is missed, and none is reported as less serious than it is.
   claim every movement: Movement { accounts_for(result, design, brand, movement, near_limit) }
 
+  // A containment is never played down as a near miss.
+  claim every movement: Movement {
+    if design_contains(design, brand, movement) or brand_contains(design, brand, movement) {
+      result is some(clash) and clash.difference().kind() is not :near
+    }
+  }
+
   var best: Clash? = none
   for at, orientation in Orientation.all {
     invariant every movement: Movement {

@@ -28,8 +28,17 @@ pub fn Segment.is_in_line_with(self, point: Point) -> Bool {
   @run() * (point.y - @start.y) == @rise() * (point.x - @start.x)
 }
 
+spec fn Segment.box_has(self, point: Point) -> Bool {
+  @start.x <= point.x <= @end.x and min(@start.y, @end.y) <= point.y <= max(@start.y, @end.y)
+}
+
 pub fn Segment.has(self, point: Point) -> Bool {
   @is_in_line_with(point) and @start <= point <= @end
+}
+
+// A segment has the points of its line that are between its ends, both across and up.
+pub proof fn has_means_between_the_ends(segment: Segment, point: Point) {
+  claim segment.has(point) == (segment.is_in_line_with(point) and segment.box_has(point))
 }
 
 pub fn Segment.covers(self, other: Segment) -> Bool { @has(other.start) and @has(other.end) }

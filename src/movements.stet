@@ -58,8 +58,30 @@ pub fn shifted(stroke: Stroke, shift: Shift) -> Segment {
 
 pub data Movement { orientation: Orientation, shift: Shift }
 
+// Where a point ends up after the steps that `describe` prints.
+spec fn Movement.by_hand(self, point: Point) -> (Int, Int) {
+  (x, y) = (if @orientation.is_mirrored { -point.x } else { point.x }, point.y)
+  (cosine, sine) = match @orientation.degrees {
+    0 => (1, 0)
+    90 => (0, 1)
+    180 => (-1, 0)
+    270 => (0, -1)
+    else => (0, 0)
+  }
+
+  (x * cosine - y * sine + @shift.x, x * sine + y * cosine + @shift.y)
+}
+
 pub fn Movement.apply(self, stroke: Stroke) -> Segment {
   shifted(@orientation.turn(stroke), @shift)
+}
+
+pub proof fn movement_is_as_described(movement: Movement, stroke: Stroke) {
+  spec moved = movement.apply(stroke)
+  spec first = movement.by_hand(stroke.start)
+  spec second = movement.by_hand(stroke.end)
+  claim (Int(moved.start.x), Int(moved.start.y)) == min(first, second)
+  claim (Int(moved.end.x), Int(moved.end.y)) == max(first, second)
 }
 
 // Says how to make the movement by hand, one step after another.
