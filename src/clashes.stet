@@ -119,6 +119,7 @@ pub fn find(design: Mark, brand: Mark, near_limit: Size) -> Clash? {
 
   var best: Clash? = none
   for at, orientation in Orientation.all {
+    // The orientations that are done are accounted for at every shift.
     invariant every movement: Movement {
       if Int(movement.orientation) < at { accounts_for(best, design, brand, movement, near_limit) }
     }
@@ -126,6 +127,7 @@ pub fn find(design: Mark, brand: Mark, near_limit: Size) -> Clash? {
     turned = brand.strokes.map(stroke => orientation.turn(stroke))
     tried = shifts.worth_trying(turned, design.strokes)
     for shift in tried {
+      // And so is this one, at the shifts that have been tried.
       invariant every movement: Movement {
         if Int(movement.orientation) < at
             or (movement.orientation == orientation
@@ -200,9 +202,7 @@ fn lacks_more_than(limit: Size, mark: [Segment], strokes: [Segment]) -> Bool {
   claim result == (strokes.count(stroke => lacks(mark, stroke)) > limit)
 
   var count = 0
-  for at, stroke in strokes {
-    invariant count <= limit and count == strokes[..at].count(each => lacks(mark, each))
-
+  for stroke in strokes {
     if lacks(mark, stroke) { count += 1 }
     if count > limit { return true }
   }

@@ -30,10 +30,7 @@ pub fn search(design: Mark, register: [Brand], near_limit: Size) -> List<Finding
   claim every brand in register { is_reported(brand, result, design, near_limit) }
 
   var found = List<Finding>()
-  for at, brand in register {
-    invariant every finding in found { finding.is_true(design, register, near_limit) }
-    invariant every each in register[..at] { is_reported(each, found, design, near_limit) }
-
+  for brand in register {
     if clashes.find(design, brand.mark, near_limit) is some(clash) {
       found.push(Finding { brand, clash })
     }

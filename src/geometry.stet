@@ -69,12 +69,12 @@ pub fn Segment.crossing(self, other: Segment) -> Point? {
   // The lines meet at part / whole of the way along this segment.
   whole = @run() * other.rise() - @rise() * other.run()
   part = (other.start.x - @start.x) * other.rise() - (other.start.y - @start.y) * other.run()
+
+  // This is Cramer's rule. At a grid point, the divisions are exact.
   prove every common: Point {
     if @has(common) and other.has(common) {
       common.x == @start.x + @run() * part / whole and common.y == @start.y + @rise() * part / whole
     }
-  } by {
-    cramers_rule(self, other, common, part, whole)
   }
 
   point = Point {

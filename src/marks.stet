@@ -81,6 +81,7 @@ fn joined_with(strokes: [Stroke], piece: Stroke) -> List<Stroke> {
 
   var apart = List<Stroke>(), grown = piece
   for at, stroke in strokes {
+    // One pass is enough, since a stroke that's set apart can't join one that's absorbed later.
     invariant is_partly_joined(strokes, piece, at, apart, grown)
 
     proof joining_step(strokes, piece, at, apart, grown)

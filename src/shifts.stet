@@ -41,7 +41,6 @@ pub fn worth_trying(moving: [Stroke], fixed: [Stroke]) -> Set<Shift> {
   prove every shift: Shift {
     any tried in found { keeps_every_cover(moving, fixed, shift, tried) }
   } by {
-    prove found.has(landmark_for(slides, shift))
     staying_keeps_covers(moving, fixed, slides, shift, landmark_for(slides, shift))
   }
 

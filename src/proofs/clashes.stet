@@ -39,16 +39,9 @@ proof fn keeping_covers_is_no_worse(
     if brand_has(brand, stroke, movement) { brand_has(brand, stroke, better) }
   } by {
     if brand.strokes.first_where(own => movement.apply(own).covers(stroke)) is some(cover) {
-      prove turned.has(movement.orientation.turn(cover))
       cover_is_kept(cover, stroke, movement, better)
     }
   }
-
-  before = difference_under(design, brand, movement)
-  after = difference_under(design, brand, better)
-  prove after.design_lacks <= before.design_lacks
-  prove after.brand_lacks <= before.brand_lacks
-  prove after.rank() <= before.rank()
 }
 
 proof fn tried_shifts_are_enough(

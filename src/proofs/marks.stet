@@ -24,9 +24,6 @@ spec fn is_partly_joined(
 proof fn sharing_is_mutual(a: Stroke, b: Stroke) {
   claim a.shares_line_with(b) == b.shares_line_with(a)
   claim a.joins(b) == b.joins(a)
-
-  geometry.line_is_shared(a, b)
-  geometry.line_is_shared(b, a)
 }
 
 proof fn span_is_the_union(a: Stroke, b: Stroke, other: Stroke) {
@@ -36,7 +33,6 @@ proof fn span_is_the_union(a: Stroke, b: Stroke, other: Stroke) {
   claim span(a, b).joins(other) == (a.joins(other) or b.joins(other))
 
   geometry.line_is_shared(a, b)
-  prove a.shares_line_with(span(a, b))
   geometry.line_is_shared(a, span(a, b))
 }
 
@@ -53,12 +49,7 @@ proof fn one_more_apart(strokes: [Stroke], last: Stroke) {
   claim are_joined(strokes + [last])
     == (are_joined(strokes) and every stroke in strokes { not last.joins(stroke) })
 
-  prove every stroke in strokes { stroke.joins(last) == last.joins(stroke) } by {
-    sharing_is_mutual(stroke, last)
-  }
-
-  prove (strokes + [last])[strokes.size] == last
-  prove every at, stroke in strokes { (strokes + [last])[at] == stroke }
+  prove every stroke in strokes { stroke.joins(last) == last.joins(stroke) }
 }
 
 proof fn joining_step(strokes: [Stroke], piece: Stroke, at: Int, apart: [Stroke], grown: Stroke) {
@@ -109,11 +100,6 @@ proof fn one_more_piece(after: [Stroke], before: [Stroke], pieces: [Stroke], at:
   require 0 <= at < pieces.size
   require have_same_ink(before, pieces[..at]), have_same_ink(after, before + [pieces[at]])
   claim have_same_ink(after, pieces[..at + 1])
-
-  prove pieces[..at + 1] == pieces[..at] + [pieces[at]]
-
-  ink_adds_up(before, pieces[at])
-  ink_adds_up(pieces[..at], pieces[at])
 }
 
 proof fn order_is_ignored(strokes: [Stroke], sorted: [Stroke], pieces: [Stroke]) {
@@ -121,7 +107,6 @@ proof fn order_is_ignored(strokes: [Stroke], sorted: [Stroke], pieces: [Stroke])
   claim are_joined(sorted), have_same_ink(sorted, pieces)
 
   permutation_all_pairs(sorted, strokes, (a, b) => not a.joins(b))
-  prove every stroke: Stroke { sorted.has(stroke) == strokes.has(stroke) }
 }
 
 // If the joined stroke that begins to draw a stroke stopped short, it would join the next one.
@@ -129,17 +114,13 @@ proof fn one_stroke_is_enough(mark: Mark, pieces: [Stroke], stroke: Stroke) {
   require have_same_ink(mark.strokes, pieces)
   claim mark.has(stroke) == draws(pieces, stroke)
 
-  prove draws(pieces, stroke) == draws(mark.strokes, stroke)
-
   if not draws(mark.strokes, stroke) { return }
-  prove stroke.has(stroke.start) and runs_on(mark.strokes, stroke, stroke.start)
   first = mark.strokes.first_where(
     own => own.shares_line_with(stroke) and own.start <= stroke.start < own.end
   ) else return
   if first.end < stroke.end {
     geometry.line_is_shared(first, stroke)
     prove stroke.has(first.end)
-    prove runs_on(mark.strokes, stroke, first.end)
     next = mark.strokes.first_where(
       own => own.shares_line_with(stroke) and own.start <= first.end < own.end
     ) else return
@@ -155,8 +136,6 @@ proof fn stroke_is_in_both(a: Mark, b: Mark, stroke: Stroke) {
   require a.strokes.has(stroke), every each: Stroke { a.has(each) == b.has(each) }
   claim b.strokes.has(stroke)
 
-  prove stroke.covers(stroke) and a.has(stroke)
-
   longer = b.strokes.first_where(own => own.covers(stroke)) else return
   prove longer.covers(longer) and b.has(longer)
   longest = a.strokes.first_where(own => own.covers(longer)) else return
@@ -170,8 +149,6 @@ proof fn look_alikes_are_equal(a: Mark, b: Mark) {
   claim a == b
 
   prove every stroke in a.strokes { b.strokes.has(stroke) } by { stroke_is_in_both(a, b, stroke) }
-  prove every stroke in b.strokes { a.strokes.has(stroke) } by { stroke_is_in_both(b, a, stroke) }
-  prove every stroke: Stroke { stroke.joins(stroke) }
   prove every at in 1..a.strokes.size { a.strokes[at - 1] < a.strokes[at] }
   prove every at in 1..b.strokes.size { b.strokes[at - 1] < b.strokes[at] }
 

@@ -77,16 +77,9 @@ proof fn slide_is_exact(moving: Stroke, fixed: Stroke, shift: Shift) {
   geometry.sharing_a_line(fixed, moved)
   geometry.sharing_a_line(moved, fixed)
   prove fixed.shares_line_with(moved) == is_in_line
-  prove moved.shares_line_with(fixed) == is_in_line by {
-    geometry.parallel_through(fixed.vector(), moving.vector(), offset)
-    geometry.parallel_through(moving.vector(), fixed.vector(), offset)
-  }
 
   geometry.line_between(starts, ends, shift)
   prove moving.is_parallel_to(fixed) == geometry.are_parallel(along, fixed.vector())
-  geometry.parallel_through(fixed.vector(), along, offset)
-  geometry.parallel_through(along, fixed.vector(), offset)
-  prove is_on_slide == (is_in_line and (starts <= shift <= ends or ends <= shift <= starts))
 }
 
 proof fn staying_keeps_covers(
