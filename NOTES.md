@@ -17,3 +17,15 @@
 6. No registered brand is skipped. If a line can't be read, there is no verdict.
 
 ## Other rules
+- An empty register is allowed. Every design is clear of it, and the verdict says "0 registered brands".
+- A mark with no strokes, a lone point and a stroke that ends where it starts are refused.
+- A name ends at the first colon. Two brands may share a name, and their line numbers tell them apart.
+- `#12: …` is a brand and not a comment.
+- Files are UTF-8, with LF or CR LF line ends. A control character other than a tab is refused, even
+  in a comment.
+- Size matters: a mark that's drawn twice as large is a different mark.
+- Registered brands aren't compared with each other, and the register is never written.
+- Clashes of one kind are listed by how many strokes apart they are, and then in the register's order.
+- Of equally good movements, one without mirroring is printed if there is one, with the least turn.
+- A drawing of more than 32 squares across or up is reduced to fit, and says so. The listed strokes
+  stay exact.
