@@ -74,4 +74,5 @@ tested. The tests also follow printed movements step by step, and compare verdic
 that tries shifts one at a time.
 
 A register of 100,000 brands of six strokes takes about 3 seconds. The length of the strokes hardly
-matters, but their number does: one pair of marks with 100 strokes each can take a second.
+matters, but their number does: one pair of marks can take a second with 100 strokes each, and half
+a minute with 250.
