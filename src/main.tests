@@ -104,3 +104,201 @@ test "a reader that goes away ends the tool with 141" with scenarios {
     expect process.wait_for_exit(1m) == 141
   })
 }
+
+// Runs the tool on a register of one brand.
+fn compared(design: Str, brand: Str) -> CommandResult {
+  write_file("register", brand)
+  run_command("register -", input: design)
+}
+
+test "an X contains one with shorter arms, half a square along" with scenarios {
+  stdout = """
+    The design contains Small X (line 1), 2 strokes apart
+      Movement of the brand: shift by 1/2,1/2
+      Add to the moved brand: 0,0 4,4; 0,4 4,0
+
+        +   .   .   .   +
+          +           +
+        .   #   .   #   .
+              #   #
+        .   .   #   .   .
+              #   #
+        .   #   .   #   .
+          +           +
+        +   .   .   .   +
+
+        # in both   + add to the brand   (0,0 to 4,4)
+
+    NOT CLEAR: 1 clash among 1 registered brand
+
+    """
+
+  with_tool(() => {
+    expect compared("0,0 4,4; 0,4 4,0", "Small X: 0,0 3,3; 0,3 3,0")
+      == CommandResult { exit_code: 1, stdout }
+  })
+}
+
+test "a V is found where two strokes cross between grid points" with scenarios {
+  stdout = """
+    The design contains Small V (line 1), 2 strokes apart
+      Movement of the brand: shift by 1/2,3/2
+      Add to the moved brand: 0,0 3,3; 0,3 3,0
+
+        +   .   .   +
+          +       +
+        .   #   #   .
+              +
+        .   +   +   .
+          +       +
+        +   .   .   +
+
+        # in both   + add to the brand   (0,0 to 3,3)
+
+    NOT CLEAR: 1 clash among 1 registered brand
+
+    """
+
+  with_tool(() => {
+    expect compared("0,0 3,3; 0,3 3,0", "Small V: 0,1 1,0 2,1")
+      == CommandResult { exit_code: 1, stdout }
+  })
+}
+
+test "strokes to add may end between grid points, and the frame widens to hold them"
+    with scenarios {
+  stdout = """
+    The design is contained in Small X (line 1), 2 strokes apart
+      Movement of the brand: shift by -1/2,-1/2
+      Add to the design: -1/2,-1/2 5/2,5/2; -1/2,5/2 5/2,-1/2
+
+        .   .   .   .   .
+          o           o
+        .   o   .   o   .
+              #   #
+        .   .   #   .   .
+              #   #
+        .   o   .   o   .
+          o           o
+        .   .   .   .   .
+
+        # in both   o add to the design   (-1,-1 to 3,3)
+
+    NOT CLEAR: 1 clash among 1 registered brand
+
+    """
+
+  with_tool(() => {
+    expect compared("0,0 2,2; 0,2 2,0", "Small X: 0,0 3,3; 0,3 3,0")
+      == CommandResult { exit_code: 1, stdout }
+  })
+}
+
+test "a brand is turned and then shifted by part of a square" with scenarios {
+  stdout = """
+    The design contains Lazy V (line 1), 2 strokes apart
+      Movement of the brand: turn 90 degrees anticlockwise about 0,0, then shift by 5/2,1
+      Add to the moved brand: 0,0 3,6; 0,6 3,0
+
+        +   .   .   +
+         +         +
+        . + .   . + .
+           +     +
+        .   +   +   .
+             + +
+        .   . + .   .
+             # #
+        .   #   #   .
+           #     #
+        . + .   . + .
+         +         +
+        +   .   .   +
+
+        # in both   + add to the brand   (0,0 to 3,6)
+
+    NOT CLEAR: 1 clash among 1 registered brand
+
+    """
+
+  with_tool(() => {
+    expect compared("0,0 3,6; 0,6 3,0", "Lazy V: 0,0 2,1 0,2")
+      == CommandResult { exit_code: 1, stdout }
+  })
+}
+
+test "a near miss is found between grid points" with scenarios {
+  stdout = """
+    The design is close to Small X (line 1), 2 strokes apart
+      Movement of the brand: shift by 1/2,1/2
+      Add to the moved brand: 0,0 4,4
+      Add to the design: 1/2,7/2 7/2,1/2
+
+        .   .   .   .   +
+          o           +
+        .   o   .   #   .
+              #   #
+        .   .   #   .   .
+              #   #
+        .   #   .   o   .
+          +           o
+        +   .   .   .   .
+
+        # in both   + add to the brand   o add to the design   (0,0 to 4,4)
+
+    NOT CLEAR: 1 clash among 1 registered brand
+
+    """
+
+  with_tool(() => {
+    expect compared("0,0 4,4; 1,3 3,1", "Small X: 0,0 3,3; 0,3 3,0")
+      == CommandResult { exit_code: 1, stdout }
+  })
+}
+
+test "a whole shift comes before an equally good one with less of a turn" with scenarios {
+  stdout = """
+    The design contains Small V (line 1), 4 strokes apart
+      Movement of the brand: turn 180 degrees anticlockwise about 0,0, then shift by 3,6
+      Add to the moved brand: 0,0 3,3; 0,3 3,0; 0,4 2,6; 2,6 4,4
+
+        .   .   #   .   .
+              #   #
+        .   +   .   +   .
+          +           +
+        +   .   .   .   +
+
+        +   .   .   +   .
+          +       +
+        .   +   +   .   .
+              +
+        .   +   +   .   .
+          +       +
+        +   .   .   +   .
+
+        # in both   + add to the brand   (0,0 to 4,6)
+
+    NOT CLEAR: 1 clash among 1 registered brand
+
+    """
+
+  with_tool(() => {
+    expect compared("0,0 3,3; 0,3 3,0; 0,4 2,6 4,4", "Small V: 0,1 1,0 2,1")
+      == CommandResult { exit_code: 1, stdout }
+  })
+}
+
+test "a V that's too wide for an X is clear of it" with scenarios {
+  with_tool(() => {
+    expect compared("0,0 3,3; 0,3 3,0", "Wide V: 0,2 2,0 4,2")
+      == CommandResult { stdout: "CLEAR: no clashes among 1 registered brand\n" }
+  })
+}
+
+test "a shift may be in thirds" with scenarios {
+  with_tool(() => {
+    run = compared("0,0 4,4; 0,5 2,1", "Tick: 0,2 1,0 2,1")
+    expect run.exit_code == 1
+    expect run.stdout.starts_with("The design contains Tick (line 1), 2 strokes apart\n")
+    expect run.stdout.contains("  Movement of the brand: shift by 2/3,5/3\n")
+  })
+}
