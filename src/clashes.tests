@@ -1,8 +1,10 @@
 import ./geometry { Point }
 import ./marks { grid_limit }
 import ./model {
-  Link, Place, Sketch, closest, follow, ink, links_of, standing, stroke_of, strokes_of,
+  Link, Place, Sketch, Slope, closest, follow, ink, magnified, standing, stroke_of, strokes_of,
+  traced,
 }
+import ./notation { format_strokes }
 
 fn mark_of(strokes: [Link]) -> Mark { Mark(strokes.map(stroke_of)) }
 
@@ -49,23 +51,26 @@ test "marks in opposite corners of the grid are identical" {
   expect verdict([low], [high]) == (:identical, 0)
 }
 
-test "a shift is a whole number of squares" {
-  expect verdict([((0, 0), (4, 4)), ((0, 4), (4, 0))], [((0, 0), (3, 3)), ((0, 3), (3, 0))], 9)
-    == (:near, 3)
-}
-
 // Checks the verdict, the movement and the strokes to add.
 fn expect_as_modeled(design: Set<Link>, brand: Set<Link>, near_limit: Size) {
-  (kind, apart) = closest(design, brand)
+  best = closest(design, brand)
+  (kind, apart) = best.standing
   found = find(Mark(design.map(stroke_of)), Mark(brand.map(stroke_of)), near_limit)
   expect (found is none) == (kind == 3 and apart > near_limit)
 
   clash = found else return
-  moved = follow(clash.movement.describe(), brand)
-  expect clash.difference().rank() == (kind, apart)
-  expect standing(design, moved) == (kind, apart)
-  expect design.union(Set.of(clash.add_to_design.flat_map(links_of))) == design.union(moved)
-  expect moved.union(Set.of(clash.add_to_brand.flat_map(links_of))) == design.union(moved)
+  movement = clash.movement.describe()
+  expect clash.difference().rank() == best.standing
+  expect movement.contains("/") == best.is_between_points
+  expect clash.movement.orientation.is_mirrored == best.is_mirrored
+  expect clash.movement.orientation.degrees == best.degrees
+
+  // Sixtieths can measure any of the model's shifts.
+  parts = if best.is_between_points { 60 } else { 1 }
+  (fixed, moved) = (magnified(design, parts), follow(movement, brand, parts))
+  expect standing(fixed, moved) == best.standing
+  expect fixed.union(traced(format_strokes(clash.add_to_design), parts)) == fixed.union(moved)
+  expect moved.union(traced(format_strokes(clash.add_to_brand), parts)) == fixed.union(moved)
 }
 
 type Sketches = List<Sketch> where 1 <= it.size <= 6
@@ -87,4 +92,26 @@ test "marks with a moved part in common match the model" (
   movement = Movement { orientation, shift: Point { x: shift.0, y: shift.1 } }
   design = follow(movement.describe(), ink(strokes_of(common + extras.0)))
   expect_as_modeled(design, ink(strokes_of(common + extras.1)), 2)
+}
+
+// These strokes start close together, so they often cross, and seldom at a grid point.
+data Spoke { slope: Slope, is_right: Bool, is_up: Bool }
+
+type Spokes = List<Spoke> where 2 <= it.size <= 4
+
+test "crossed strokes and a fan with the same slopes match the model" (
+  spokes: Spokes,
+  extras: Extras,
+  near_limit: Limit,
+) {
+  set_time_limit(120s)
+  crossed = ink(spokes.map(spoke => {
+    (x, y, dx, dy) = (Int(spoke.is_right), Int(spoke.is_up), spoke.slope.dx, spoke.slope.dy)
+    stroke_of(((x - 2 * dx, y - 2 * dy), (x + 2 * dx, y + 2 * dy)))
+  }))
+
+  arms = spokes.map(spoke => Sketch { x: 0, y: 0, slope: spoke.slope, length: 1 })
+  fan = ink(strokes_of(arms + extras))
+  expect_as_modeled(crossed, fan, near_limit)
+  expect_as_modeled(fan, crossed, near_limit)
 }

@@ -52,54 +52,110 @@ pub fn slid(links: Set<Link>, shift: Dot) -> Set<Link> {
   moved(links, ((x, y)) => (x + shift.0, y + shift.1))
 }
 
-// How many of one mark's strokes the other lacks.
-pub fn lacking(mark: Set<Link>, other: Set<Link>) -> Int {
-  runs(mark).count(run => not run.all(each => other.has(each)))
+// The same mark on a grid that has this many parts to a square.
+pub fn magnified(links: Set<Link>, parts: Int) -> Set<Link> {
+  stretched = moved(links, ((x, y)) => (x * parts, y * parts))
+  Set.of(stretched.keys().flat_map(((a, b)) => links_between(a, b)))
 }
 
-// Returns how two marks lie as they are, and how many strokes apart: 0 is identical, 1 that the
-// design contains the brand, 2 the reverse, and 3 neither.
-pub fn standing(design: Set<Link>, brand: Set<Link>) -> (Int, Int) {
-  kind = match (design.has_all(brand), brand.has_all(design)) {
+// How many of the strokes the mark lacks, once they're shifted.
+fn lacking(strokes: [List<Link>], shift: Dot, mark: Set<Link>) -> Int {
+  (x, y) = shift
+  strokes.count(run => not run.all(((a, b)) => mark.has(((a.0 + x, a.1 + y), (b.0 + x, b.1 + y)))))
+}
+
+// How two marks lie, and how many strokes apart: 0 is identical, 1 that the design contains the
+// brand, 2 the reverse, and 3 neither.
+pub type Standing = (Int, Int)
+
+fn standing_of(design_lacks: Int, brand_lacks: Int) -> Standing {
+  kind = match (design_lacks == 0, brand_lacks == 0) {
     (true, true) => 0
     (true, false) => 1
     (false, true) => 2
     (false, false) => 3
   }
 
-  (kind, lacking(design, brand) + lacking(brand, design))
+  (kind, design_lacks + brand_lacks)
 }
 
-// The closest standing, of every movement that lays some link on another and one that lays none.
-pub fn closest(design: Set<Link>, brand: Set<Link>) -> (Int, Int) {
-  var best = standing(design, slid(brand, (1000, 1000))), turned = brand
-  for _ in 0..4 {
-    turned = quarter_turned(turned)
-    for facing in [turned, mirrored(turned)] {
-      var shifts = Set<Dot>()
-      for (a, b) in facing {
-        for (c, d) in design {
-          if (c.0 - a.0, c.1 - a.1) == (d.0 - b.0, d.1 - b.1) { shifts.add((c.0 - a.0, c.1 - a.1)) }
-        }
-      }
+pub fn standing(design: Set<Link>, brand: Set<Link>) -> Standing {
+  standing_of(lacking(runs(brand), (0, 0), design), lacking(runs(design), (0, 0), brand))
+}
 
-      for shift in shifts { best = min(best, standing(design, slid(facing, shift))) }
+// The closest standing, of every shift that lays some link on another and one that lays none.
+fn closest_by_shifting(design: Set<Link>, brand: Set<Link>) -> Standing {
+  var shifts = Set<Dot>()
+  for (a, b) in brand {
+    for (c, d) in design {
+      if (c.0 - a.0, c.1 - a.1) == (d.0 - b.0, d.1 - b.1) { shifts.add((c.0 - a.0, c.1 - a.1)) }
     }
+  }
+
+  (design_runs, brand_runs) = (runs(design), runs(brand))
+  var best = standing_of(brand_runs.size, design_runs.size)
+  for (x, y) in shifts {
+    design_lacks = lacking(brand_runs, (x, y), design)
+    best = min(best, standing_of(design_lacks, lacking(design_runs, (-x, -y), brand)))
   }
 
   best
 }
 
-fn number(text: Str) -> Int { text.to_int() else panic("not a number") }
+// Of two fits, the lesser is the one to report.
+pub data Fit { standing: Standing, is_between_points: Bool, is_mirrored: Bool, degrees: Int }
 
-pub fn dot(text: Str) -> Dot {
-  (x, some(y)) = text.cut(',') else panic("not a point")
-  (number(x), number(y))
+pub Fit is Ordered
+
+// Lines that have the slopes below cross at halves, thirds, quarters or fifths of a square.
+const most_parts = 5
+
+// The best fit, of those in each orientation on finer and finer grids.
+pub fn closest(design: Set<Link>, brand: Set<Link>) -> Fit {
+  var fits = List<Fit>()
+  for parts in 1..=most_parts {
+    (fixed, moving) = (magnified(design, parts), magnified(brand, parts))
+    for is_mirrored in [false, true] {
+      var turned = if is_mirrored { mirrored(moving) } else { moving }
+      for degrees in 0..360 by 90 {
+        best = closest_by_shifting(fixed, turned)
+        fits.push(Fit { standing: best, is_between_points: parts > 1, is_mirrored, degrees })
+        turned = quarter_turned(turned)
+      }
+    }
+  }
+
+  fits.min() else panic("no fits")
 }
 
-// Follows a printed movement, as a reader with squared paper would.
-pub fn follow(movement: Str, links: Set<Link>) -> Set<Link> {
-  var now = links
+fn number(text: Str) -> Int { text.to_int() else panic("not a number") }
+
+// Reads a whole number, or a fraction in lowest terms, as a count of parts.
+fn count_of_parts(text: Str, parts: Int) -> Int {
+  (top, some(bottom)) = text.cut('/') else return number(text) * parts
+  (numerator, denominator) = (number(top), number(bottom))
+  expect denominator > 1 and numerator.gcd(denominator) == 1 and parts % denominator == 0
+  numerator * parts / denominator
+}
+
+fn dot(text: Str, parts: Int) -> Dot {
+  (x, some(y)) = text.cut(',') else panic("not a point")
+  (count_of_parts(x, parts), count_of_parts(y, parts))
+}
+
+// Draws printed strokes on a grid that has this many parts to a square.
+pub fn traced(strokes: Str, parts: Int) -> Set<Link> {
+  var links = Set<Link>()
+  for stroke in strokes.split(';') {
+    if stroke.words().list() is [a, b] { links.extend(links_between(dot(a, parts), dot(b, parts))) }
+  }
+
+  links
+}
+
+// Follows a printed movement, as a reader would on paper that has this many parts to a square.
+pub fn follow(movement: Str, links: Set<Link>, parts: Int = 1) -> Set<Link> {
+  var now = magnified(links, parts)
   for step in movement.split_text(", then ") {
     match step.words().list() {
       ["none"] => {}
@@ -108,7 +164,7 @@ pub fn follow(movement: Str, links: Set<Link>) -> Set<Link> {
           ..number(degrees) / 90 {
         now = quarter_turned(now)
       }
-      ["shift", "by", shift] => now = slid(now, dot(shift))
+      ["shift", "by", shift] => now = slid(now, dot(shift, parts))
       else => panic("not a step")
     }
   }
