@@ -4,7 +4,8 @@ part proofs/clashes
 
 import ./geometry { Segment }
 import ./marks { Mark, Stroke }
-import ./movements { Movement, Orientation, Shift }
+import ./movements { Movement, Orientation, Placement, Shift }
+import ./plane { Position, lands_on, position_of }
 import ./shifts
 
 // From the most serious to the least.
@@ -45,60 +46,70 @@ pub fn Clash.difference(self) -> Difference {
 }
 
 // The design has this stroke of the brand, once that's moved.
-pub spec fn design_has(design: Mark, stroke: Stroke, movement: Movement) -> Bool {
-  any own in design.strokes { own.covers(movement.apply(stroke)) }
-}
-
-// The moved brand has this stroke of the design.
-pub spec fn brand_has(brand: Mark, stroke: Stroke, movement: Movement) -> Bool {
-  any own in brand.strokes { movement.apply(own).covers(stroke) }
-}
-
-pub spec fn design_contains(design: Mark, brand: Mark, movement: Movement) -> Bool {
-  every stroke in brand.strokes { design_has(design, stroke, movement) }
-}
-
-pub spec fn brand_contains(design: Mark, brand: Mark, movement: Movement) -> Bool {
-  every stroke in design.strokes { brand_has(brand, stroke, movement) }
-}
-
-pub spec fn difference_under(design: Mark, brand: Mark, movement: Movement) -> Difference {
-  Difference {
-    design_lacks: brand.strokes.count(stroke => not design_has(design, stroke, movement)),
-    brand_lacks: design.strokes.count(stroke => not brand_has(brand, stroke, movement)),
+pub spec fn design_has(design: Mark, stroke: Stroke, placement: Placement) -> Bool {
+  any own in design.strokes {
+    lands_on(placement.orientation.turn(stroke), placement.shift, own)
   }
 }
 
-pub spec fn clashes_under(design: Mark, brand: Mark, movement: Movement, near_limit: Int) -> Bool {
-  design_contains(design, brand, movement)
-    or brand_contains(design, brand, movement)
-    or difference_under(design, brand, movement).strokes_apart() <= near_limit
+// The moved brand has this stroke of the design, so shifting the stroke back lands it on the brand.
+pub spec fn brand_has(brand: Mark, stroke: Stroke, placement: Placement) -> Bool {
+  any own in brand.strokes {
+    lands_on(stroke, placement.shift.opposite(), placement.orientation.turn(own))
+  }
+}
+
+pub spec fn design_contains(design: Mark, brand: Mark, placement: Placement) -> Bool {
+  every stroke in brand.strokes { design_has(design, stroke, placement) }
+}
+
+pub spec fn brand_contains(design: Mark, brand: Mark, placement: Placement) -> Bool {
+  every stroke in design.strokes { brand_has(brand, stroke, placement) }
+}
+
+pub spec fn difference_under(design: Mark, brand: Mark, placement: Placement) -> Difference {
+  Difference {
+    design_lacks: brand.strokes.count(stroke => not design_has(design, stroke, placement)),
+    brand_lacks: design.strokes.count(stroke => not brand_has(brand, stroke, placement)),
+  }
+}
+
+pub spec fn clashes_under(
+  design: Mark,
+  brand: Mark,
+  placement: Placement,
+  near_limit: Int,
+) -> Bool {
+  design_contains(design, brand, placement)
+    or brand_contains(design, brand, placement)
+    or difference_under(design, brand, placement).strokes_apart() <= near_limit
 }
 
 // All that the clash says is true under its own movement.
 pub spec fn Clash.is_accurate(self, design: Mark, brand: Mark) -> Bool {
   kind = @difference().kind()
-  (kind is :identical | :contains_brand) == design_contains(design, brand, @movement)
-    and (kind is :identical | :inside_brand) == brand_contains(design, brand, @movement)
-    and @difference() == difference_under(design, brand, @movement)
-    and @add_to_brand == design.strokes.filter(stroke => not brand_has(brand, stroke, @movement))
+  placement = @movement.placement()
+  (kind is :identical | :contains_brand) == design_contains(design, brand, placement)
+    and (kind is :identical | :inside_brand) == brand_contains(design, brand, placement)
+    and @difference() == difference_under(design, brand, placement)
+    and @add_to_brand == design.strokes.filter(stroke => not brand_has(brand, stroke, placement))
     and @add_to_design
       == brand.strokes
-        .filter(stroke => not design_has(design, stroke, @movement))
+        .filter(stroke => not design_has(design, stroke, placement))
         .map(stroke => @movement.apply(stroke))
 }
 
-// If this movement gives a clash, then `found` is at least as serious.
+// If this placement gives a clash, then `found` is at least as serious.
 pub spec fn accounts_for(
   found: Clash?,
   design: Mark,
   brand: Mark,
-  movement: Movement,
+  placement: Placement,
   near_limit: Int,
 ) -> Bool {
-  not clashes_under(design, brand, movement, near_limit)
+  not clashes_under(design, brand, placement, near_limit)
     or (found is some(clash)
-      and clash.difference().rank() <= difference_under(design, brand, movement).rank())
+      and clash.difference().rank() <= difference_under(design, brand, placement).rank())
 }
 
 // Returns the most serious clash under any movement, or none if the marks are clear of each other.
@@ -108,11 +119,11 @@ pub fn find(design: Mark, brand: Mark, near_limit: Size) -> Clash? {
   }
 
   // No clash is missed, and none is reported as less serious than it is.
-  claim every movement: Movement { accounts_for(result, design, brand, movement, near_limit) }
+  claim every placement: Placement { accounts_for(result, design, brand, placement, near_limit) }
 
   // A containment is never played down as a near miss.
-  claim every movement: Movement {
-    if design_contains(design, brand, movement) or brand_contains(design, brand, movement) {
+  claim every placement: Placement {
+    if design_contains(design, brand, placement) or brand_contains(design, brand, placement) {
       result is some(clash) and clash.difference().kind() is not :near
     }
   }
@@ -120,21 +131,31 @@ pub fn find(design: Mark, brand: Mark, near_limit: Size) -> Clash? {
   var best: Clash? = none
   for at, orientation in Orientation.all {
     // The orientations that are done are accounted for at every shift.
-    invariant every movement: Movement {
-      if Int(movement.orientation) < at { accounts_for(best, design, brand, movement, near_limit) }
+    invariant every placement: Placement {
+      if Int(placement.orientation) < at {
+        accounts_for(best, design, brand, placement, near_limit)
+      }
     }
 
     turned = brand.strokes.map(stroke => orientation.turn(stroke))
     tried = shifts.worth_trying(turned, design.strokes)
     for shift in tried {
-      // And so is this one, at the shifts that have been tried.
-      invariant every movement: Movement {
-        if Int(movement.orientation) < at
-            or (movement.orientation == orientation
-              and tried.has(movement.shift)
-              and not _rest.has(movement.shift)) {
-          accounts_for(best, design, brand, movement, near_limit)
+      invariant every placement: Placement {
+        if Int(placement.orientation) < at {
+          accounts_for(best, design, brand, placement, near_limit)
         }
+      }
+
+      // And so is this one, at the shifts that have been tried.
+      invariant every done in tried {
+        _rest.has(done)
+          or accounts_for(
+            best,
+            design,
+            brand,
+            Movement { orientation, shift: done }.placement(),
+            near_limit,
+          )
       }
 
       clash = overlay(design, brand, Movement { orientation, shift }, near_limit) else continue
@@ -150,31 +171,43 @@ pub fn find(design: Mark, brand: Mark, near_limit: Size) -> Clash? {
 
 // The clash under just this movement, if there is one.
 fn overlay(design: Mark, brand: Mark, movement: Movement, near_limit: Size) -> Clash? {
-  claim (result is not none) == clashes_under(design, brand, movement, near_limit)
+  spec placement = movement.placement()
+  claim (result is not none) == clashes_under(design, brand, placement, near_limit)
   claim if result is some(clash) {
     clash.movement == movement and clash.is_accurate(design, brand)
   }
 
   moved = brand.strokes.map(stroke => movement.apply(stroke))
+  prove every own in brand.strokes {
+    every stroke in design.strokes {
+      turned = placement.orientation.turn(own)
+      stroke.covers(movement.apply(own)) == lands_on(turned, placement.shift, stroke)
+        and movement.apply(own).covers(stroke)
+          == lands_on(stroke, placement.shift.opposite(), turned)
+    }
+  } by {
+    covering_is_landing(movement.orientation.turn(own), movement.shift, stroke)
+  }
+
   prove every stroke in design.strokes {
-    lacks(moved, stroke) == not brand_has(brand, stroke, movement)
+    lacks(moved, stroke) == not brand_has(brand, stroke, placement)
   }
 
   prove every stroke in brand.strokes {
-    lacks(design.strokes, movement.apply(stroke)) == not design_has(design, stroke, movement)
+    lacks(design.strokes, movement.apply(stroke)) == not design_has(design, stroke, placement)
   }
 
   prove design.strokes.filter(stroke => lacks(moved, stroke))
-    == design.strokes.filter(stroke => not brand_has(brand, stroke, movement))
+    == design.strokes.filter(stroke => not brand_has(brand, stroke, placement))
   prove moved.filter(stroke => lacks(design.strokes, stroke))
     == brand.strokes
-      .filter(stroke => not design_has(design, stroke, movement))
+      .filter(stroke => not design_has(design, stroke, placement))
       .map(stroke => movement.apply(stroke))
   spec design_lacks = moved.count(stroke => lacks(design.strokes, stroke))
   spec brand_lacks = design.strokes.count(stroke => lacks(moved, stroke))
-  prove difference_under(design, brand, movement) == Difference { design_lacks, brand_lacks }
-  prove design_contains(design, brand, movement) == (design_lacks == 0)
-  prove brand_contains(design, brand, movement) == (brand_lacks == 0)
+  prove difference_under(design, brand, placement) == Difference { design_lacks, brand_lacks }
+  prove design_contains(design, brand, placement) == (design_lacks == 0)
+  prove brand_contains(design, brand, placement) == (brand_lacks == 0)
 
   // Nearly every movement is hopeless, and a few strokes are enough to show it.
   if lacks_more_than(0, design.strokes, moved)

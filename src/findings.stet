@@ -1,24 +1,24 @@
 // Checks a design against a whole register.
 import ./clashes { Clash, accounts_for, clashes_under }
 import ./marks { Mark }
-import ./movements { Movement }
+import ./movements { Placement }
 import ./notation { Brand }
 
 pub data Finding { brand: Brand, clash: Clash }
 
 pub spec fn Finding.is_true(self, design: Mark, register: [Brand], near_limit: Int) -> Bool {
   register.has(@brand)
-    and clashes_under(design, @brand.mark, @clash.movement, near_limit)
+    and clashes_under(design, @brand.mark, @clash.movement.placement(), near_limit)
     and @clash.is_accurate(design, @brand.mark)
 }
 
 // If the brand clashes under any movement, it's among the findings, with a clash that's as serious.
 pub spec fn is_reported(brand: Brand, found: [Finding], design: Mark, near_limit: Int) -> Bool {
-  every movement: Movement {
-    if clashes_under(design, brand.mark, movement, near_limit) {
+  every placement: Placement {
+    if clashes_under(design, brand.mark, placement, near_limit) {
       any finding in found {
         finding.brand == brand
-          and accounts_for(finding.clash, design, brand.mark, movement, near_limit)
+          and accounts_for(finding.clash, design, brand.mark, placement, near_limit)
       }
     }
   }

@@ -5,7 +5,7 @@ import system
 import ./clashes { clashes_under, design_contains }
 import ./findings { Finding }
 import ./marks { Mark }
-import ./movements { Movement }
+import ./movements { Placement }
 import ./notation { Brand }
 import ./report
 
@@ -50,14 +50,14 @@ fn judge(design: Mark, register: [Brand], near_limit: Size) -> Outcome {
   // A design is clear exactly when no movement of any brand gives a clash.
   claim if succeeds {
     (result == :clear) == every brand in register {
-      every movement: Movement { not clashes_under(design, brand.mark, movement, near_limit) }
+      every placement: Placement { not clashes_under(design, brand.mark, placement, near_limit) }
     }
   }
 
-  // A design that contains a registered brand never gets exit code 0.
+  // A design that contains a registered brand never gets exit code 0, wherever the brand sits.
   claim if succeeds and result.exit_code == 0 {
     every brand in register {
-      every movement: Movement { not design_contains(design, brand.mark, movement) }
+      every placement: Placement { not design_contains(design, brand.mark, placement) }
     }
   }
 

@@ -1,6 +1,7 @@
 // The ways to move a mark: mirror it or not, turn it about 0,0, and then shift it.
 import ./geometry { Point, Segment }
 import ./marks { GridPoint, Stroke, grid_limit }
+import ./plane { Position, position_of }
 
 // Mirroring swaps left and right, and comes first. Turns are anticlockwise.
 pub table Orientation     | is_mirrored: Bool | degrees: Int {
@@ -56,7 +57,14 @@ pub fn shifted(stroke: Stroke, shift: Shift) -> Segment {
   }
 }
 
+// Any way to lay a mark on a hide. The claims range over these, and not just over Movements.
+pub spec data Placement { orientation: Orientation, shift: Position }
+
 pub data Movement { orientation: Orientation, shift: Shift }
+
+pub spec fn Movement.placement(self) -> Placement {
+  Placement { orientation: @orientation, shift: position_of(@shift) }
+}
 
 // Where a point ends up after the steps that `describe` prints.
 spec fn Movement.by_hand(self, point: Point) -> (Int, Int) {

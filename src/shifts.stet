@@ -9,21 +9,23 @@ part proofs/shifts
 
 import ./geometry { Segment }
 import ./marks { Stroke }
-import ./movements { Shift, is_shift, no_shift, shift_between, shifted }
+import ./movements { Shift, is_shift, no_shift, shift_between }
+import ./plane { Position, lands_on, position_of }
 
 type Slide = Segment where is_shift(it.start) and is_shift(it.end)
 
 // Whichever of the two strokes covers the other at `shift` still does at `better`.
-pub spec fn keeps_cover(moving: Stroke, fixed: Stroke, shift: Shift, better: Shift) -> Bool {
-  (fixed.covers(shifted(moving, better)) or not fixed.covers(shifted(moving, shift)))
-    and (shifted(moving, better).covers(fixed) or not shifted(moving, shift).covers(fixed))
+pub spec fn keeps_cover(moving: Stroke, fixed: Stroke, shift: Position, better: Position) -> Bool {
+  (lands_on(moving, better, fixed) or not lands_on(moving, shift, fixed))
+    and (lands_on(fixed, better.opposite(), moving)
+      or not lands_on(fixed, shift.opposite(), moving))
 }
 
 pub spec fn keeps_every_cover(
   moving: [Stroke],
   fixed: [Stroke],
-  shift: Shift,
-  better: Shift,
+  shift: Position,
+  better: Position,
 ) -> Bool {
   every stroke in moving {
     every other in fixed { keeps_cover(stroke, other, shift, better) }
@@ -32,16 +34,22 @@ pub spec fn keeps_every_cover(
 
 pub fn worth_trying(moving: [Stroke], fixed: [Stroke]) -> Set<Shift> {
   // No shift is better than all of those that are tried.
-  claim every shift: Shift {
-    any tried in result { keeps_every_cover(moving, fixed, shift, tried) }
+  claim every shift: Position {
+    any tried in result { keeps_every_cover(moving, fixed, shift, position_of(tried)) }
   }
 
   slides = slides_between(moving, fixed)
   found = landmarks(slides)
-  prove every shift: Shift {
-    any tried in found { keeps_every_cover(moving, fixed, shift, tried) }
+  prove every shift: Position {
+    any tried in found { keeps_every_cover(moving, fixed, shift, position_of(tried)) }
   } by {
-    staying_keeps_covers(moving, fixed, slides, shift, landmark_for(slides, shift))
+    staying_keeps_covers(
+      moving,
+      fixed,
+      slides,
+      shift,
+      position_of(landmark_for(found, slides, shift)),
+    )
   }
 
   found
@@ -66,9 +74,7 @@ fn slides_between(moving: [Stroke], fixed: [Stroke]) -> List<Slide> {
 
 // The starts and the crossings. `no_shift` stands for the shifts that are on no slide.
 fn landmarks(slides: [Slide]) -> Set<Shift> {
-  claim every shift: Shift {
-    if is_landmark(slides, shift) { result.has(shift) }
-  }
+  claim has_landmarks(result, slides, slides.size)
 
   var found = Set<Shift>()
   found.add(no_shift)

@@ -8,18 +8,12 @@ spec fn has_every_slide(slides: [Slide], moving: [Stroke], fixed: [Stroke]) -> B
   }
 }
 
-spec fn cross_at(first: Slide, second: Slide, shift: Shift) -> Bool {
-  first.has(shift) and second.has(shift) and not first.is_parallel_to(second)
+spec fn cross_at(first: Slide, second: Slide, shift: Position) -> Bool {
+  shift.is_on(first) and shift.is_on(second) and not first.is_parallel_to(second)
 }
 
-spec fn is_crossing(slides: [Slide], shift: Shift) -> Bool {
-  any at in 0..slides.size {
-    any before in 0..at { cross_at(slides[at], slides[before], shift) }
-  }
-}
-
-spec fn is_landmark(slides: [Slide], shift: Shift) -> Bool {
-  shift == no_shift or is_crossing(slides, shift) or any each in slides { each.start == shift }
+spec fn has_position(found: Set<Shift>, shift: Position) -> Bool {
+  any each in found { shift.is_same_as(position_of(each)) }
 }
 
 // `found` has the crossings of one slide with the first `count`.
@@ -27,8 +21,8 @@ spec fn has_crossings(found: Set<Shift>, slides: [Slide], at: Int, count: Int) -
   require 0 <= count <= at < slides.size
 
   every before in 0..count {
-    every shift: Shift {
-      if cross_at(slides[at], slides[before], shift) { found.has(shift) }
+    every shift: Position {
+      if cross_at(slides[at], slides[before], shift) { has_position(found, shift) }
     }
   }
 }
@@ -42,56 +36,82 @@ spec fn has_landmarks(found: Set<Shift>, slides: [Slide], count: Int) -> Bool {
   }
 }
 
+proof fn crossing_is_found(
+  found: Set<Shift>,
+  slides: [Slide],
+  a: Slide,
+  b: Slide,
+  shift: Position,
+) {
+  require has_landmarks(found, slides, slides.size), slides.has(a), slides.has(b)
+  claim if cross_at(a, b, shift) { has_position(found, shift) }
+
+  if not cross_at(a, b, shift) { return }
+  first = slides.find(a) else return
+  second = slides.find(b) else return
+  (at, before) = (max(first, second), min(first, second))
+  prove before < at and cross_at(slides[at], slides[before], shift)
+  prove has_crossings(found, slides, at, at)
+}
+
 // A landmark that's on every slide that the shift is on.
-spec fn landmark_for(slides: [Slide], shift: Shift) -> Shift {
-  claim is_landmark(slides, result)
+spec fn landmark_for(found: Set<Shift>, slides: [Slide], shift: Position) -> Shift {
+  require has_landmarks(found, slides, slides.size)
+  claim found.has(result)
   claim every each in slides {
-    if each.has(shift) { each.has(result) }
+    if shift.is_on(each) { position_of(result).is_on(each) }
   }
 
-  if is_crossing(slides, shift) { return shift }
-  last = slides.filter(each => each.has(shift)).max_by(each => each.start) else return no_shift
-  prove slides.has(last) and last.has(shift)
+  if found.keys().first_where(each => shift.is_same_as(position_of(each))) is some(same) {
+    prove every each in slides {
+      if shift.is_on(each) { position_of(same).is_on(each) }
+    } by {
+      plane.same_position_is_on(shift, position_of(same), each)
+    }
+
+    return same
+  }
+
+  last = slides.filter(each => shift.is_on(each)).max_by(each => each.start) else return no_shift
+  prove slides.has(last) and shift.is_on(last)
   prove every each in slides {
-    if each.has(shift) { each.has(last.start) }
+    if shift.is_on(each) { position_of(last.start).is_on(each) }
   } by {
-    prove last.is_parallel_to(each)
-    if last.start < last.end { geometry.same_line(last, each, shift, last.start) }
+    crossing_is_found(found, slides, each, last, shift)
+    plane.later_start_is_shared(each, last, shift)
+    plane.grid_point_is_on(last.start, each)
   }
 
   last.start
 }
 
 // A slide holds exactly the shifts at which the longer stroke covers the shorter.
-proof fn slide_is_exact(moving: Stroke, fixed: Stroke, shift: Shift) {
+proof fn slide_is_exact(moving: Stroke, fixed: Stroke, shift: Position) {
   spec starts = shift_between(moving.start, fixed.start)
   spec ends = shift_between(moving.end, fixed.end)
-  spec is_on_slide = moving.is_parallel_to(fixed) and slide(moving, fixed).has(shift)
-  claim fixed.covers(shifted(moving, shift)) == (is_on_slide and starts <= ends)
-  claim shifted(moving, shift).covers(fixed) == (is_on_slide and ends <= starts)
+  spec is_on_slide = moving.is_parallel_to(fixed) and shift.is_on(slide(moving, fixed))
+  claim lands_on(moving, shift, fixed) == (is_on_slide and starts <= ends)
+  claim lands_on(fixed, shift.opposite(), moving) == (is_on_slide and ends <= starts)
 
-  moved = shifted(moving, shift)
-  offset = starts.toward(shift)
-  along = starts.toward(ends)
-  is_in_line = moving.is_parallel_to(fixed) and geometry.are_parallel(fixed.vector(), offset)
-  geometry.sharing_a_line(fixed, moved)
-  geometry.sharing_a_line(moved, fixed)
-  prove fixed.shares_line_with(moved) == is_in_line
-
-  geometry.line_between(starts, ends, shift)
-  prove moving.is_parallel_to(fixed) == geometry.are_parallel(along, fixed.vector())
+  back_starts = shift_between(fixed.start, moving.start)
+  back_ends = shift_between(fixed.end, moving.end)
+  plane.landing_shifts(moving, shift, fixed, starts, ends)
+  plane.landing_shifts(fixed, shift.opposite(), moving, back_starts, back_ends)
+  plane.opposite_is_between(shift, ends, starts)
+  plane.on_segment_between(starts, ends, shift)
+  plane.on_segment_between(ends, starts, shift)
 }
 
 proof fn staying_keeps_covers(
   moving: [Stroke],
   fixed: [Stroke],
   slides: [Slide],
-  shift: Shift,
-  better: Shift,
+  shift: Position,
+  better: Position,
 ) {
   require has_every_slide(slides, moving, fixed)
   require every each in slides {
-    if each.has(shift) { each.has(better) }
+    if shift.is_on(each) { better.is_on(each) }
   }
 
   claim keeps_every_cover(moving, fixed, shift, better)

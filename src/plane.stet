@@ -1,0 +1,45 @@
+// What the claims mean by one stroke lying on another. A hide has no grid, so a position may be any
+// fraction, however large or fine. Nothing here depends on what the program's own types can hold.
+part proofs/plane
+
+import ./geometry { Point, Segment, Vector, are_parallel }
+
+// The point, or the shift, whose coordinates are x / parts and y / parts.
+pub spec data Position { x: Int, y: Int, parts: Int } where parts > 0
+
+pub spec fn position_of(point: Point) -> Position { Position { x: point.x, y: point.y, parts: 1 } }
+
+pub spec fn Position.is_same_as(self, other: Position) -> Bool {
+  @x * other.parts == other.x * @parts and @y * other.parts == other.y * @parts
+}
+
+pub spec fn Position.plus(self, point: Point) -> Position {
+  Position { x: @x + point.x * @parts, y: @y + point.y * @parts, parts: @parts }
+}
+
+pub spec fn Position.opposite(self) -> Position { Position { x: -@x, y: -@y, parts: @parts } }
+
+pub spec fn Position.is_in_line_with(self, segment: Segment) -> Bool {
+  segment.run() * (@y - segment.start.y * @parts)
+    == segment.rise() * (@x - segment.start.x * @parts)
+}
+
+// Positions are ordered as points are.
+pub spec fn Position.is_before(self, point: Point) -> Bool {
+  @x < point.x * @parts or (@x == point.x * @parts and @y < point.y * @parts)
+}
+
+pub spec fn Position.is_after(self, point: Point) -> Bool {
+  @x > point.x * @parts or (@x == point.x * @parts and @y > point.y * @parts)
+}
+
+pub spec fn Position.is_on(self, segment: Segment) -> Bool {
+  opaque
+  @is_in_line_with(segment) and not @is_before(segment.start) and not @is_after(segment.end)
+}
+
+// Once it's shifted, all of `moving` lies on `fixed`.
+pub spec fn lands_on(moving: Segment, shift: Position, fixed: Segment) -> Bool {
+  opaque
+  shift.plus(moving.start).is_on(fixed) and shift.plus(moving.end).is_on(fixed)
+}

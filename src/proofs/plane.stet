@@ -1,0 +1,98 @@
+part of plane
+
+pub proof fn grid_point_is_on(point: Point, segment: Segment) {
+  claim position_of(point).is_on(segment) == segment.has(point)
+}
+
+// It doesn't matter whether a fraction is in lowest terms.
+pub proof fn same_position_is_on(a: Position, b: Position, segment: Segment) {
+  require a.is_same_as(b), a.is_on(segment)
+  claim b.is_on(segment)
+}
+
+pub proof fn order_carries_over(a: Point, middle: Position, b: Point) {
+  claim if not middle.is_before(a) and not middle.is_after(b) { a <= b }
+}
+
+// If parallel segments share a position, the one that starts first has the other's start.
+pub proof fn later_start_is_shared(earlier: Segment, later: Segment, common: Position) {
+  require earlier.is_parallel_to(later), earlier.start <= later.start
+  require common.is_on(earlier), common.is_on(later)
+  claim earlier.has(later.start)
+
+  order_carries_over(later.start, common, earlier.end)
+}
+
+// From the point to the position, counted in parts.
+spec fn offset(point: Point, position: Position) -> Vector {
+  Vector { x: position.x - point.x * position.parts, y: position.y - point.y * position.parts }
+}
+
+// Whether the position is on the way from one point to another that's no earlier.
+pub spec fn Position.is_between(self, first: Point, last: Point) -> Bool {
+  are_parallel(first.toward(last), offset(first, self))
+    and not @is_before(first)
+    and not @is_after(last)
+}
+
+pub proof fn on_segment_between(a: Point, b: Point, position: Position) {
+  claim position.is_between(a, b) == (a <= b and position.is_on(Segment.between(a, b)))
+
+  order_carries_over(a, position, b)
+}
+
+pub proof fn opposite_is_between(position: Position, a: Point, b: Point) {
+  claim position.is_between(a, b)
+    == position.opposite().is_between(Point { x: -b.x, y: -b.y }, Point { x: -a.x, y: -a.y })
+}
+
+proof fn ends_stay_in_order(moving: Segment, shift: Position, point: Point) {
+  claim if shift.plus(moving.end).is_before(point) { shift.plus(moving.start).is_before(point) }
+  claim if shift.plus(moving.start).is_after(point) { shift.plus(moving.end).is_after(point) }
+
+  scaling_keeps_order(moving.start.x, moving.end.x, shift.parts)
+  scaling_keeps_order(moving.start.y, moving.end.y, shift.parts)
+}
+
+proof fn ends_are_in_line(moving: Segment, shift: Position, fixed: Segment) {
+  claim if shift.plus(moving.start).is_in_line_with(fixed) {
+    shift.plus(moving.end).is_in_line_with(fixed) == moving.is_parallel_to(fixed)
+  }
+}
+
+// One segment lands on another from the shift at which their starts meet to that of their ends.
+pub proof fn landing_shifts(
+  moving: Segment,
+  shift: Position,
+  fixed: Segment,
+  starts: Point,
+  ends: Point,
+) {
+  require fixed.start < fixed.end
+  require starts.x == fixed.start.x - moving.start.x, starts.y == fixed.start.y - moving.start.y
+  require ends.x == fixed.end.x - moving.end.x, ends.y == fixed.end.y - moving.end.y
+  claim lands_on(moving, shift, fixed)
+    == (moving.is_parallel_to(fixed) and shift.is_between(starts, ends))
+
+  (first, last) = (shift.plus(moving.start), shift.plus(moving.end))
+  (along, gone) = (starts.toward(ends), offset(starts, shift))
+  is_in_range = not shift.is_before(starts) and not shift.is_after(ends)
+  prove first.is_before(fixed.start) == shift.is_before(starts)
+  prove last.is_after(fixed.end) == shift.is_after(ends)
+  prove first.is_in_line_with(fixed) == are_parallel(fixed.vector(), gone)
+  prove lands_on(moving, shift, fixed)
+      == (is_in_range and moving.is_parallel_to(fixed) and are_parallel(fixed.vector(), gone)) by {
+    ends_stay_in_order(moving, shift, fixed.start)
+    ends_stay_in_order(moving, shift, fixed.end)
+    ends_are_in_line(moving, shift, fixed)
+  }
+
+  if not (is_in_range and moving.is_parallel_to(fixed)) { return }
+  prove are_parallel(fixed.vector(), along)
+  geometry.parallel_to_both(fixed.vector(), along, gone)
+  if starts == ends {
+    prove gone.x == 0 and gone.y == 0
+  } else {
+    geometry.parallel_to_both(along, fixed.vector(), gone)
+  }
+}
