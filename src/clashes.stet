@@ -2,10 +2,10 @@
 // brand is moved onto it.
 part proofs/clashes
 
-import ./geometry { Segment }
+import ./fractions { FineSegment }
 import ./marks { Mark, Stroke }
-import ./movements { Movement, Orientation, Placement, Shift }
-import ./plane { Position, lands_on, position_of }
+import ./movements { Movement, Orientation, Placement, Shift, opposite }
+import ./plane { Position, lands_on }
 import ./shifts
 
 // From the most serious to the least.
@@ -37,8 +37,8 @@ pub data Clash {
   movement: Movement,
 
   // Both lists are in the design's coordinates. A stroke may run over ink that's already there.
-  add_to_design: List<Segment>,
-  add_to_brand: List<Segment>,
+  add_to_design: List<FineSegment>,
+  add_to_brand: List<Stroke>,
 }
 
 pub fn Clash.difference(self) -> Difference {
@@ -158,7 +158,8 @@ pub fn find(design: Mark, brand: Mark, near_limit: Size) -> Clash? {
           )
       }
 
-      clash = overlay(design, brand, Movement { orientation, shift }, near_limit) else continue
+      movement = Movement { orientation, shift }
+      clash = overlay(design, brand, turned, movement, near_limit) else continue
       if best is some(known) and known.difference().rank() <= clash.difference().rank() { continue }
       best = clash
     }
@@ -170,73 +171,67 @@ pub fn find(design: Mark, brand: Mark, near_limit: Size) -> Clash? {
 }
 
 // The clash under just this movement, if there is one.
-fn overlay(design: Mark, brand: Mark, movement: Movement, near_limit: Size) -> Clash? {
+fn overlay(
+  design: Mark,
+  brand: Mark,
+  turned: [Stroke],
+  movement: Movement,
+  near_limit: Size,
+) -> Clash? {
+  proved require turned == brand.strokes.map(stroke => movement.orientation.turn(stroke))
+
   spec placement = movement.placement()
   claim (result is not none) == clashes_under(design, brand, placement, near_limit)
   claim if result is some(clash) {
     clash.movement == movement and clash.is_accurate(design, brand)
   }
 
-  moved = brand.strokes.map(stroke => movement.apply(stroke))
-  prove every own in brand.strokes {
-    every stroke in design.strokes {
-      turned = placement.orientation.turn(own)
-      stroke.covers(movement.apply(own)) == lands_on(turned, placement.shift, stroke)
-        and movement.apply(own).covers(stroke)
-          == lands_on(stroke, placement.shift.opposite(), turned)
-    }
-  } by {
-    covering_is_landing(movement.orientation.turn(own), movement.shift, stroke)
-  }
-
+  Movement { orientation, shift } = movement
+  back = opposite(shift)
+  prove back.position() == placement.shift.opposite()
   prove every stroke in design.strokes {
-    lacks(moved, stroke) == not brand_has(brand, stroke, placement)
+    lacks(turned, stroke, back) == not brand_has(brand, stroke, placement)
   }
 
   prove every stroke in brand.strokes {
-    lacks(design.strokes, movement.apply(stroke)) == not design_has(design, stroke, placement)
+    lacks(design.strokes, orientation.turn(stroke), shift)
+      == not design_has(design, stroke, placement)
   }
 
-  prove design.strokes.filter(stroke => lacks(moved, stroke))
-    == design.strokes.filter(stroke => not brand_has(brand, stroke, placement))
-  prove moved.filter(stroke => lacks(design.strokes, stroke))
-    == brand.strokes
-      .filter(stroke => not design_has(design, stroke, placement))
-      .map(stroke => movement.apply(stroke))
-  spec design_lacks = moved.count(stroke => lacks(design.strokes, stroke))
-  spec brand_lacks = design.strokes.count(stroke => lacks(moved, stroke))
+  spec design_lacks = turned.count(stroke => lacks(design.strokes, stroke, shift))
+  spec brand_lacks = design.strokes.count(stroke => lacks(turned, stroke, back))
   prove difference_under(design, brand, placement) == Difference { design_lacks, brand_lacks }
   prove design_contains(design, brand, placement) == (design_lacks == 0)
   prove brand_contains(design, brand, placement) == (brand_lacks == 0)
 
   // Nearly every movement is hopeless, and a few strokes are enough to show it.
-  if lacks_more_than(0, design.strokes, moved)
-      and lacks_more_than(near_limit, moved, design.strokes) {
+  if lacks_more_than(0, design.strokes, turned, shift)
+      and lacks_more_than(near_limit, turned, design.strokes, back) {
     return none
   }
 
   clash = Clash {
     movement,
-    add_to_design: lacking(design.strokes, moved),
-    add_to_brand: lacking(moved, design.strokes),
+    add_to_design: brand.strokes
+      .filter(stroke => lacks(design.strokes, orientation.turn(stroke), shift))
+      .map(stroke => movement.apply(stroke)),
+    add_to_brand: design.strokes.filter(stroke => lacks(turned, stroke, back)),
   }
 
   if clash.difference().is_clash(near_limit) { clash } else { none }
 }
 
-// A mark's strokes are joined, so if they cover a stroke, one of them does it alone.
-fn lacks(mark: [Segment], stroke: Segment) -> Bool { not mark.any(own => own.covers(stroke)) }
-
-fn lacking(mark: [Segment], strokes: [Segment]) -> List<Segment> {
-  strokes.filter(stroke => lacks(mark, stroke))
+// A mark's strokes are joined, so if they cover the shifted stroke, one of them does it alone.
+fn lacks(mark: [Stroke], stroke: Stroke, shift: Shift) -> Bool {
+  not mark.any(own => shifts.covers(own, stroke, shift))
 }
 
-fn lacks_more_than(limit: Size, mark: [Segment], strokes: [Segment]) -> Bool {
-  claim result == (strokes.count(stroke => lacks(mark, stroke)) > limit)
+fn lacks_more_than(limit: Size, mark: [Stroke], strokes: [Stroke], shift: Shift) -> Bool {
+  claim result == (strokes.count(stroke => lacks(mark, stroke, shift)) > limit)
 
   var count = 0
   for stroke in strokes {
-    if lacks(mark, stroke) { count += 1 }
+    if lacks(mark, stroke, shift) { count += 1 }
     if count > limit { return true }
   }
 

@@ -1,4 +1,4 @@
-import ./geometry { Point }
+import ./fractions { FinePoint }
 import ./marks { grid_limit }
 import ./model {
   Link, Place, Sketch, Slope, closest, follow, ink, magnified, standing, stroke_of, strokes_of,
@@ -42,7 +42,7 @@ test "a stroke isn't contained across a gap" {
 test "a small brand is found in the middle of a design that fills the grid" {
   cross: List<Link> = [((-grid_limit, 7), (grid_limit, 7)), ((5, -grid_limit), (5, grid_limit))]
   expect find(mark_of(cross), mark_of(letter_l), 0)?.movement
-    == Movement { orientation: :upright, shift: Point { x: 5, y: 7 } }
+    == Movement { orientation: :upright, shift: FinePoint { x: 5, y: 7, parts: 1 } }
 }
 
 test "marks in opposite corners of the grid are identical" {
@@ -89,7 +89,7 @@ test "marks with a moved part in common match the model" (
   shift: (Place, Place),
 ) {
   set_time_limit(120s)
-  movement = Movement { orientation, shift: Point { x: shift.0, y: shift.1 } }
+  movement = Movement { orientation, shift: FinePoint { x: shift.0, y: shift.1, parts: 1 } }
   design = follow(movement.describe(), ink(strokes_of(common + extras.0)))
   expect_as_modeled(design, ink(strokes_of(common + extras.1)), 2)
 }

@@ -1,5 +1,8 @@
 // Draws a design and a moved brand on top of each other, in text.
-import ./geometry { Point, Segment }
+import ./fractions { FinePoint, FineSegment }
+import ./geometry { Point }
+import ./marks { Stroke }
+import ./movements { Movement, shifted }
 
 table Ink       | symbol: u8 | meaning: Str {
   in_both       | '#'        | "in both"
@@ -8,28 +11,45 @@ table Ink       | symbol: u8 | meaning: Str {
 }
 
 // Returns the lines of the picture, and then a caption.
-pub fn draw(design: [Segment], brand: [Segment]) -> List<Text> {
+pub fn draw(design: [Stroke], brand: [Stroke], movement: Movement) -> List<Text> {
   require design.size > 0
 
-  var canvas = Canvas(design + brand)
-  canvas.paint(design + brand, :in_both)
+  // The design stays where it is, but is counted in the same parts of a square as the moved brand.
+  fixed = design.map(stroke => shifted(stroke, FinePoint { ..movement.shift, x: 0, y: 0 }))
+  moved = brand.map(stroke => movement.apply(stroke))
+  var canvas = Canvas(fixed + moved)
+  canvas.paint(fixed + moved, :in_both)
 
   // What's missing is painted last, so that it shows even if it's smaller than a character.
-  canvas.paint(design.flat_map(stroke => gaps(stroke, brand)), :add_to_brand)
-  canvas.paint(brand.flat_map(stroke => gaps(stroke, design)), :add_to_design)
+  canvas.paint(fixed.flat_map(stroke => gaps(stroke, moved)), :add_to_brand)
+  canvas.paint(moved.flat_map(stroke => gaps(stroke, fixed)), :add_to_design)
   canvas.lines() + ["", canvas.caption()]
 }
 
 // The parts of a stroke that a mark doesn't cover.
-fn gaps(stroke: Segment, mark: [Segment]) -> List<Segment> {
-  var found = List<Segment>(), start = stroke.start
-  for other in mark.filter(each => stroke.joins(each)).sorted() {
-    if start < other.start { found.push(Segment { start, end: other.start }) }
-    start = max(start, other.end)
+fn gaps(stroke: FineSegment, mark: [FineSegment]) -> List<FineSegment> {
+  var found = List<FineSegment>(), start = stroke.start
+  for other in mark.filter(each => overlap(stroke, each)).sorted_by(each => order(each.start)) {
+    if order(start) < order(other.start) { found.push(FineSegment { start, end: other.start }) }
+    if order(start) < order(other.end) { start = other.end }
   }
 
-  if start < stroke.end { found.push(Segment { start, end: stroke.end }) }
+  if order(start) < order(stroke.end) { found.push(FineSegment { start, end: stroke.end }) }
   found
+}
+
+// The order along a line of points that are counted in the same parts.
+fn order(point: FinePoint) -> (i128, i128) { (point.x, point.y) }
+
+fn overlap(a: FineSegment, b: FineSegment) -> Bool {
+  require a.start.parts == b.start.parts
+
+  // A stroke's run and rise are whole squares wherever it lies. In parts, a product could overflow.
+  FinePoint { x, y, parts } = a.start
+  (run, rise) = ((a.end.x - x) / parts, (a.end.y - y) / parts)
+  order(a.start) < order(b.end)
+    and order(b.start) < order(a.end)
+    and [b.start, b.end].all(point => run * (point.y - y) == rise * (point.x - x))
 }
 
 // The widest picture then fits in 80 columns.
@@ -50,43 +70,57 @@ type Canvas {
   cells: List<List<u8>> = [],
 }
 
-fn Canvas.new(strokes: [Segment]) -> Canvas {
-  var low = strokes[0].start, high = low
+fn Canvas.new(strokes: [FineSegment]) -> Canvas {
+  var (low, high) = frame_of(strokes[0].start)
   for point in strokes.flat_map(stroke => [stroke.start, stroke.end]) {
-    low = Point { x: min(low.x, point.x), y: min(low.y, point.y) }
-    high = Point { x: max(high.x, point.x), y: max(high.y, point.y) }
+    (below, above) = frame_of(point)
+    low = Point { x: min(low.x, below.x), y: min(low.y, below.y) }
+    high = Point { x: max(high.x, above.x), y: max(high.y, above.y) }
   }
 
   squares = max(high.x - low.x, high.y - low.y)
   rows = if 2 * squares <= max_rows { 2 * squares } else { min(squares, max_rows) }
   var canvas = Canvas { low, high, rows, squares }
-  (last_column, last_row) = canvas.cell_of(high)
+  (last_column, last_row) = canvas.cell_of(FinePoint.at(high))
   canvas.cells = List.filled(last_row + 1, List.filled(last_column + 1, u8(' ')))
   if not canvas.is_reduced() { canvas.dot_grid_points() }
   canvas
 }
 
-fn Canvas.is_reduced(self) -> Bool { @rows < @squares }
+// The grid points that it rounds down to and up to.
+fn frame_of(point: FinePoint) -> (Point, Point) {
+  FinePoint { x, y, parts } = point
+  below = Point { x: Int(x.floor_div(parts)), y: Int(y.floor_div(parts)) }
+  above = Point {
+    x: Int((x + parts - 1).floor_div(parts)),
+    y: Int((y + parts - 1).floor_div(parts)),
+  }
 
-fn Canvas.cell_of(self, point: Point) -> (Int, Int) {
-  column = nearest((point.x - @low.x) * @rows * columns_per_row, @squares)
-  (column, nearest((point.y - @low.y) * @rows, @squares))
+  (below, above)
 }
 
-fn nearest(numerator: Int, denominator: Int) -> Int {
-  (2 * numerator + denominator).floor_div(2 * denominator)
+fn Canvas.is_reduced(self) -> Bool { @rows < @squares }
+
+fn Canvas.cell_of(self, point: FinePoint) -> (Int, Int) {
+  (across, up) = point.offset_from(@low)
+  size = i128(@squares) * point.parts
+  (nearest(across * @rows * columns_per_row, size), nearest(up * @rows, size))
+}
+
+fn nearest(numerator: i128, denominator: i128) -> Int {
+  Int((2 * numerator + denominator).floor_div(2 * denominator))
 }
 
 fn Canvas.dot_grid_points(edit self) {
   for x in @low.x..=@high.x {
     for y in @low.y..=@high.y {
-      (column, row) = @cell_of(Point { x, y })
+      (column, row) = @cell_of(FinePoint { x, y, parts: 1 })
       @cells[row][column] = '.'
     }
   }
 }
 
-fn Canvas.paint(edit self, strokes: [Segment], ink: Ink) {
+fn Canvas.paint(edit self, strokes: [FineSegment], ink: Ink) {
   for stroke in strokes {
     (column, row) = @cell_of(stroke.start)
     (last_column, last_row) = @cell_of(stroke.end)

@@ -1,9 +1,11 @@
 import ./marks { Mark }
-import ./model { Sketch, ink, links_of, strokes_of }
-import ./notation { parse_design }
+import ./model { Place, Sketch, Split, follow, ink, magnified, strokes_of, traced }
+import ./movements { Shift, no_shift }
+import ./notation { format_strokes, parse_design }
 
-fn drawn(design: Str, brand: Str) -> List<Text> {
-  draw(parse_design(design).strokes, parse_design(brand).strokes)
+fn drawn(design: Str, brand: Str, shift: Shift = no_shift) -> List<Text> {
+  movement = Movement { orientation: :upright, shift }
+  draw(parse_design(design).strokes, parse_design(brand).strokes, movement)
 }
 
 test "only the missing part of a stroke is shown as added" {
@@ -30,6 +32,16 @@ test "sloping strokes, below and left of 0,0" {
   ]
 }
 
+test "ends between grid points go to the nearest character, in a frame of whole squares" {
+  expect drawn("0,0 1,0", "0,0 1,0", FinePoint { x: -1, y: -2, parts: 3 }) == [
+    ".   +++++",
+    "   ooooo",
+    ".   .   .",
+    "",
+    "+ add to the brand   o add to the design   (-1,-1 to 1,0)",
+  ]
+}
+
 test "a huge mark is reduced, and a tiny gap in it still shows" {
   expect drawn("-100000000,0 100000000,0", "-100000000,0 0,0; 1,0 100000000,0") == [
     "{"#".repeat(32)}+{"#".repeat(32)}",
@@ -47,11 +59,21 @@ test "a picture fits a terminal at every scale" {
 
 type Sketches = List<Sketch> where it.size > 0
 
-test "what's drawn as missing is what the model finds" (first: Sketches, second: Sketches) {
-  design = Mark(strokes_of(first)).strokes
-  brand = Mark(strokes_of(second)).strokes
-  missing = design.flat_map(stroke => gaps(stroke, brand))
-  expect Set.of(missing.flat_map(links_of)) == ink(design).difference(ink(brand))
-  expect draw(design, brand).any(line => line.contains("o add to the design"))
-    == not ink(design).has_all(ink(brand))
+test "what's drawn as missing is what the model finds" (
+  first: Sketches,
+  second: Sketches,
+  shift: (Place, Place),
+  parts: Split,
+) {
+  (design, brand) = (Mark(strokes_of(first)).strokes, Mark(strokes_of(second)).strokes)
+  movement = Movement { orientation: :upright, shift: FinePoint { x: shift.0, y: shift.1, parts } }
+  fixed = design.map(stroke => shifted(stroke, FinePoint { x: 0, y: 0, parts }))
+  moved = brand.map(stroke => movement.apply(stroke))
+  missing = fixed.flat_map(stroke => gaps(stroke, moved))
+
+  design_ink = magnified(ink(design), parts)
+  brand_ink = follow(movement.describe(), ink(brand), parts)
+  expect traced(format_strokes(missing), parts) == design_ink.difference(brand_ink)
+  expect draw(design, brand, movement).any(line => line.contains("o add to the design"))
+    == not design_ink.has_all(brand_ink)
 }

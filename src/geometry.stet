@@ -2,7 +2,9 @@
 part proofs/geometry
 
 // The widest round range in which a cross product of two differences fits in an Int.
-pub type Coordinate = Int where -1_000_000_000 <= it <= 1_000_000_000
+pub const coordinate_limit = 1_000_000_000
+
+pub type Coordinate = Int where -coordinate_limit <= it <= coordinate_limit
 
 // Points are ordered by x and then by y, which is also their order along any straight line.
 pub data Point { x: Coordinate, y: Coordinate }
@@ -13,6 +15,10 @@ pub Point is Ordered
 pub data Segment { start: Point, end: Point } where start <= end
 
 pub Segment is Ordered
+
+pub Segment is Shown {
+  fn text(self) -> Text { "{@start.x},{@start.y} {@end.x},{@end.y}" }
+}
 
 pub fn Segment.between(a: Point, b: Point) -> Segment {
   claim result.start == min(a, b), result.end == max(a, b)

@@ -110,6 +110,8 @@ pub Fit is Ordered
 // Lines that have the slopes below cross at halves, thirds, quarters or fifths of a square.
 const most_parts = 5
 
+pub type Split = Int where 1 <= it <= most_parts
+
 // The best fit, of those in each orientation on finer and finer grids.
 pub fn closest(design: Set<Link>, brand: Set<Link>) -> Fit {
   var fits = List<Fit>()

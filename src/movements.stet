@@ -1,7 +1,8 @@
 // The ways to move a mark: mirror it or not, turn it about 0,0, and then shift it.
+import ./fractions { FinePoint, FineSegment, is_within }
 import ./geometry { Point, Segment }
 import ./marks { GridPoint, Stroke, grid_limit }
-import ./plane { Position, position_of }
+import ./plane { Position }
 
 // Mirroring swaps left and right, and comes first. Turns are anticlockwise.
 pub table Orientation     | is_mirrored: Bool | degrees: Int {
@@ -42,19 +43,29 @@ pub fn is_shift(point: Point) -> Bool {
   -shift_limit <= point.x <= shift_limit and -shift_limit <= point.y <= shift_limit
 }
 
-pub type Shift = Point where is_shift(it)
+pub type WholeShift = Point where is_shift(it)
 
-pub const no_shift: Shift = Point { x: 0, y: 0 }
+pub type Shift = FinePoint
+  where is_within(shift_limit, it.x, it.parts) and is_within(shift_limit, it.y, it.parts)
 
-pub fn shift_between(from: GridPoint, to: GridPoint) -> Shift {
+pub const no_shift: Shift = FinePoint { x: 0, y: 0, parts: 1 }
+
+pub fn shift_between(from: GridPoint, to: GridPoint) -> WholeShift {
   Point { x: to.x - from.x, y: to.y - from.y }
 }
 
-pub fn shifted(stroke: Stroke, shift: Shift) -> Segment {
-  Segment {
-    start: Point { x: stroke.start.x + shift.x, y: stroke.start.y + shift.y },
-    end: Point { x: stroke.end.x + shift.x, y: stroke.end.y + shift.y },
-  }
+pub fn opposite(shift: Shift) -> Shift { FinePoint { ..shift, x: -shift.x, y: -shift.y } }
+
+fn shifted_point(point: GridPoint, shift: Shift) -> FinePoint {
+  claim never panics
+
+  FinePoint { x, y, parts } = shift
+  FinePoint { x: i128(point.x) * parts + x, y: i128(point.y) * parts + y, parts }
+}
+
+// Both ends are counted in the shift's parts.
+pub fn shifted(stroke: Stroke, shift: Shift) -> FineSegment {
+  FineSegment { start: shifted_point(stroke.start, shift), end: shifted_point(stroke.end, shift) }
 }
 
 // Any way to lay a mark on a hide. The claims range over these, and not just over Movements.
@@ -63,11 +74,11 @@ pub spec data Placement { orientation: Orientation, shift: Position }
 pub data Movement { orientation: Orientation, shift: Shift }
 
 pub spec fn Movement.placement(self) -> Placement {
-  Placement { orientation: @orientation, shift: position_of(@shift) }
+  Placement { orientation: @orientation, shift: @shift.position() }
 }
 
 // Where a point ends up after the steps that `describe` prints.
-spec fn Movement.by_hand(self, point: Point) -> (Int, Int) {
+spec fn Movement.by_hand(self, point: Point) -> Position {
   (x, y) = (if @orientation.is_mirrored { -point.x } else { point.x }, point.y)
   (cosine, sine) = match @orientation.degrees {
     0 => (1, 0)
@@ -77,10 +88,14 @@ spec fn Movement.by_hand(self, point: Point) -> (Int, Int) {
     else => (0, 0)
   }
 
-  (x * cosine - y * sine + @shift.x, x * sine + y * cosine + @shift.y)
+  Position {
+    x: (x * cosine - y * sine) * @shift.parts + @shift.x,
+    y: (x * sine + y * cosine) * @shift.parts + @shift.y,
+    parts: @shift.parts,
+  }
 }
 
-pub fn Movement.apply(self, stroke: Stroke) -> Segment {
+pub fn Movement.apply(self, stroke: Stroke) -> FineSegment {
   shifted(@orientation.turn(stroke), @shift)
 }
 
@@ -88,8 +103,9 @@ pub proof fn movement_is_as_described(movement: Movement, stroke: Stroke) {
   spec moved = movement.apply(stroke)
   spec first = movement.by_hand(stroke.start)
   spec second = movement.by_hand(stroke.end)
-  claim (Int(moved.start.x), Int(moved.start.y)) == min(first, second)
-  claim (Int(moved.end.x), Int(moved.end.y)) == max(first, second)
+  spec ends = (moved.start.position(), moved.end.position())
+  claim ends == (first, second) or ends == (second, first)
+  claim (moved.start.x, moved.start.y) <= (moved.end.x, moved.end.y)
 }
 
 // Says how to make the movement by hand, one step after another.
@@ -100,6 +116,6 @@ pub fn Movement.describe(self) -> Text {
     steps.push("turn {@orientation.degrees} degrees anticlockwise about 0,0")
   }
 
-  if @shift != no_shift { steps.push("shift by {@shift.x},{@shift.y}") }
+  if @shift.x != 0 or @shift.y != 0 { steps.push("shift by {@shift}") }
   if steps.is_empty() { "none" } else { steps.join(", then ") }
 }

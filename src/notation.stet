@@ -111,6 +111,4 @@ fn parse_point(word: Str) -> GridPoint {
   Point { x, y }
 }
 
-pub fn format_strokes(strokes: [Segment]) -> Text {
-  strokes.map(each => "{each.start.x},{each.start.y} {each.end.x},{each.end.y}").join("; ")
-}
+pub fn format_strokes<T: Shown>(strokes: [T]) -> Text { strokes.map(each => "{each}").join("; ") }

@@ -29,8 +29,7 @@ pub fn describe(design: Mark, finding: Finding) -> Text {
   }
 
   text += "\n"
-  moved = brand.mark.strokes.map(stroke => clash.movement.apply(stroke))
-  for line in drawing.draw(design.strokes, moved) {
+  for line in drawing.draw(design.strokes, brand.mark.strokes, clash.movement) {
     text += if line.is_empty() { "\n" } else { "    {line}\n" }
   }
 

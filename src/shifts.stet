@@ -7,12 +7,22 @@
 // all that we have to try.
 part proofs/shifts
 
+import ./fractions { FinePoint }
 import ./geometry { Segment }
 import ./marks { Stroke }
 import ./movements { Shift, is_shift, no_shift, shift_between }
 import ./plane { Position, lands_on, position_of }
 
 type Slide = Segment where is_shift(it.start) and is_shift(it.end)
+
+pub fn covers(fixed: Stroke, moving: Stroke, shift: Shift) -> Bool {
+  claim never panics
+  claim result == lands_on(moving, shift.position(), fixed)
+
+  (starts, ends) = (shift_between(moving.start, fixed.start), shift_between(moving.end, fixed.end))
+  proof plane.landing_shifts(moving, shift.position(), fixed, starts, ends)
+  moving.is_parallel_to(fixed) and shift.is_between(starts, ends)
+}
 
 // Whichever of the two strokes covers the other at `shift` still does at `better`.
 pub spec fn keeps_cover(moving: Stroke, fixed: Stroke, shift: Position, better: Position) -> Bool {
@@ -35,20 +45,20 @@ pub spec fn keeps_every_cover(
 pub fn worth_trying(moving: [Stroke], fixed: [Stroke]) -> Set<Shift> {
   // No shift is better than all of those that are tried.
   claim every shift: Position {
-    any tried in result { keeps_every_cover(moving, fixed, shift, position_of(tried)) }
+    any tried in result { keeps_every_cover(moving, fixed, shift, tried.position()) }
   }
 
   slides = slides_between(moving, fixed)
   found = landmarks(slides)
   prove every shift: Position {
-    any tried in found { keeps_every_cover(moving, fixed, shift, position_of(tried)) }
+    any tried in found { keeps_every_cover(moving, fixed, shift, tried.position()) }
   } by {
     staying_keeps_covers(
       moving,
       fixed,
       slides,
       shift,
-      position_of(landmark_for(found, slides, shift)),
+      landmark_for(found, slides, shift).position(),
     )
   }
 
@@ -81,12 +91,12 @@ fn landmarks(slides: [Slide]) -> Set<Shift> {
   for at, first in slides {
     invariant has_landmarks(found, slides, at)
 
-    found.add(first.start)
+    found.add(FinePoint.at(first.start))
     for before, second in slides[..at] {
-      invariant has_landmarks(found, slides, at) and found.has(first.start)
+      invariant has_landmarks(found, slides, at) and found.has(FinePoint.at(first.start))
       invariant has_crossings(found, slides, at, before)
 
-      if first.crossing(second) is some(shift) { found.add(shift) }
+      if first.crossing(second) is some(shift) { found.add(FinePoint.at(shift)) }
     }
   }
 

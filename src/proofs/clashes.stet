@@ -1,11 +1,5 @@
 part of clashes
 
-proof fn covering_is_landing(moving: Stroke, shift: Shift, fixed: Stroke) {
-  spec moved = movements.shifted(moving, shift)
-  claim fixed.covers(moved) == lands_on(moving, position_of(shift), fixed)
-  claim moved.covers(fixed) == lands_on(fixed, position_of(shift).opposite(), moving)
-}
-
 proof fn keeping_covers_is_no_worse(
   found: Clash?,
   design: Mark,
@@ -46,7 +40,7 @@ proof fn tried_shifts_are_enough(
   require turned == brand.strokes.map(stroke => orientation.turn(stroke))
   require every shift: Position {
     any better in tried {
-      shifts.keeps_every_cover(turned, design.strokes, shift, position_of(better))
+      shifts.keeps_every_cover(turned, design.strokes, shift, better.position())
     }
   }
 
@@ -60,7 +54,7 @@ proof fn tried_shifts_are_enough(
     }
   } by {
     if tried.keys().first_where(
-      each => shifts.keeps_every_cover(turned, design.strokes, placement.shift, position_of(each))
+      each => shifts.keeps_every_cover(turned, design.strokes, placement.shift, each.position())
     ) is some(better) {
       keeping_covers_is_no_worse(
         found,
@@ -68,7 +62,7 @@ proof fn tried_shifts_are_enough(
         brand,
         turned,
         placement,
-        position_of(better),
+        better.position(),
         near_limit,
       )
     }

@@ -13,7 +13,7 @@ spec fn cross_at(first: Slide, second: Slide, shift: Position) -> Bool {
 }
 
 spec fn has_position(found: Set<Shift>, shift: Position) -> Bool {
-  any each in found { shift.is_same_as(position_of(each)) }
+  any each in found { shift.is_same_as(each.position()) }
 }
 
 // `found` has the crossings of one slide with the first `count`.
@@ -32,7 +32,7 @@ spec fn has_landmarks(found: Set<Shift>, slides: [Slide], count: Int) -> Bool {
   require count <= slides.size
 
   found.has(no_shift) and every at in 0..count {
-    found.has(slides[at].start) and has_crossings(found, slides, at, at)
+    found.has(FinePoint.at(slides[at].start)) and has_crossings(found, slides, at, at)
   }
 }
 
@@ -59,14 +59,14 @@ spec fn landmark_for(found: Set<Shift>, slides: [Slide], shift: Position) -> Shi
   require has_landmarks(found, slides, slides.size)
   claim found.has(result)
   claim every each in slides {
-    if shift.is_on(each) { position_of(result).is_on(each) }
+    if shift.is_on(each) { result.position().is_on(each) }
   }
 
-  if found.keys().first_where(each => shift.is_same_as(position_of(each))) is some(same) {
+  if found.keys().first_where(each => shift.is_same_as(each.position())) is some(same) {
     prove every each in slides {
-      if shift.is_on(each) { position_of(same).is_on(each) }
+      if shift.is_on(each) { same.position().is_on(each) }
     } by {
-      plane.same_position_is_on(shift, position_of(same), each)
+      plane.same_position_is_on(shift, same.position(), each)
     }
 
     return same
@@ -82,7 +82,7 @@ spec fn landmark_for(found: Set<Shift>, slides: [Slide], shift: Position) -> Shi
     plane.grid_point_is_on(last.start, each)
   }
 
-  last.start
+  FinePoint.at(last.start)
 }
 
 // A slide holds exactly the shifts at which the longer stroke covers the shorter.
