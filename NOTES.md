@@ -1,17 +1,13 @@
 # Notes
 
 ## Open questions
-- **Can a shift be part of a square?** Here it can't, since the moved strokes would no longer run
-  between grid points. So an X that's 3 squares wide, whose arms cross in the middle of a square,
-  isn't inside one that's 4 wide, whose arms cross at a grid point. They are 3 strokes apart.
-- **How many strokes are "a few"?** Two, unless `--near` gives another number.
-- **Should a near miss stop a design?** Here it's a clash like the others, with the same exit code.
+None.
 
 ## Rules that must always hold
 1. A design that contains a registered brand is never passed as clear, however the brand has been
-   shifted, turned or mirrored.
+   shifted, turned or mirrored, and even where it sits between grid points.
 2. Nor is a design that's inside a registered brand, or only a few strokes from one.
-3. Every reported containment holds exactly under the printed movement.
+3. Every reported containment holds exactly under the printed movement, with nothing rounded.
 4. A long stroke and the same stroke entered in several pieces count as the same mark.
 5. The strokes shown with a clash are those that need adding: with them, the two marks are the same.
 6. No registered brand is skipped. If a line can't be read, there is no verdict.
@@ -26,6 +22,9 @@
 - Size matters: a mark that's drawn twice as large is a different mark.
 - Registered brands aren't compared with each other, and the register is never written.
 - Clashes of one kind are listed by how many strokes apart they are, and then in the register's order.
-- Of equally good movements, one without mirroring is printed if there is one, with the least turn.
+- Of equally good movements, one with a whole shift comes first, then one without mirroring, then
+  the least turn.
+- A drawing's frame widens to whole grid points, and the ends of strokes go to the nearest character.
+  One that's halfway between two goes right or up.
 - A drawing of more than 32 squares across or up is reduced to fit, and says so. The listed strokes
   stay exact.

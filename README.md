@@ -1,7 +1,8 @@
 # Cattle Brand Clash Finder
 
 Checks a proposed cattle brand against a register, to see whether either mark could be turned into
-the other by adding strokes. It tries every shift by whole squares, every quarter turn and mirroring.
+the other by adding strokes. It covers every quarter turn, mirroring and shifts of any amount, even
+part of a square.
 
 Build it with `stet build`, which writes `tmp/main`, and run `tmp/main REGISTER DESIGN`. DESIGN is a
 file, or `-` for standard input.
@@ -56,22 +57,26 @@ Marks are one stroke apart for each joined stroke that one has and the other lac
 part. The design stays where you drew it, so the strokes to add are in its coordinates. They're
 listed whole, and the drawing shows just the parts that are missing.
 
+In a movement or a stroke to add, a number that isn't whole is an exact fraction in lowest terms, as
+in `shift by 2/3,5/3`. Only the drawing is rounded.
+
 ## What's proved
 
 For any design and register, once they've been read, and any run that finishes:
 
 - A design that contains a registered brand is never judged clear. It's judged clear exactly when no
-  movement makes any brand clash with it. That covers shifts of up to 200,000,000 squares each way,
-  beyond which two marks can't touch.
+  movement makes any brand clash with it. That covers a shift by any whole number or fraction,
+  however large or fine.
 - Every clash that's found holds exactly under its movement, and its strokes to add are just those
   that each mark lacks. No other movement gives a more serious clash, or the same kind with fewer
   strokes.
 - Joining loses no ink and adds none, and strokes that draw the same thing make the same mark,
   whatever pieces they come in.
 
-Reading the files, the report's words and order, the drawings and passing on the exit code are only
-tested. The tests also follow printed movements step by step, and compare verdicts with a slow model
-that tries shifts one at a time.
+Reading the files, the choice among equally good movements, the report's words, fractions and order,
+the drawings and passing on the exit code are only tested. The tests also follow printed movements
+step by step, and compare verdicts with a slow model that tries shifts one at a time, down to fifths
+of a square.
 
 A register of 100,000 brands of six strokes takes about 3 seconds. The length of the strokes hardly
 matters, but their number does: one pair of marks can take a second with 100 strokes each, and half

@@ -45,6 +45,11 @@ pub fn Clash.difference(self) -> Difference {
   Difference { design_lacks: @add_to_design.size, brand_lacks: @add_to_brand.size }
 }
 
+// The lowest is reported. Of equally serious clashes, one with a whole shift comes first.
+fn Clash.preference(self) -> ((Int, Int), Bool) {
+  (@difference().rank(), not @movement.shift.is_whole())
+}
+
 // The design has this stroke of the brand, once that's moved.
 pub spec fn design_has(design: Mark, stroke: Stroke, placement: Placement) -> Bool {
   any own in design.strokes {
@@ -128,6 +133,7 @@ pub fn find(design: Mark, brand: Mark, near_limit: Size) -> Clash? {
     }
   }
 
+  // A tie goes to the earlier orientation: not mirrored if possible, and with the least turn.
   var best: Clash? = none
   for at, orientation in Orientation.all {
     // The orientations that are done are accounted for at every shift.
@@ -160,7 +166,7 @@ pub fn find(design: Mark, brand: Mark, near_limit: Size) -> Clash? {
 
       movement = Movement { orientation, shift }
       clash = overlay(design, brand, turned, movement, near_limit) else continue
-      if best is some(known) and known.difference().rank() <= clash.difference().rank() { continue }
+      if best is some(known) and known.preference() <= clash.preference() { continue }
       best = clash
     }
 

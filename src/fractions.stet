@@ -1,5 +1,7 @@
 // Points and segments that may lie between grid points, in exact fractions of a square.
-import ./geometry { Point, coordinate_limit }
+part proofs/fractions
+
+import ./geometry { Point, Segment, coordinate_limit }
 import ./plane { Position }
 
 pub type Parts = Int where it > 0
@@ -16,6 +18,8 @@ pub fn FinePoint.at(point: Point) -> FinePoint { FinePoint { x: point.x, y: poin
 
 pub spec fn FinePoint.position(self) -> Position { Position { x: @x, y: @y, parts: @parts } }
 
+pub fn FinePoint.is_whole(self) -> Bool { @x % @parts == 0 and @y % @parts == 0 }
+
 // Whether it's on the way from one grid point to another that's no earlier.
 pub fn FinePoint.is_between(self, first: Point, last: Point) -> Bool {
   claim never panics
@@ -30,6 +34,50 @@ pub fn FinePoint.is_between(self, first: Point, last: Point) -> Bool {
 // The answer is counted in parts.
 pub fn FinePoint.offset_from(self, point: Point) -> (i128, i128) {
   (@x - i128(point.x) * @parts, @y - i128(point.y) * @parts)
+}
+
+fn FinePoint.in_lowest_terms(self) -> FinePoint {
+  claim never panics
+  claim @position().is_same_as(result.position())
+
+  factor_of_y = common_factor(@y, @parts)
+  factor = common_factor(@x, factor_of_y)
+  proof factor_of_remainder(@y, factor_of_y, factor)
+  FinePoint { x: @x / factor, y: @y / factor, parts: @parts / factor }
+}
+
+// Where two segments cross, in lowest terms. It's none if they're parallel or miss each other.
+pub fn crossing(a: Segment, b: Segment) -> FinePoint? {
+  claim never panics
+  claim every position: Position {
+    (result is some(point) and position.is_same_as(point.position()))
+      == (position.is_on(a) and position.is_on(b) and not a.is_parallel_to(b))
+  }
+
+  proof shared_position_orders_ends(a, b)
+  if a.is_parallel_to(b) or a.end < b.start or b.end < a.start { return none }
+
+  // By Cramer's rule, the lines meet at part / whole of the way along a.
+  area = a.run() * b.rise() - a.rise() * b.run()
+  reach = (b.start.x - a.start.x) * b.rise() - (b.start.y - a.start.y) * b.run()
+  (part, whole) = if area < 0 { (-reach, -area) } else { (reach, area) }
+  proof along_is_on(a, part, whole)
+  proof cramers_rule(a, b, part, whole)
+  if not (0 <= part <= whole) { return none }
+
+  point = FinePoint {
+    x: i128(a.start.x) * whole + i128(a.run()) * part,
+    y: i128(a.start.y) * whole + i128(a.rise()) * part,
+    parts: whole,
+  }
+
+  prove point.position() == along(a, part, whole)
+  proof plane.on_segment_between(b.start, b.end, point.position())
+  if not point.is_between(b.start, b.end) { return none }
+
+  reduced = point.in_lowest_terms()
+  proof sameness_carries_over(point.position(), reduced.position())
+  reduced
 }
 
 pub FinePoint is Shown {
@@ -50,4 +98,10 @@ fn format_fraction(numerator: i128, parts: Parts) -> Text {
 }
 
 // An i128 has no gcd, but one step of Euclid's algorithm brings it within an Int.
-fn common_factor(numerator: i128, parts: Parts) -> Parts { parts.gcd(Int(numerator % parts)) }
+fn common_factor(numerator: i128, parts: Parts) -> Parts {
+  claim numerator % result == 0 and parts % result == 0
+
+  factor = parts.gcd(Int(numerator % parts))
+  proof factor_of_remainder(numerator, parts, factor)
+  factor
+}

@@ -62,32 +62,3 @@ pub fn Segment.joins(self, other: Segment) -> Bool {
 pub fn Segment.is_parallel_to(self, other: Segment) -> Bool {
   @run() * other.rise() == @rise() * other.run()
 }
-
-// The grid point at which two segments cross. It's none if they're parallel, miss each other or
-// cross between grid points.
-pub fn Segment.crossing(self, other: Segment) -> Point? {
-  claim every point: Point {
-    (result == point) == (@has(point) and other.has(point) and not @is_parallel_to(other))
-  }
-
-  if @is_parallel_to(other) or @end < other.start or other.end < @start { return none }
-
-  // The lines meet at part / whole of the way along this segment.
-  whole = @run() * other.rise() - @rise() * other.run()
-  part = (other.start.x - @start.x) * other.rise() - (other.start.y - @start.y) * other.run()
-
-  // This is Cramer's rule. At a grid point, the divisions are exact.
-  prove every common: Point {
-    if @has(common) and other.has(common) {
-      common.x == @start.x + @run() * part / whole and common.y == @start.y + @rise() * part / whole
-    }
-  }
-
-  point = Point {
-    x: try Coordinate.of(@start.x + i128(@run()) * part / whole),
-    y: try Coordinate.of(@start.y + i128(@rise()) * part / whole),
-  }
-
-  // A point that had to be rounded can't be on both lines.
-  if @has(point) and other.has(point) { point } else { none }
-}

@@ -38,6 +38,17 @@ pub spec fn Position.is_on(self, segment: Segment) -> Bool {
   @is_in_line_with(segment) and not @is_before(segment.start) and not @is_after(segment.end)
 }
 
+// A segment has the positions of its line that are between its ends, both across and up.
+pub proof fn on_means_between_the_ends(position: Position, segment: Segment) {
+  spec parts = position.parts
+  spec low = min(segment.start.y, segment.end.y)
+  spec high = max(segment.start.y, segment.end.y)
+  claim position.is_on(segment)
+    == (position.is_in_line_with(segment)
+      and segment.start.x * parts <= position.x <= segment.end.x * parts
+      and low * parts <= position.y <= high * parts)
+}
+
 // Once it's shifted, all of `moving` lies on `fixed`.
 pub spec fn lands_on(moving: Segment, shift: Position, fixed: Segment) -> Bool {
   opaque

@@ -4,10 +4,10 @@
 // we call a slide. A shift is at least as good as another if it's on all of that one's slides. If a
 // shift is on slides that aren't parallel, it's where they cross. Otherwise it can run back along
 // them, without leaving any, until it reaches the start of one. So the starts and the crossings are
-// all that we have to try.
+// all that we have to try. A start is a whole shift, but a crossing may be any fraction.
 part proofs/shifts
 
-import ./fractions { FinePoint }
+import ./fractions { FinePoint, crossing }
 import ./geometry { Segment }
 import ./marks { Stroke }
 import ./movements { Shift, is_shift, no_shift, shift_between }
@@ -96,7 +96,7 @@ fn landmarks(slides: [Slide]) -> Set<Shift> {
       invariant has_landmarks(found, slides, at) and found.has(FinePoint.at(first.start))
       invariant has_crossings(found, slides, at, before)
 
-      if first.crossing(second) is some(shift) { found.add(FinePoint.at(shift)) }
+      if crossing(first, second) is some(shift) { found.add(shift) }
     }
   }
 
