@@ -54,7 +54,6 @@ pub fn crossing(a: Segment, b: Segment) -> FinePoint? {
       == (position.is_on(a) and position.is_on(b) and not a.is_parallel_to(b))
   }
 
-  proof shared_position_orders_ends(a, b)
   if a.is_parallel_to(b) or a.end < b.start or b.end < a.start { return none }
 
   // By Cramer's rule, the lines meet at part / whole of the way along a.
@@ -71,7 +70,6 @@ pub fn crossing(a: Segment, b: Segment) -> FinePoint? {
     parts: whole,
   }
 
-  prove point.position() == along(a, part, whole)
   proof plane.on_segment_between(b.start, b.end, point.position())
   if not point.is_between(b.start, b.end) { return none }
 
@@ -101,7 +99,5 @@ fn format_fraction(numerator: i128, parts: Parts) -> Text {
 fn common_factor(numerator: i128, parts: Parts) -> Parts {
   claim numerator % result == 0 and parts % result == 0
 
-  factor = parts.gcd(Int(numerator % parts))
-  proof factor_of_remainder(numerator, parts, factor)
-  factor
+  parts.gcd(Int(numerator % parts))
 }

@@ -15,6 +15,7 @@ import ./plane { Position, lands_on, position_of }
 
 type Slide = Segment where is_shift(it.start) and is_shift(it.end)
 
+// Whether `fixed` covers `moving`, once that's shifted.
 pub fn covers(fixed: Stroke, moving: Stroke, shift: Shift) -> Bool {
   claim never panics
   claim result == lands_on(moving, shift.position(), fixed)

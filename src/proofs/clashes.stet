@@ -17,14 +17,10 @@ proof fn keeping_covers_is_no_worse(
   better = Placement { ..placement, shift }
   prove every stroke in brand.strokes {
     if design_has(design, stroke, placement) { design_has(design, stroke, better) }
-  } by {
-    prove turned.has(placement.orientation.turn(stroke))
   }
 
   prove every stroke in design.strokes {
     if brand_has(brand, stroke, placement) { brand_has(brand, stroke, better) }
-  } by {
-    prove every own in brand.strokes { turned.has(placement.orientation.turn(own)) }
   }
 }
 

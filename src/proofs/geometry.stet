@@ -9,11 +9,6 @@ pub spec fn Point.toward(self, other: Point) -> Vector {
 pub spec fn Segment.vector(self) -> Vector { @start.toward(@end) }
 pub spec fn are_parallel(a: Vector, b: Vector) -> Bool { a.x * b.y == a.y * b.x }
 
-pub proof fn parallel_to_both(common: Vector, a: Vector, b: Vector) {
-  require common.x != 0 or common.y != 0, are_parallel(common, a)
-  claim if are_parallel(common, b) { are_parallel(a, b) }
-}
-
 pub proof fn sharing_a_line(a: Segment, b: Segment) {
   claim a.shares_line_with(b) == (a.is_parallel_to(b) and a.is_in_line_with(b.start))
 }

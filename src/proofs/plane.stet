@@ -37,8 +37,6 @@ pub spec fn Position.is_between(self, first: Point, last: Point) -> Bool {
 
 pub proof fn on_segment_between(a: Point, b: Point, position: Position) {
   claim position.is_between(a, b) == (a <= b and position.is_on(Segment.between(a, b)))
-
-  order_carries_over(a, position, b)
 }
 
 pub proof fn opposite_is_between(position: Position, a: Point, b: Point) {
@@ -49,9 +47,6 @@ pub proof fn opposite_is_between(position: Position, a: Point, b: Point) {
 proof fn ends_stay_in_order(moving: Segment, shift: Position, point: Point) {
   claim if shift.plus(moving.end).is_before(point) { shift.plus(moving.start).is_before(point) }
   claim if shift.plus(moving.start).is_after(point) { shift.plus(moving.end).is_after(point) }
-
-  scaling_keeps_order(moving.start.x, moving.end.x, shift.parts)
-  scaling_keeps_order(moving.start.y, moving.end.y, shift.parts)
 }
 
 proof fn ends_are_in_line(moving: Segment, shift: Position, fixed: Segment) {
@@ -74,12 +69,8 @@ pub proof fn landing_shifts(
   claim lands_on(moving, shift, fixed)
     == (moving.is_parallel_to(fixed) and shift.is_between(starts, ends))
 
-  (first, last) = (shift.plus(moving.start), shift.plus(moving.end))
   (along, gone) = (starts.toward(ends), offset(starts, shift))
   is_in_range = not shift.is_before(starts) and not shift.is_after(ends)
-  prove first.is_before(fixed.start) == shift.is_before(starts)
-  prove last.is_after(fixed.end) == shift.is_after(ends)
-  prove first.is_in_line_with(fixed) == are_parallel(fixed.vector(), gone)
   prove lands_on(moving, shift, fixed)
       == (is_in_range and moving.is_parallel_to(fixed) and are_parallel(fixed.vector(), gone)) by {
     ends_stay_in_order(moving, shift, fixed.start)
@@ -89,10 +80,4 @@ pub proof fn landing_shifts(
 
   if not (is_in_range and moving.is_parallel_to(fixed)) { return }
   prove are_parallel(fixed.vector(), along)
-  geometry.parallel_to_both(fixed.vector(), along, gone)
-  if starts == ends {
-    prove gone.x == 0 and gone.y == 0
-  } else {
-    geometry.parallel_to_both(along, fixed.vector(), gone)
-  }
 }

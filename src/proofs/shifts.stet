@@ -47,11 +47,6 @@ proof fn crossing_is_found(
   claim if cross_at(a, b, shift) { has_position(found, shift) }
 
   if not cross_at(a, b, shift) { return }
-  first = slides.find(a) else return
-  second = slides.find(b) else return
-  (at, before) = (max(first, second), min(first, second))
-  prove before < at and cross_at(slides[at], slides[before], shift)
-  prove has_crossings(found, slides, at, at)
 }
 
 // A landmark that's on every slide that the shift is on.
@@ -93,12 +88,18 @@ proof fn slide_is_exact(moving: Stroke, fixed: Stroke, shift: Position) {
   claim lands_on(moving, shift, fixed) == (is_on_slide and starts <= ends)
   claim lands_on(fixed, shift.opposite(), moving) == (is_on_slide and ends <= starts)
 
-  back_starts = shift_between(fixed.start, moving.start)
-  back_ends = shift_between(fixed.end, moving.end)
+  // The moving stroke lands on the fixed one.
   plane.landing_shifts(moving, shift, fixed, starts, ends)
-  plane.landing_shifts(fixed, shift.opposite(), moving, back_starts, back_ends)
+
+  // The reverse is the same, with the strokes swapped and every shift turned round.
+  plane.landing_shifts(
+    fixed,
+    shift.opposite(),
+    moving,
+    shift_between(fixed.start, moving.start),
+    shift_between(fixed.end, moving.end),
+  )
   plane.opposite_is_between(shift, ends, starts)
-  plane.on_segment_between(starts, ends, shift)
   plane.on_segment_between(ends, starts, shift)
 }
 
