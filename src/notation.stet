@@ -60,11 +60,11 @@ pub fn parse_register(text: Str) -> List<Brand> {
 // Some editors begin a file with a byte-order mark.
 fn lines_of(text: Str) -> List<Str> { text.trim_prefix("\u{feff}").lines() }
 
-// A comment needs a space after its #, so that a brand named "#12" isn't skipped. It can't hold a
-// control character, which an editor may show as the end of the line with a brand after it.
+// A comment needs a space after its #, so that a brand named "#12" isn't skipped. Neither can hold
+// a control character, which an editor may show as the end of the line with a brand after it.
 fn is_blank_or_comment(line: Str) -> Bool {
-  first_word = line.words().first() else return true
-  first_word == "#" and not has_control_character(line)
+  first_word = line.words().first()
+  (first_word is none or first_word == "#") and not has_control_character(line)
 }
 
 fn has_control_character(text: Str) -> Bool {
@@ -72,8 +72,9 @@ fn has_control_character(text: Str) -> Bool {
 }
 
 fn parse_brand(line: Str, line_number: Int) -> Brand {
-  (label, some(paths)) = line.cut(':') else fail Problem.no_name
+  (label, rest) = line.cut(':')
   if has_control_character(label) { fail Problem.control_character }
+  paths = rest else fail Problem.no_name
   name = unicode.trim(label)
   if name.is_empty() { fail Problem.no_name }
 

@@ -49,6 +49,12 @@ test "a brand is never taken for a comment or for part of a name" {
     == "line 1: expected a point such as 3,-1, but found 'Post:'"
 }
 
+test "a line of nothing but control characters isn't blank" {
+  line = each("\u{c}", " \r ", "\r\r")
+  expect register_as_read("Bar: 0,0 4,0\n{line}\n") == "line 2: there's a control character"
+  expect design_as_read("0,0 4,0\n{line}\n") == "line 2: there's a control character"
+}
+
 test "one bad line refuses the whole register" {
   expect register_as_read("Bar: 0,0 4,0\nBlank:") == "line 2: there are no strokes"
   expect register_as_read(each("0,0 4,0", " : 0,0 4,0"))
