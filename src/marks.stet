@@ -42,9 +42,13 @@ pub spec fn Mark.has(self, stroke: Stroke) -> Bool {
   any own in @strokes { own.covers(stroke) }
 }
 
+// Whatever the pieces draw together is within one joined stroke, and nothing else is.
+pub spec fn Mark.is_drawn_by(self, pieces: [Stroke]) -> Bool {
+  every stroke: Stroke { @has(stroke) == draws(pieces, stroke) }
+}
+
 pub fn Mark.new(pieces: [Stroke]) -> Mark {
-  // Whatever the pieces draw together is within one joined stroke, and nothing else is.
-  claim every stroke: Stroke { result.has(stroke) == draws(pieces, stroke) }
+  claim result.is_drawn_by(pieces)
 
   var strokes = List<Stroke>()
   for at, piece in pieces {

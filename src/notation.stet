@@ -3,9 +3,34 @@
 // one line for each brand, as in "Lazy T: 0,0 0,4; 0,2 4,2".
 import unicode
 import ./geometry { Point, Segment }
+import ./grammar
 import ./marks { GridPoint, Mark, Stroke, grid_limit }
 
 pub data Brand { name: Text, line_number: Int, mark: Mark }
+
+// It has the name that's before the line's first colon, and the mark that's after it.
+pub spec fn Brand.is_written_as(self, line: Str) -> Bool {
+  (label, some(paths)) = line.cut(':') else return false
+  @name == unicode.trim(label) and @mark.is_drawn_by(grammar.strokes_in(paths))
+}
+
+// No brand is skipped, and none is made up.
+pub spec fn are_read_from(brands: [Brand], lines: [Str]) -> Bool {
+  (every index, line in lines {
+    grammar.is_ignored(line) or any brand in brands { brand.line_number == index + 1 }
+  })
+    and every brand in brands {
+      lines.get(brand.line_number - 1) is some(line)
+        and not grammar.is_ignored(line)
+        and brand.is_written_as(line)
+    }
+}
+
+pub spec fn are_in_line_order(brands: [Brand]) -> Bool {
+  every later in 0..brands.size {
+    every earlier in 0..later { brands[earlier].line_number < brands[later].line_number }
+  }
+}
 
 pub type Problem =
   | control_character
@@ -34,8 +59,16 @@ pub fn Invalid.message(self) -> Text {
 }
 
 pub fn parse_design(text: Str) -> Mark {
+  spec lines = grammar.lines_in(text)
+
+  // A design is refused only if it's wrongly written, and it has every stroke of every line.
+  claim succeeds == grammar.is_design(lines)
+  claim if succeeds { result.is_drawn_by(grammar.design_strokes(lines)) }
+
   var strokes = List<Stroke>()
   for index, line in lines_of(text) {
+    invariant strokes == grammar.design_strokes(lines[..index])
+
     if is_blank_or_comment(line) { continue }
     more = parse_paths(line) catch problem { fail Invalid { line_number: index + 1, problem } }
     strokes.append(more)
@@ -46,6 +79,12 @@ pub fn parse_design(text: Str) -> Mark {
 }
 
 pub fn parse_register(text: Str) -> List<Brand> {
+  spec lines = grammar.lines_in(text)
+
+  // One line that can't be read refuses the register, and otherwise it has every line's brand.
+  claim succeeds == grammar.is_register(lines)
+  claim if succeeds { are_read_from(result, lines) and are_in_line_order(result) }
+
   var brands = List<Brand>()
   for index, line in lines_of(text) {
     if is_blank_or_comment(line) { continue }
@@ -63,15 +102,24 @@ fn lines_of(text: Str) -> List<Str> { text.trim_prefix("\u{feff}").lines() }
 // A comment needs a space after its #, so that a brand named "#12" isn't skipped. Neither can hold
 // a control character, which an editor may show as the end of the line with a brand after it.
 fn is_blank_or_comment(line: Str) -> Bool {
+  claim result == grammar.is_ignored(line)
+
   first_word = line.words().first()
   (first_word is none or first_word == "#") and not has_control_character(line)
 }
 
 fn has_control_character(text: Str) -> Bool {
+  claim result == not grammar.is_printable(text)
+
   text.char_list().any(char => char != '\t' and char.is_unsafe_to_print())
 }
 
 fn parse_brand(line: Str, line_number: Int) -> Brand {
+  claim succeeds == grammar.is_brand(line)
+  claim if succeeds {
+    result.line_number == line_number and result.is_written_as(line)
+  }
+
   (label, rest) = line.cut(':')
   if has_control_character(label) { fail Problem.control_character }
   paths = rest else fail Problem.no_name
@@ -84,11 +132,17 @@ fn parse_brand(line: Str, line_number: Int) -> Brand {
 }
 
 fn parse_paths(text: Str) -> List<Stroke> {
+  claim succeeds == grammar.are_paths(text)
+  claim if succeeds { result == grammar.strokes_in(text) }
+
   if has_control_character(text) { fail Problem.control_character }
   text.split(';').list().flat_map(path => parse_path(path))
 }
 
 fn parse_path(path: Str) -> List<Stroke> {
+  claim succeeds == grammar.is_path(path)
+  claim if succeeds { result == grammar.strokes_along(path.word_list()) }
+
   words = path.words().list()
   points = words.map(word => parse_point(word))
   if words is [only] { fail Problem.lone_point(only) }
@@ -103,6 +157,9 @@ fn parse_path(path: Str) -> List<Stroke> {
 }
 
 fn parse_point(word: Str) -> GridPoint {
+  claim succeeds == (grammar.point_in(word) is not none)
+  claim if succeeds { grammar.point_in(word) == result }
+
   (left, some(right)) = word.cut(',') else fail Problem.not_a_point(word)
   (some(x), some(y)) = (left.to_int(), right.to_int()) else fail Problem.not_a_point(word)
   if not (-grid_limit <= x <= grid_limit and -grid_limit <= y <= grid_limit) {

@@ -68,6 +68,13 @@ test "printed strokes read back as the same mark" (first: Sketch, rest: List<Ske
     == [Brand { name: "A", line_number: 1, mark: Mark(strokes) }]
 }
 
+test "a brand has every stroke of every path, however its line is spaced or ended" {
+  (gap, ending) = (each(" ", "\t", "  "), each("", ";", "\n", " \r\n"))
+  line = "A:0,0 0,4 3,4 3,2; ;0,2 2,2 ; +5,-0 06,1{ending}".replace(" ", gap)
+  expect parse_register(line).map(brand => format_strokes(brand.mark.strokes))
+    == ["0,0 0,4; 0,2 2,2; 0,4 3,4; 3,2 3,4; 5,0 6,1"]
+}
+
 test "changing any one byte loses no brand without an error" {
   intact = "A: 0,0 4,0; -1,2 3,4 5,6\nB: 0,0 0,1\n"
   for at in 0..intact.size {
