@@ -33,6 +33,14 @@ pub fn Difference.is_clash(self, near_limit: Size) -> Bool {
 // A more serious clash has a lower rank.
 pub fn Difference.rank(self) -> (Int, Int) { (Int(@kind()), @strokes_apart()) }
 
+// Ranks go by the order in README.md: identical marks, a design that contains the brand, one that's
+// inside it, and then the rest. Within each of those, fewer strokes come first.
+pub proof fn ranks_follow_seriousness(a: Difference, b: Difference) {
+  claim (a.rank() < b.rank())
+    == ((a.design_lacks > 0, a.brand_lacks > 0, a.design_lacks + a.brand_lacks)
+      < (b.design_lacks > 0, b.brand_lacks > 0, b.design_lacks + b.brand_lacks))
+}
+
 pub data Clash {
   movement: Movement,
 

@@ -1,8 +1,10 @@
 // Checks a design against a whole register.
+part proofs/findings
+
 import ./clashes { Clash, accounts_for, clashes_under }
 import ./marks { Mark }
 import ./movements { Placement }
-import ./notation { Brand }
+import ./notation { Brand, are_in_line_order }
 
 pub data Finding { brand: Brand, clash: Clash }
 
@@ -24,18 +26,47 @@ pub spec fn is_reported(brand: Brand, found: [Finding], design: Mark, near_limit
   }
 }
 
+// The more serious clash comes first, and in a tie, the brand that's earlier in the register.
+pub spec fn Finding.comes_before(self, other: Finding) -> Bool {
+  (rank, other_rank) = (@clash.difference().rank(), other.clash.difference().rank())
+  rank < other_rank or (rank == other_rank and @brand.line_number < other.brand.line_number)
+}
+
+pub spec fn are_in_order(found: [Finding]) -> Bool {
+  every later in 0..found.size {
+    every earlier in 0..later { found[earlier].comes_before(found[later]) }
+  }
+}
+
+pub spec fn has_no_brand_twice(found: [Finding]) -> Bool {
+  every later in 0..found.size {
+    every earlier in 0..later {
+      found[earlier].brand.line_number != found[later].brand.line_number
+    }
+  }
+}
+
 // Lists the most serious clashes first. The design is clear if there are none.
 pub fn search(design: Mark, register: [Brand], near_limit: Size) -> List<Finding> {
+  proved require are_in_line_order(register)
   claim every finding in result { finding.is_true(design, register, near_limit) }
   claim every brand in register { is_reported(brand, result, design, near_limit) }
+  claim has_no_brand_twice(result), are_in_order(result)
 
   var found = List<Finding>()
-  for brand in register {
+  for at, brand in register {
+    invariant follow_the_register(found)
+    invariant every finding in found {
+      every later in at..register.size { finding.brand.line_number < register[later].line_number }
+    }
+
     if clashes.find(design, brand.mark, near_limit) is some(clash) {
       found.push(Finding { brand, clash })
     }
   }
 
+  spec unsorted = found
   found.sort_by(finding => finding.clash.difference().rank())
+  proof sorting_keeps_ties_in_order(found, unsorted)
   found
 }

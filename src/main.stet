@@ -47,6 +47,8 @@ fn print_report(design: Mark, found: [Finding], brand_count: Size) {
 }
 
 fn judge(design: Mark, register: [Brand], near_limit: Size) -> Outcome {
+  proved require notation.are_in_line_order(register)
+
   // A design is clear exactly when no movement of any brand gives a clash.
   claim if succeeds {
     (result == :clear) == every brand in register {
