@@ -4,6 +4,7 @@ import io
 import system
 import ./clashes { clashes_under, design_contains }
 import ./findings { Finding }
+import ./grammar
 import ./marks { Mark }
 import ./movements { Placement }
 import ./notation { Brand }
@@ -30,13 +31,27 @@ table Outcome | exit_code: u8 {
 
 data BadInput { message: Text }
 
+data Input { name: Text, text: Text }
+
 // Reads standard input if there's no path.
-fn read_input<T: Owned>(path: Path?, parse: fn(Str) -> T fails notation.Invalid) -> T {
+fn read_input(path: Path?) -> Input {
+  claim if succeeds {
+    any io.reader_or_stdin(opened) returned reader {
+      opened == path and any io.Reader.read_all(source) returned bytes {
+        identical(source, reader) and result.text == bytes
+      }
+    }
+  }
+
   reader = io.reader_or_stdin(path) catch e { fail BadInput { message: e.unquoted() } }
   name = copy reader.name
   bytes = reader.read_all() catch e { fail BadInput { message: e.unquoted() } }
-  text = bytes.utf8() else fail BadInput { message: "{name}: it isn't UTF-8" }
-  parse(text) catch e { fail BadInput { message: "{name}: {e.message()}" } }
+  text = bytes.into_text() else fail BadInput { message: "{name}: it isn't UTF-8" }
+  Input { name, text }
+}
+
+fn Input.parsed<T: Owned>(self, parse: fn(Str) -> T fails notation.Invalid) -> T {
+  parse(@text) catch e { fail BadInput { message: "{@name}: {e.message()}" } }
 }
 
 fn print_report(design: Mark, found: [Finding], brand_count: Size) {
@@ -72,13 +87,42 @@ fn stop(outcome: Outcome, message: Str) -> u8 {
   io.report(outcome.exit_code, "brand-clash: {system.unquoted_line(message)}")
 }
 
+spec fn is_register_at(path: Path?, register: [Brand]) -> Bool {
+  any read_input(opened) returned input {
+    lines = grammar.lines_in(input.text)
+    opened == path and grammar.is_register(lines) and notation.are_read_from(register, lines)
+  }
+}
+
+spec fn is_design_at(path: Path?, design: Mark) -> Bool {
+  any read_input(opened) returned input {
+    lines = grammar.lines_in(input.text)
+    opened == path
+      and grammar.is_design(lines)
+      and design.is_drawn_by(grammar.design_strokes(lines))
+  }
+}
+
 fn main() -> u8 {
+  // What's judged is all that the two named files say, and every line of them could be read.
+  claim before judge(design, register, near_limit) {
+    any cli.read<Options>(_, _, _, _, _) returned options {
+      is_register_at(options.register.path(), register)
+        and is_design_at(options.design.path(), design)
+        and near_limit == options.near
+    }
+  }
+
+  // The exit code is the verdict's, and nothing else gives 0 but a request such as --help.
+  claim every judge(_, _, _) returned outcome { result == outcome.exit_code }
+  claim if result == 0 { judge returned :clear or cli.read<Options> failed _ }
+
   options = cli.read<Options>("brand-clash") catch e { return cli.report(e) }
-  register = read_input(options.register.path(), notation.parse_register) catch e {
+  register = read_input(options.register.path()).parsed(notation.parse_register) catch e {
     return stop(:bad_input, e.message)
   }
 
-  design = read_input(options.design.path(), notation.parse_design) catch e {
+  design = read_input(options.design.path()).parsed(notation.parse_design) catch e {
     return stop(:bad_input, e.message)
   }
 
