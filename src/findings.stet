@@ -2,6 +2,7 @@
 part proofs/findings
 
 import ./clashes { Clash, accounts_for, clashes_under }
+import ./ink
 import ./marks { Mark }
 import ./movements { Placement }
 import ./notation { Brand, are_in_line_order }
@@ -52,6 +53,11 @@ pub fn search(design: Mark, register: [Brand], near_limit: Size) -> List<Finding
   claim every finding in result { finding.is_true(design, register, near_limit) }
   claim every brand in register { is_reported(brand, result, design, near_limit) }
   claim has_no_brand_twice(result), are_in_order(result)
+  claim every finding in result {
+    ink.makes_the_marks_equal(finding.clash, design, finding.brand.mark)
+  } by {
+    ink.adding_is_enough(finding.clash, design, finding.brand.mark)
+  }
 
   var found = List<Finding>()
   for at, brand in register {

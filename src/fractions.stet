@@ -84,7 +84,16 @@ pub FinePoint is Shown {
   }
 }
 
-pub data FineSegment { start: FinePoint, end: FinePoint }
+pub data FineSegment { start: FinePoint, end: FinePoint } where start.parts == end.parts
+
+// The position is in line with the segment, and is neither before its start nor after its end.
+pub spec fn FineSegment.has(self, position: Position) -> Bool {
+  opaque
+  (from_start, from_end) = (position.minus(@start.position()), position.minus(@end.position()))
+  (@end.x - @start.x) * from_start.y == (@end.y - @start.y) * from_start.x
+    and (from_start.x, from_start.y) >= (0, 0)
+    and (from_end.x, from_end.y) <= (0, 0)
+}
 
 pub FineSegment is Shown {
   fn text(self) -> Text { "{@start} {@end}" }

@@ -17,6 +17,16 @@ pub spec fn Position.plus(self, point: Point) -> Position {
   Position { x: @x + point.x * @parts, y: @y + point.y * @parts, parts: @parts }
 }
 
+pub spec fn Position.shifted_by(self, shift: Position) -> Position {
+  Position {
+    x: @x * shift.parts + shift.x * @parts,
+    y: @y * shift.parts + shift.y * @parts,
+    parts: @parts * shift.parts,
+  }
+}
+
+pub spec fn Position.minus(self, other: Position) -> Position { @shifted_by(other.opposite()) }
+
 pub spec fn Position.opposite(self) -> Position { Position { x: -@x, y: -@y, parts: @parts } }
 
 pub spec fn Position.is_in_line_with(self, segment: Segment) -> Bool {

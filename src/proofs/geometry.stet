@@ -22,3 +22,30 @@ pub proof fn line_is_shared(a: Segment, b: Segment) {
     sharing_a_line(a, b)
   }
 }
+
+pub spec fn Vector.times(self, factor: Int) -> Vector { Vector { x: @x * factor, y: @y * factor } }
+
+pub spec fn Vector.plus(self, other: Vector) -> Vector {
+  Vector { x: @x + other.x, y: @y + other.y }
+}
+
+// It's 1 if the vector leads to a later point, and -1 if it leads to an earlier one.
+pub spec fn Vector.sign(self) -> Int {
+  if (@x, @y) > (0, 0) { 1 } else if (@x, @y) < (0, 0) { -1 } else { 0 }
+}
+
+pub proof fn scaling_keeps_direction(vector: Vector, factor: Int, other: Vector) {
+  require factor > 0
+  claim are_parallel(vector.times(factor), other) == are_parallel(vector, other)
+  claim vector.times(factor).sign() == vector.sign()
+}
+
+pub proof fn parallels_carry_over(a: Vector, middle: Vector, b: Vector) {
+  require middle.sign() != 0, are_parallel(a, middle), are_parallel(middle, b)
+  claim are_parallel(a, b)
+}
+
+pub proof fn parallels_add_up(line: Vector, a: Vector, b: Vector) {
+  require are_parallel(line, a)
+  claim are_parallel(line, a.plus(b)) == are_parallel(line, b)
+}

@@ -81,3 +81,39 @@ pub proof fn landing_shifts(
   if not (is_in_range and moving.is_parallel_to(fixed)) { return }
   prove are_parallel(fixed.vector(), along)
 }
+
+// If a segment's ends land on another, so does all that's between them.
+pub proof fn all_of_it_lands(moving: Segment, shift: Position, fixed: Segment, position: Position) {
+  require moving.start < moving.end, lands_on(moving, shift, fixed), position.is_on(moving)
+  claim position.shifted_by(shift).is_on(fixed)
+
+  landed = position.shifted_by(shift)
+  ends_are_in_line(moving, shift, fixed)
+  geometry.parallels_carry_over(fixed.vector(), moving.vector(), offset(moving.start, position))
+  offsets_add_up(position, moving.start, shift, fixed.start, fixed.vector())
+  offsets_add_up(position, moving.end, shift, fixed.end, fixed.vector())
+}
+
+// The way from `to` to a shifted position goes by way of `from`, once that's shifted too.
+proof fn offsets_add_up(position: Position, from: Point, shift: Position, to: Point, line: Vector) {
+  spec first = offset(to, shift.plus(from))
+  spec second = offset(from, position)
+  spec whole = offset(to, position.shifted_by(shift))
+  claim if are_parallel(line, first) and are_parallel(line, second) { are_parallel(line, whole) }
+  claim min(first.sign(), second.sign()) <= whole.sign() <= max(first.sign(), second.sign())
+
+  prove whole == first.times(position.parts).plus(second.times(shift.parts))
+  geometry.scaling_keeps_direction(first, position.parts, line)
+  geometry.scaling_keeps_direction(second, shift.parts, line)
+  if are_parallel(line, first) {
+    geometry.parallels_add_up(line, first.times(position.parts), second.times(shift.parts))
+  }
+}
+
+pub proof fn there_and_back(position: Position, shift: Position, segment: Segment) {
+  spec back = position.minus(shift).shifted_by(shift)
+  claim back.is_on(segment) == position.is_on(segment)
+
+  if back.is_on(segment) { same_position_is_on(back, position, segment) }
+  if position.is_on(segment) { same_position_is_on(position, back, segment) }
+}
