@@ -59,6 +59,12 @@ pub fn search(design: Mark, register: [Brand], near_limit: Size) -> List<Finding
     ink.adding_is_enough(finding.clash, design, finding.brand.mark)
   }
 
+  claim every finding in result {
+    ink.adds_nothing_needless(finding.clash, design, finding.brand.mark)
+  } by {
+    ink.adding_is_needed(finding.clash, design, finding.brand.mark)
+  }
+
   var found = List<Finding>()
   for at, brand in register {
     invariant follow_the_register(found)

@@ -3,6 +3,7 @@ part proofs/fractions
 
 import ./geometry { Point, Segment, coordinate_limit }
 import ./plane { Position }
+import ./wording { Fraction, fraction_in, is_word, names_position, names_segment }
 
 pub type Parts = Int where it > 0
 
@@ -80,11 +81,17 @@ pub fn crossing(a: Segment, b: Segment) -> FinePoint? {
 
 pub FinePoint is Shown {
   fn text(self) -> Text {
-    "{format_fraction(@x, @parts)},{format_fraction(@y, @parts)}"
+    claim names_position(result, @position()) and is_word(result)
+
+    (x, y) = (format_fraction(@x, @parts), format_fraction(@y, @parts))
+    proof wording.position_reads_back(x, y, @position())
+    "{x},{y}"
   }
 }
 
 pub data FineSegment { start: FinePoint, end: FinePoint } where start.parts == end.parts
+
+pub spec fn FineSegment.ends(self) -> (Position, Position) { (@start.position(), @end.position()) }
 
 // The position is in line with the segment, and is neither before its start nor after its end.
 pub spec fn FineSegment.has(self, position: Position) -> Bool {
@@ -96,17 +103,35 @@ pub spec fn FineSegment.has(self, position: Position) -> Bool {
 }
 
 pub FineSegment is Shown {
-  fn text(self) -> Text { "{@start} {@end}" }
+  fn text(self) -> Text {
+    claim never panics
+    claim names_segment(result, @ends()) and not result.has(';')
+
+    (start, end) = (@start.text(), @end.text())
+    proof wording.segment_reads_back(start, end, @ends())
+    "{start} {end}"
+  }
 }
 
 fn format_fraction(numerator: i128, parts: Parts) -> Text {
+  claim fraction_in(result) is some(printed)
+    and printed.numerator * parts == numerator * printed.denominator
+    and printed.is_in_lowest_terms()
+  claim is_word(result) and not result.has(',')
+
   factor = common_factor(numerator, parts)
+  spec reduced = Fraction { numerator: numerator / factor, denominator: parts / factor }
+  proof wording.fraction_reads_back(reduced)
+  proof greatest_factor_leaves_none(numerator, parts, factor, reduced)
   if factor == parts { "{numerator / factor}" } else { "{numerator / factor}/{parts / factor}" }
 }
 
 // An i128 has no gcd, but one step of Euclid's algorithm brings it within an Int.
 fn common_factor(numerator: i128, parts: Parts) -> Parts {
   claim numerator % result == 0 and parts % result == 0
+  claim every larger in result + 1..=parts { not divides_both(larger, numerator, parts) } by {
+    remainder_keeps_factor(numerator, parts, larger)
+  }
 
   parts.gcd(Int(numerator % parts))
 }

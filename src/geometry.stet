@@ -1,6 +1,10 @@
 // Exact geometry of points and straight segments, in whole numbers. x runs right and y runs up.
 part proofs/geometry
 
+import ./fractions { FinePoint, FineSegment }
+import ./plane { Position, position_of }
+import ./wording { names_segment }
+
 // The widest round range in which a cross product of two differences fits in an Int.
 pub const coordinate_limit = 1_000_000_000
 
@@ -16,8 +20,14 @@ pub data Segment { start: Point, end: Point } where start <= end
 
 pub Segment is Ordered
 
+pub spec fn Segment.ends(self) -> (Position, Position) { (position_of(@start), position_of(@end)) }
+
 pub Segment is Shown {
-  fn text(self) -> Text { "{@start.x},{@start.y} {@end.x},{@end.y}" }
+  fn text(self) -> Text {
+    claim names_segment(result, @ends()) and not result.has(';')
+
+    FineSegment { start: FinePoint.at(@start), end: FinePoint.at(@end) }.text()
+  }
 }
 
 pub fn Segment.between(a: Point, b: Point) -> Segment {

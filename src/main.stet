@@ -5,6 +5,7 @@ import system
 import ./clashes { clashes_under, design_contains }
 import ./findings { Finding }
 import ./grammar
+import ./ink
 import ./marks { Mark }
 import ./movements { Placement }
 import ./notation { Brand }
@@ -76,6 +77,15 @@ fn judge(design: Mark, register: [Brand], near_limit: Size) -> Outcome {
     every brand in register {
       every placement: Placement { not design_contains(design, brand.mark, placement) }
     }
+  }
+
+  // Nor does one that has all of a brand's ink, in whichever strokes.
+  claim every brand in register {
+    every placement: Placement {
+      if succeeds and ink.design_has_all(design, brand.mark, placement) { result.exit_code == 1 }
+    }
+  } by {
+    ink.containment_goes_by_ink(design, brand.mark, placement)
   }
 
   found = findings.search(design, register, near_limit)

@@ -2,8 +2,10 @@
 import ./clashes { Kind }
 import ./drawing
 import ./findings { Finding }
-import ./marks { Mark }
+import ./fractions { FineSegment }
+import ./marks { Mark, Stroke }
 import ./notation { format_strokes }
+import ./wording { names_segments }
 
 table heading(kind: Kind) -> Str {
   :identical      => "The design is identical to"
@@ -40,4 +42,21 @@ pub fn summary(clash_count: Size, brand_count: Size) -> Text {
   brands = brand_count.with_noun("registered brand", "registered brands")
   if clash_count == 0 { return "CLEAR: no clashes among {brands}" }
   "NOT CLEAR: {clash_count.with_noun("clash", "clashes")} among {brands}"
+}
+
+// The printed lists name just the strokes that were found to be missing.
+pub proof fn strokes_for_brand_read_back(strokes: [Stroke]) {
+  require strokes.size > 0
+  claim names_segments(format_strokes(strokes), strokes.map(each => each.ends()))
+
+  wording.segments_read_back(strokes.map(each => "{each}"), strokes.map(each => each.ends()))
+}
+
+pub proof fn strokes_for_design_read_back(strokes: [FineSegment]) {
+  require strokes.size > 0
+  claim names_segments(format_strokes(strokes), strokes.map(each => each.ends()))
+
+  prove every each in strokes { wording.names_segment("{each}", each.ends()) }
+
+  wording.segments_read_back(strokes.map(each => "{each}"), strokes.map(each => each.ends()))
 }

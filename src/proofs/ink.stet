@@ -20,53 +20,218 @@ proof fn shifting_moves_the_ink(stroke: Stroke, shift: Shift, position: Position
     == source.is_in_line_with(stroke)
 }
 
-proof fn design_is_completed(clash: Clash, design: Mark, brand: Mark) {
-  spec placement = clash.movement.placement()
-
-  require clash.is_accurate(design, brand)
-
+proof fn covered_strokes_add_no_ink(design: Mark, brand: Mark, placement: Placement) {
   claim every position: Position {
-    if not has_ink(design.strokes, position) {
-      (any added in clash.add_to_design { added.has(position) })
-        == has_ink_once_moved(brand.strokes, placement, position)
+    every stroke in brand.strokes {
+      if design_has(design, stroke, placement)
+          and position.minus(placement.shift).is_on(placement.orientation.turn(stroke)) {
+        has_ink(design.strokes, position)
+      }
     }
   } by {
-    source = position.minus(placement.shift)
-    prove every stroke in brand.strokes {
-      clash.movement.apply(stroke).has(position) == source.is_on(placement.orientation.turn(stroke))
-    } by {
-      shifting_moves_the_ink(placement.orientation.turn(stroke), clash.movement.shift, position)
+    (turned, shift) = (placement.orientation.turn(stroke), placement.shift)
+    if design.strokes.first_where(each => lands_on(turned, shift, each)) is some(own) {
+      plane.all_of_it_lands(turned, shift, own, position.minus(shift))
+      plane.there_and_back(position, shift, own)
     }
+  }
 
-    prove every stroke in brand.strokes {
-      every own in design.strokes {
-        not (source.is_on(placement.orientation.turn(stroke))
-          and lands_on(placement.orientation.turn(stroke), placement.shift, own))
+  claim every position: Position {
+    every stroke in design.strokes {
+      if brand_has(brand, stroke, placement) and position.is_on(stroke) {
+        has_ink_once_moved(brand.strokes, placement, position)
       }
-    } by {
-      plane.all_of_it_lands(placement.orientation.turn(stroke), placement.shift, own, source)
-      plane.there_and_back(position, placement.shift, own)
+    }
+  } by {
+    (orientation, back) = (placement.orientation, placement.shift.opposite())
+    if brand.strokes.first_where(each => lands_on(stroke, back, orientation.turn(each)))
+        is some(own) {
+      plane.all_of_it_lands(stroke, back, orientation.turn(own), position)
     }
   }
 }
 
-proof fn brand_is_completed(clash: Clash, design: Mark, brand: Mark) {
-  spec placement = clash.movement.placement()
-
-  require clash.is_accurate(design, brand)
-
+proof fn applying_moves_the_ink(movement: Movement, strokes: [Stroke]) {
   claim every position: Position {
-    if not has_ink_once_moved(brand.strokes, placement, position) {
-      has_ink(clash.add_to_brand, position) == has_ink(design.strokes, position)
+    every stroke in strokes {
+      movement.apply(stroke).has(position)
+        == position.minus(movement.shift.position()).is_on(movement.orientation.turn(stroke))
     }
   } by {
-    back = placement.shift.opposite()
-    prove every stroke in design.strokes {
-      every own in brand.strokes {
-        not (position.is_on(stroke) and lands_on(stroke, back, placement.orientation.turn(own)))
-      }
-    } by {
-      plane.all_of_it_lands(stroke, back, placement.orientation.turn(own), position)
+    shifting_moves_the_ink(movement.orientation.turn(stroke), movement.shift, position)
+  }
+}
+
+// A position of the stroke that the shift takes to bare hide. Either nothing runs on from the
+// stroke's start, or what does stops short. Then nothing runs on from there, or the two would join.
+spec fn bare_spot(strokes: [Stroke], stroke: Stroke, shift: Position) -> Position {
+  opaque
+
+  require marks.are_joined(strokes), every own in strokes { not lands_on(stroke, shift, own) }
+  claim result.is_on(stroke) and not has_ink(strokes, result.shifted_by(shift))
+
+  start = shift.plus(stroke.start)
+  near_start = just_past(stroke, shift, start)
+  first = strokes.first_where(own => near_start.shifted_by(shift).is_on(own)) else return near_start
+
+  stopping_short(stroke, shift, first)
+  end = counted_in(first.end, shift.parts)
+  past_end = just_past(stroke, shift, end)
+  prove every next in strokes { not past_end.shifted_by(shift).is_on(next) } by {
+    plane.same_position_is_on(end, position_of(first.end), next)
+    plane.grid_point_is_on(first.end, next)
+    geometry.parallels_carry_over(first.vector(), stroke.vector(), next.vector())
+    touching_parallels_join(first, next, first.end)
+    prove first.end < next.end
+  }
+
+  past_end
+}
+
+spec fn counted_in(point: Point, parts: Int) -> Position {
+  require parts > 0
+
+  Position { x: point.x * parts, y: point.y * parts, parts }
+}
+
+// The stroke has the position, and more beyond it.
+spec fn runs_on_from(stroke: Stroke, position: Position) -> Bool {
+  position.is_on(stroke) and position.is_before(stroke.end)
+}
+
+// Takes a shift off a position that's counted in the same parts.
+spec fn unshifted(position: Position, shift: Position) -> Position {
+  Position { x: position.x - shift.x, y: position.y - shift.y, parts: shift.parts }
+}
+
+proof fn stopping_short(stroke: Stroke, shift: Position, own: Stroke) {
+  require stroke.is_parallel_to(own),
+    shift.plus(stroke.start).is_on(own),
+    not lands_on(stroke, shift, own)
+  claim runs_on_from(stroke, unshifted(counted_in(own.end, shift.parts), shift))
+
+  end = unshifted(counted_in(own.end, shift.parts), shift)
+  geometry.parallels_carry_over(stroke.vector(), own.vector(), plane.offset(stroke.start, end))
+  plane.ends_are_in_line(stroke, shift, own)
+  plane.ends_stay_in_order(stroke, shift, own.start)
+}
+
+// More than the cross product of any two strokes.
+const fineness = 1_000_000_000_000_000_000
+
+// A step along the stroke, so short that it passes no end or crossing of any other.
+spec fn nudged(position: Position, stroke: Stroke) -> Position {
+  Position {
+    x: position.x * fineness + stroke.run(),
+    y: position.y * fineness + stroke.rise(),
+    parts: position.parts * fineness,
+  }
+}
+
+proof fn nudging_finds_what_runs_on(position: Position, stroke: Stroke, other: Stroke) {
+  claim nudged(position, stroke).is_on(other)
+    == (stroke.is_parallel_to(other) and runs_on_from(other, position))
+
+  cross = other.run() * stroke.rise() - other.rise() * stroke.run()
+  prove -fineness < cross < fineness
+  prove nudged(position, stroke).is_in_line_with(other)
+    == (stroke.is_parallel_to(other) and position.is_in_line_with(other))
+  prove nudged(position, stroke).is_before(other.start) == position.is_before(other.start)
+    or not nudged(position, stroke).is_in_line_with(other)
+}
+
+// The position of the stroke that the shift takes to just past `from`.
+spec fn just_past(stroke: Stroke, shift: Position, from: Position) -> Position {
+  opaque
+
+  require from.parts == shift.parts, runs_on_from(stroke, unshifted(from, shift))
+  claim result.is_on(stroke)
+  claim every other: Stroke {
+    if result.shifted_by(shift).is_on(other) {
+      stroke.is_parallel_to(other) and runs_on_from(other, from)
     }
+  }
+
+  found = nudged(unshifted(from, shift), stroke)
+  nudging_finds_what_runs_on(unshifted(from, shift), stroke, stroke)
+  prove every other: Stroke {
+    if found.shifted_by(shift).is_on(other) {
+      stroke.is_parallel_to(other) and runs_on_from(other, from)
+    }
+  } by {
+    plane.same_position_is_on(found.shifted_by(shift), nudged(from, stroke), other)
+    nudging_finds_what_runs_on(from, stroke, other)
+  }
+
+  found
+}
+
+proof fn touching_parallels_join(a: Stroke, b: Stroke, common: Point) {
+  require a.is_parallel_to(b), a.has(common), b.has(common)
+  claim a.joins(b)
+
+  geometry.sharing_a_line(a, b)
+  geometry.parallels_carry_over(a.vector(), b.vector(), b.start.toward(common))
+}
+
+spec fn missing_from_design(design: Mark, stroke: Stroke, placement: Placement) -> Position {
+  opaque
+
+  require not design_has(design, stroke, placement)
+  claim result.minus(placement.shift).is_on(placement.orientation.turn(stroke))
+  claim not has_ink(design.strokes, result)
+
+  turned = placement.orientation.turn(stroke)
+  source = bare_spot(design.strokes, turned, placement.shift)
+  plane.there_and_back(source, placement.shift.opposite(), turned)
+  source.shifted_by(placement.shift)
+}
+
+spec fn missing_from_brand(brand: Mark, stroke: Stroke, placement: Placement) -> Position {
+  opaque
+
+  require not brand_has(brand, stroke, placement)
+  claim result.is_on(stroke) and not has_ink_once_moved(brand.strokes, placement, result)
+
+  turned = brand.strokes.map(own => placement.orientation.turn(own))
+  prove every at, own in turned {
+    every other_at, other in turned { at == other_at or not own.joins(other) }
+  } by {
+    turning_joins_nothing(placement.orientation, brand.strokes[at], brand.strokes[other_at])
+  }
+
+  bare_spot(turned, stroke, placement.shift.opposite())
+}
+
+spec fn boxes_meet(a: Stroke, b: Stroke) -> Bool {
+  a.start.x <= b.end.x
+    and b.start.x <= a.end.x
+    and min(a.start.y, a.end.y) <= max(b.start.y, b.end.y)
+    and min(b.start.y, b.end.y) <= max(a.start.y, a.end.y)
+}
+
+proof fn joining_goes_by_boxes(a: Stroke, b: Stroke) {
+  claim a.joins(b) == (a.shares_line_with(b) and boxes_meet(a, b))
+
+  geometry.line_is_shared(a, b)
+  geometry.has_means_between_the_ends(a, b.start)
+  geometry.has_means_between_the_ends(b, a.start)
+}
+
+proof fn turning_joins_nothing(orientation: Orientation, a: Stroke, b: Stroke) {
+  claim orientation.turn(a).joins(orientation.turn(b)) == a.joins(b)
+
+  joining_goes_by_boxes(a, b)
+  joining_goes_by_boxes(orientation.turn(a), orientation.turn(b))
+  turning_keeps_lines_and_boxes(orientation, a, b)
+}
+
+proof fn turning_keeps_lines_and_boxes(orientation: Orientation, a: Stroke, b: Stroke) {
+  claim orientation.turn(a).shares_line_with(orientation.turn(b)) == a.shares_line_with(b) by {
+    cases orientation
+  }
+
+  claim boxes_meet(orientation.turn(a), orientation.turn(b)) == boxes_meet(a, b) by {
+    cases orientation
   }
 }

@@ -24,7 +24,7 @@ pub proof fn later_start_is_shared(earlier: Segment, later: Segment, common: Pos
 }
 
 // From the point to the position, counted in parts.
-spec fn offset(point: Point, position: Position) -> Vector {
+pub spec fn offset(point: Point, position: Position) -> Vector {
   Vector { x: position.x - point.x * position.parts, y: position.y - point.y * position.parts }
 }
 
@@ -44,12 +44,12 @@ pub proof fn opposite_is_between(position: Position, a: Point, b: Point) {
     == position.opposite().is_between(Point { x: -b.x, y: -b.y }, Point { x: -a.x, y: -a.y })
 }
 
-proof fn ends_stay_in_order(moving: Segment, shift: Position, point: Point) {
+pub proof fn ends_stay_in_order(moving: Segment, shift: Position, point: Point) {
   claim if shift.plus(moving.end).is_before(point) { shift.plus(moving.start).is_before(point) }
   claim if shift.plus(moving.start).is_after(point) { shift.plus(moving.end).is_after(point) }
 }
 
-proof fn ends_are_in_line(moving: Segment, shift: Position, fixed: Segment) {
+pub proof fn ends_are_in_line(moving: Segment, shift: Position, fixed: Segment) {
   claim if shift.plus(moving.start).is_in_line_with(fixed) {
     shift.plus(moving.end).is_in_line_with(fixed) == moving.is_parallel_to(fixed)
   }

@@ -1,0 +1,59 @@
+part of wording
+
+// It has nothing that would end a word or a segment.
+pub spec fn is_word(text: [u8]) -> Bool { not text.has(' ') and not text.has(';') }
+
+proof fn number_is_digits(number: Int) {
+  claim every byte in signed_decimal(number) { byte == '-' or '0' <= byte <= '9' }
+}
+
+pub proof fn fraction_reads_back(fraction: Fraction) {
+  spec top = signed_decimal(fraction.numerator)
+  spec bottom = signed_decimal(fraction.denominator)
+  spec text = if fraction.denominator == 1 { top } else { top + "/" + bottom }
+  claim fraction_in(text) == fraction and is_word(text) and not text.has(',')
+
+  number_is_digits(fraction.numerator)
+  number_is_digits(fraction.denominator)
+  int_reads_back(fraction.numerator, 0)
+  int_reads_back(fraction.denominator, 0)
+  cut_join(top, '/', bottom)
+}
+
+pub proof fn position_reads_back(left: [u8], right: [u8], position: Position) {
+  require not left.has(',')
+  require fraction_in(left) is some(x)
+    and x.numerator * position.parts == position.x * x.denominator
+  require fraction_in(right) is some(y)
+    and y.numerator * position.parts == position.y * y.denominator
+  claim names_position(left + "," + right, position)
+
+  cut_join(left, ',', right)
+}
+
+pub proof fn segment_reads_back(first: [u8], second: [u8], ends: (Position, Position)) {
+  require is_word(first), names_position(first, ends.0), names_position(second, ends.1)
+  claim names_segment(first + " " + second, ends)
+
+  cut_join(first, ' ', second)
+}
+
+proof fn joined_texts_split(texts: [[u8]]) {
+  require texts.size > 0, every text in texts { not text.has(';') }
+  claim (" " + texts.join("; ")).parts(';') == texts.map(text => " " + text)
+
+  last = texts.size - 1
+  parts_join(" " + texts[..last].join("; "), ';', " " + texts[last])
+  if last > 0 {
+    joined_texts_split(texts[..last])
+    prove " " + texts.join("; ") == " " + texts[..last].join("; ") + [';'] + (" " + texts[last])
+  }
+}
+
+pub proof fn segments_read_back(texts: [[u8]], segments: [(Position, Position)]) {
+  require texts.size == segments.size
+  require every at, text in texts { not text.has(';') and names_segment(text, segments[at]) }
+  claim texts.size == 0 or names_segments(texts.join("; "), segments)
+
+  if texts.size > 0 { joined_texts_split(texts) }
+}
