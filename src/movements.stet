@@ -1,8 +1,11 @@
 // The ways to move a mark: mirror it or not, turn it about 0,0, and then shift it.
+part proofs/movements
+
 import ./fractions { FinePoint, FineSegment, is_within }
 import ./geometry { Point, Segment }
 import ./marks { GridPoint, Stroke, grid_limit }
-import ./plane { Position }
+import ./plane { Position, position_of }
+import ./wording
 
 // Mirroring swaps left and right, and comes first. Turns are anticlockwise.
 pub table Orientation     | is_mirrored: Bool | degrees: Int {
@@ -108,14 +111,26 @@ pub proof fn movement_is_as_described(movement: Movement, stroke: Stroke) {
   claim (moved.start.x, moved.start.y) <= (moved.end.x, moved.end.y)
 }
 
+// Whoever follows the text takes each point to just where the movement does.
+pub spec fn Movement.is_described_by(self, text: [u8]) -> Bool {
+  every point: Point {
+    wording.follow(text, position_of(point)) is some(moved) and moved.is_same_as(@by_hand(point))
+  }
+}
+
 // Says how to make the movement by hand, one step after another.
 pub fn Movement.describe(self) -> Text {
+  claim @is_described_by(result)
+
   var steps = List<Text>()
   if @orientation.is_mirrored { steps.push("mirror x to -x") }
   if @orientation.degrees != 0 {
     steps.push("turn {@orientation.degrees} degrees anticlockwise about 0,0")
   }
 
-  if @shift.x != 0 or @shift.y != 0 { steps.push("shift by {@shift}") }
-  if steps.is_empty() { "none" } else { steps.join(", then ") }
+  shift = @shift.text()
+  if @shift.x != 0 or @shift.y != 0 { steps.push("shift by {shift}") }
+  text: Text = if steps.is_empty() { "none" } else { steps.join(", then ") }
+  proof steps_read_back(self, shift, text)
+  text
 }

@@ -48,3 +48,34 @@ pub spec fn names_segments(text: [u8], segments: [(Position, Position)]) -> Bool
     piece.strip_prefix(" ") is some(rest) and names_segment(rest, segments[at])
   }
 }
+
+// Where a position ends up, if you follow a printed movement.
+pub spec fn follow(movement: [u8], position: Position) -> Position? {
+  if movement == "none" { position } else { follow_steps(", then " + movement, position) }
+}
+
+pub spec fn follow_steps(steps: [u8], position: Position) -> Position? {
+  decreases steps.size
+
+  if steps.size == 0 { return position }
+  (moved, rest) = try first_step(try steps.strip_prefix(", then "), position)
+  follow_steps(rest, moved)
+}
+
+// Where the first step takes a position, and the text that's left.
+spec fn first_step(text: [u8], position: Position) -> (Position, [u8])? {
+  Position { x, y, parts } = position
+  if text.strip_prefix("mirror x to -x") is some(rest) {
+    (Position { x: -x, y, parts }, rest)
+  } else if text.strip_prefix("turn 90 degrees anticlockwise about 0,0") is some(rest) {
+    (Position { x: -y, y: x, parts }, rest)
+  } else if text.strip_prefix("turn 180 degrees anticlockwise about 0,0") is some(rest) {
+    (Position { x: -x, y: -y, parts }, rest)
+  } else if text.strip_prefix("turn 270 degrees anticlockwise about 0,0") is some(rest) {
+    (Position { x: y, y: -x, parts }, rest)
+  } else if text.strip_prefix("shift by ") is some(rest) and position_in(rest) is some(shift) {
+    (position.shifted_by(shift), [])
+  } else {
+    none
+  }
+}

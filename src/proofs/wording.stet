@@ -57,3 +57,43 @@ pub proof fn segments_read_back(texts: [[u8]], segments: [(Position, Position)])
 
   if texts.size > 0 { joined_texts_split(texts) }
 }
+
+pub proof fn mirroring_reads_back(rest: [u8], from: Position) {
+  claim follow_steps(", then mirror x to -x" + rest, from)
+    == follow_steps(rest, Position { ..from, x: -from.x })
+}
+
+pub spec fn turned_by(degrees: Int, position: Position) -> Position {
+  Position { x, y, parts } = position
+  match degrees {
+    90 => Position { x: -y, y: x, parts }
+    180 => Position { x: -x, y: -y, parts }
+    270 => Position { x: y, y: -x, parts }
+    else => position
+  }
+}
+
+pub proof fn turn_reads_back(degrees: Int, rest: [u8], from: Position) {
+  spec step = "turn " + signed_decimal(degrees) + " degrees anticlockwise about 0,0"
+
+  require degrees is 90 | 180 | 270
+
+  claim follow_steps(", then " + step + rest, from) == follow_steps(rest, turned_by(degrees, from))
+
+  prove signed_decimal(90) == "90" and signed_decimal(180) == "180" and signed_decimal(270) == "270"
+  prove (", then " + step + rest).strip_prefix(", then ") == step + rest
+  prove first_step(step + rest, from) == (turned_by(degrees, from), rest) by {
+    cases degrees == 90, degrees == 180
+  }
+}
+
+pub proof fn shift_reads_back(word: [u8], shift: Position, from: Position) {
+  require names_position(word, shift)
+  claim follow_steps(", then shift by " + word, from) is some(to)
+    and to.is_same_as(from.shifted_by(shift))
+
+  named = position_in(word) else return
+  prove (", then shift by " + word).strip_prefix(", then ") == "shift by " + word
+  prove ("shift by " + word).strip_prefix("shift by ") == word
+  prove follow_steps(", then shift by " + word, from) == from.shifted_by(named)
+}
