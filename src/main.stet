@@ -56,6 +56,13 @@ fn Input.parsed<T: Owned>(self, parse: fn(Str) -> T fails notation.Invalid) -> T
 }
 
 fn print_report(design: Mark, found: [Finding], brand_count: Size) {
+  // Every finding is printed, once and in order, and then the verdict.
+  claim if succeeds {
+    io.printed()
+      == found.flat_map(finding => "{report.describe(design, finding)}\n".bytes)
+        + "{report.summary(found.size, brand_count)}\n"
+  }
+
   io.with_stdout(add => {
     for finding in found { add("{report.describe(design, finding)}\n") }
     add("{report.summary(found.size, brand_count)}\n")
@@ -86,6 +93,14 @@ fn judge(design: Mark, register: [Brand], near_limit: Size) -> Outcome {
     }
   } by {
     ink.containment_goes_by_ink(design, brand.mark, placement)
+  }
+
+  // There's one report, and it's of all that the search found.
+  claim if succeeds { print_report.calls.size == 1 and print_report never failed }
+  claim before print_report(drawn, listed, brand_count) {
+    drawn == design
+      and brand_count == register.size
+      and findings.search(design, register, near_limit) returned listed
   }
 
   found = findings.search(design, register, near_limit)
@@ -126,6 +141,11 @@ fn main() -> u8 {
   // The exit code is the verdict's, and nothing else gives 0 but a request such as --help.
   claim every judge(_, _, _) returned outcome { result == outcome.exit_code }
   claim if result == 0 { judge returned :clear or cli.read<Options> failed _ }
+
+  // Nothing is printed beside the one report.
+  claim judge.calls.size <= 1
+  claim never uses print_report except [judge]
+  claim never uses Stdout except [print_report, cli.read, cli.report]
 
   options = cli.read<Options>("brand-clash") catch e { return cli.report(e) }
   register = read_input(options.register.path()).parsed(notation.parse_register) catch e {

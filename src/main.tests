@@ -1,5 +1,6 @@
 // These tests run the real main on a simulated machine.
 import server/scenarios { CommandResult, run_command, start_command, write_file }
+import ./model { Sketch, closest, follow, magnified, standing, strokes_of, traced }
 
 const register = """
   # Three brands
@@ -300,5 +301,48 @@ test "a shift may be in thirds" with scenarios {
     expect run.exit_code == 1
     expect run.stdout.starts_with("The design contains Tick (line 1), 2 strokes apart\n")
     expect run.stdout.contains("  Movement of the brand: shift by 2/3,5/3\n")
+  })
+}
+
+type FewStrokes = List<Sketch> where 1 <= it.size <= 3
+type FewBrands = List<FewStrokes> where 2 <= it.size <= 4
+
+// What follows the label, on the line that has it.
+fn labeled(entry: Str, label: Str) -> Text {
+  entry.lines().filter_map(line => line.strip_prefix("  {label}: ")).join("")
+}
+
+test "a whole report reads as the model says" (own: FewStrokes, brands: FewBrands) with scenarios {
+  set_time_limit(120s)
+  strokes = strokes_of(own + brands[1])
+  design = model.ink(strokes)
+
+  var lines = List<Text>(), clashing = List<(model.Standing, Int)>()
+  for at, sketches in brands {
+    lines.push("Brand {at}: {notation.format_strokes(strokes_of(sketches))}")
+    (kind, apart) = closest(design, model.ink(strokes_of(sketches))).standing
+    if kind < 3 or apart <= 4 { clashing.push(((kind, apart), at)) }
+  }
+
+  with_tool(() => {
+    write_file("register", lines.join("\n# A comment\n"))
+    run = run_command("register - --near 4", input: notation.format_strokes(strokes))
+    entries = run.stdout.split_text("The design ")
+    expect run.exit_code == 1 and entries.size == clashing.size + 1
+
+    for place, (best, at) in clashing.sorted() {
+      entry = entries[place + 1]
+      relation = ["is identical to", "contains", "is contained in", "is close to"][best.0]
+      expect entry.starts_with("{relation} Brand {at} (line {2 * at + 1})")
+
+      // Sixtieths can measure any of the model's shifts.
+      parts = if entry.contains("/") { 60 } else { 1 }
+      fixed = magnified(design, parts)
+      brand = model.ink(strokes_of(brands[at]))
+      moved = follow(labeled(entry, "Movement of the brand"), brand, parts)
+      expect standing(fixed, moved) == best
+      expect fixed.union(traced(labeled(entry, "Add to the design"), parts))
+        == moved.union(traced(labeled(entry, "Add to the moved brand"), parts))
+    }
   })
 }

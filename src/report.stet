@@ -1,5 +1,5 @@
 // Puts the findings into words and pictures.
-import ./clashes { Kind }
+import ./clashes { Kind, brand_contains, design_contains }
 import ./drawing
 import ./findings { Finding }
 import ./fractions { FineSegment }
@@ -14,13 +14,52 @@ table heading(kind: Kind) -> Str {
   :near           => "The design is close to"
 }
 
-pub fn describe(design: Mark, finding: Finding) -> Text {
+// The brand's own name and line, and how the marks really lie under the finding's movement.
+spec fn true_headline(design: Mark, finding: Finding) -> [u8] {
+  opaque
   Finding { brand, clash } = finding
-  difference = clash.difference()
-  apart = difference.strokes_apart()
+  placement = clash.movement.placement()
+  has_brand = design_contains(design, brand.mark, placement)
+  relation = match (has_brand, brand_contains(design, brand.mark, placement)) {
+    (true, true) => "is identical to"
+    (true, false) => "contains"
+    (false, true) => "is contained in"
+    (false, false) => "is close to"
+  }
 
-  var text = "{heading(difference.kind())} {brand.name} (line {brand.line_number})"
-  if apart > 0 { text += ", {apart.with_noun("stroke", "strokes")} apart" }
+  distance = match clash.add_to_brand.size + clash.add_to_design.size {
+    0 => ""
+    1 => ", 1 stroke apart"
+    count => ", " + decimal_with_commas(count) + " strokes apart"
+  }
+
+  "The design " + relation + " {brand.name} (line {brand.line_number})" + distance
+}
+
+spec fn addition(mark: [u8], count: Int, strokes: [u8]) -> [u8] {
+  if count == 0 { "" } else { "  Add to the " + mark + ": " + strokes + "\n" }
+}
+
+spec fn indented(lines: [Text]) -> [u8] {
+  lines.flat_map(line => if line.is_empty() { ['\n'] } else { "    " + line.bytes + "\n" })
+}
+
+pub fn describe(design: Mark, finding: Finding) -> Text {
+  spec shown = finding.clash
+
+  // What's under a brand's name is its own clash, with each list for the mark that lacks it.
+  claim if shown.is_accurate(design, finding.brand.mark) {
+    result
+      == true_headline(design, finding)
+        + "\n  Movement of the brand: {shown.movement.describe()}\n"
+        + addition("moved brand", shown.add_to_brand.size, format_strokes(shown.add_to_brand))
+        + addition("design", shown.add_to_design.size, format_strokes(shown.add_to_design))
+        + "\n"
+        + indented(drawing.draw(design.strokes, finding.brand.mark.strokes, shown.movement))
+  }
+
+  Finding { brand, clash } = finding
+  var text = headline(finding)
   text += "\n  Movement of the brand: {clash.movement.describe()}\n"
   if not clash.add_to_brand.is_empty() {
     text += "  Add to the moved brand: {format_strokes(clash.add_to_brand)}\n"
@@ -30,8 +69,30 @@ pub fn describe(design: Mark, finding: Finding) -> Text {
     text += "  Add to the design: {format_strokes(clash.add_to_design)}\n"
   }
 
-  text += "\n"
-  for line in drawing.draw(design.strokes, brand.mark.strokes, clash.movement) {
+  text + "\n" + indent(drawing.draw(design.strokes, brand.mark.strokes, clash.movement))
+}
+
+fn headline(finding: Finding) -> Text {
+  claim every design: Mark {
+    if finding.clash.is_accurate(design, finding.brand.mark) {
+      result == true_headline(design, finding)
+    }
+  }
+
+  Finding { brand, clash } = finding
+  difference = clash.difference()
+  apart = difference.strokes_apart()
+
+  var text = "{heading(difference.kind())} {brand.name} (line {brand.line_number})"
+  if apart > 0 { text += ", {apart.with_noun("stroke", "strokes")} apart" }
+  text
+}
+
+fn indent(lines: [Text]) -> Text {
+  claim result == indented(lines)
+
+  var text = ""
+  for line in lines {
     text += if line.is_empty() { "\n" } else { "    {line}\n" }
   }
 
@@ -39,6 +100,14 @@ pub fn describe(design: Mark, finding: Finding) -> Text {
 }
 
 pub fn summary(clash_count: Size, brand_count: Size) -> Text {
+  spec among = " among " + brand_count.with_noun("registered brand")
+  claim result
+    == if clash_count == 0 {
+      "CLEAR: no clashes" + among
+    } else {
+      "NOT CLEAR: " + clash_count.with_noun("clash", "clashes") + among
+    }
+
   brands = brand_count.with_noun("registered brand", "registered brands")
   if clash_count == 0 { return "CLEAR: no clashes among {brands}" }
   "NOT CLEAR: {clash_count.with_noun("clash", "clashes")} among {brands}"
