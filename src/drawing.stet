@@ -17,16 +17,23 @@ pub fn draw(design: [Stroke], brand: [Stroke], movement: Movement) -> List<Text>
   // The design stays where it is, but is counted in the same parts of a square as the moved brand.
   fixed = design.map(stroke => shifted(stroke, FinePoint { ..movement.shift, x: 0, y: 0 }))
   moved = brand.map(stroke => movement.apply(stroke))
+  only_design = uncovered(fixed, moved)
+
+  // A part's ends are rounded, so painting it over its whole stroke wouldn't hide that.
   var canvas = Canvas(fixed + moved)
-  canvas.paint(fixed + moved, :in_both)
+  canvas.paint(uncovered(fixed, only_design), :in_both)
 
   // What's missing is painted last, so that it shows even if it's smaller than a character.
-  canvas.paint(fixed.flat_map(stroke => gaps(stroke, moved)), :add_to_brand)
-  canvas.paint(moved.flat_map(stroke => gaps(stroke, fixed)), :add_to_design)
+  canvas.paint(only_design, :add_to_brand)
+  canvas.paint(uncovered(moved, fixed), :add_to_design)
   canvas.lines() + ["", canvas.caption()]
 }
 
-// The parts of a stroke that a mark doesn't cover.
+// The parts of the strokes that a mark doesn't cover.
+fn uncovered(strokes: [FineSegment], mark: [FineSegment]) -> List<FineSegment> {
+  strokes.flat_map(stroke => gaps(stroke, mark))
+}
+
 fn gaps(stroke: FineSegment, mark: [FineSegment]) -> List<FineSegment> {
   var found = List<FineSegment>(), start = stroke.start
   for other in mark.filter(each => overlap(stroke, each)).sorted_by(each => order(each.start)) {

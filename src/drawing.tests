@@ -1,6 +1,6 @@
 import ./marks { Mark }
-import ./model { Place, Sketch, Split, follow, ink, magnified, strokes_of, traced }
-import ./movements { Shift, no_shift }
+import ./model { Dot, Link, Place, Sketch, Split, follow, ink, magnified, strokes_of, traced }
+import ./movements { Orientation, Shift, no_shift }
 import ./notation { format_strokes, parse_design }
 
 fn drawn(design: Str, brand: Str, shift: Shift = no_shift) -> List<Text> {
@@ -76,4 +76,96 @@ test "what's drawn as missing is what the model finds" (
   expect traced(format_strokes(missing), parts) == design_ink.difference(brand_ink)
   expect draw(design, brand, movement).any(line => line.contains("o add to the design"))
     == not design_ink.has_all(brand_ink)
+}
+
+// A picture as its reader sees it. Its units are small enough to measure characters and links
+// alike.
+data Picture {
+  characters: List<(Dot, u8)>,
+  low: Dot,
+  units_per_part: Int,
+  units_per_character: Int,
+}
+
+fn read_picture(lines: [Text], parts: Int) -> Picture {
+  caption = lines[lines.size - 1]
+  frame = caption.cut('(').1 else panic("no frame")
+  [first, "to", last] =
+    frame.trim_suffix(")").trim_suffix(", reduced").words().list() else panic("no corners")
+  (low, high) = (model.dot(first, parts), model.dot(last, parts))
+  squares = max(high.0 - low.0, high.1 - low.1) / parts
+  expect caption.ends_with(", reduced)") == (squares > 32)
+
+  size = squares * parts
+  var characters = List<(Dot, u8)>()
+  for row, line in lines[..lines.size - 2].reversed() {
+    for column, symbol in line.bytes {
+      if symbol is not ' ' | '.' { characters.push(((column * size, row * size), symbol)) }
+    }
+  }
+
+  rows = if squares <= 16 { 2 * squares } else { min(squares, 32) }
+  Picture { characters, low, units_per_part: rows, units_per_character: size }
+}
+
+// Whether the link passes within this many characters of the spot, both across and up.
+fn Picture.is_near(self, link: Link, spot: Dot, characters: Int) -> Bool {
+  (start, end) = link
+  x = 2 * (start.0 - @low.0) * @units_per_part - spot.0
+  y = (start.1 - @low.1) * @units_per_part - spot.1
+  (run, rise) = (2 * (end.0 - start.0) * @units_per_part, (end.1 - start.1) * @units_per_part)
+  reach = characters * @units_per_character
+  max(x, min(y, y + rise)) <= reach
+    and min(x + run, max(y, y + rise)) >= -reach
+    and (run * y - rise * x).abs() <= reach * (run + rise.abs())
+}
+
+// Each symbol is beside ink of its own kind, and all ink shows, unless a later symbol hides it.
+fn expect_true_picture(design: [Stroke], brand: [Stroke], movement: Movement) {
+  parts = movement.shift.parts
+  picture = read_picture(draw(design, brand, movement), parts)
+  (fixed, moved) = (magnified(ink(design), parts), follow(movement.describe(), ink(brand), parts))
+  layers = [fixed.intersection(moved), fixed.difference(moved), moved.difference(fixed)]
+  symbols = "#+o"
+  for (spot, symbol) in picture.characters {
+    layer = symbols.find(symbol) else panic("not a symbol")
+    expect layers[layer].any(link => picture.is_near(link, spot, 1))
+  }
+
+  for layer, links in layers {
+    shown = picture.characters.filter(((_, symbol)) => symbols[layer..].has(symbol))
+    expect links.all(link => shown.any(((spot, _)) => picture.is_near(link, spot, 2)))
+  }
+}
+
+test "a missing part has no # beside it, where its ends are rounded" {
+  (design, brand) = (parse_design("-2,-1 4,2; 0,1 2,-3"), parse_design("2,1 0,0 1,-2"))
+  movement = Movement { orientation: :upright, shift: FinePoint { x: 2, y: 1, parts: 5 } }
+  expect_true_picture(design.strokes, brand.strokes, movement)
+}
+
+type FewSketches = List<Sketch> where 1 <= it.size <= 6
+type Scale = Int where 1 <= it <= 12
+
+fn enlarged(sketches: [Sketch], scale: Int) -> List<Stroke> {
+  links = model.moved(ink(strokes_of(sketches)), ((x, y)) => (x * scale, y * scale))
+  Mark(links.map(model.stroke_of)).strokes
+}
+
+test "every character is where the model has ink of its kind" (
+  first: FewSketches,
+  second: FewSketches,
+  scale: Scale,
+  orientation: Orientation,
+  distance: Place,
+  parts: Split,
+) {
+  set_time_limit(120s)
+
+  // The brand has the design's first stroke and slides along it, so that the two partly overlap.
+  (design, brand) = (enlarged(first, scale), enlarged([first[0]] + second, scale))
+  slope = first[0].slope
+  shift = FinePoint { x: slope.dx * distance * scale, y: slope.dy * distance * scale, parts }
+  expect_true_picture(design, brand, Movement { orientation: :upright, shift })
+  expect_true_picture(design, brand, Movement { orientation, shift })
 }

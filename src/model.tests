@@ -140,7 +140,7 @@ fn count_of_parts(text: Str, parts: Int) -> Int {
   numerator * parts / denominator
 }
 
-fn dot(text: Str, parts: Int) -> Dot {
+pub fn dot(text: Str, parts: Int) -> Dot {
   (x, some(y)) = text.cut(',') else panic("not a point")
   (count_of_parts(x, parts), count_of_parts(y, parts))
 }
