@@ -1,8 +1,11 @@
 // Draws a design and a moved brand on top of each other, in text.
+part proofs/drawing
+
 import ./fractions { FinePoint, FineSegment }
 import ./geometry { Point }
 import ./marks { Stroke }
-import ./movements { Movement, shifted }
+import ./movements { Movement, Shift, shifted }
+import ./overlaps { runs_on, uncovered }
 
 table Ink       | symbol: u8 | meaning: Str {
   in_both       | '#'        | "in both"
@@ -10,13 +13,38 @@ table Ink       | symbol: u8 | meaning: Str {
   add_to_design | 'o'        | "add to the design"
 }
 
+spec fn true_ink(in_design: Bool, in_brand: Bool) -> Ink? {
+  match (in_design, in_brand) {
+    (true, true) => :in_both
+    (true, false) => :add_to_brand
+    (false, true) => :add_to_design
+    (false, false) => none
+  }
+}
+
 // Returns the lines of the picture, and then a caption.
 pub fn draw(design: [Stroke], brand: [Stroke], movement: Movement) -> List<Text> {
   require design.size > 0
 
+  spec in_place = FinePoint { x: 0, y: 0, parts: movement.shift.parts }
+  spec design_ink = design.map(stroke => shifted(stroke, in_place))
+  spec brand_ink = brand.map(stroke => movement.apply(stroke))
+
+  // Each ink is painted on all the stretches that it stands for, and on no others.
+  claim every ink in Ink.all { Canvas.paint(ink: ink) called }
+  claim before Canvas.paint(_, pieces, ink) {
+    every line: FineSegment {
+      every point: FinePoint {
+        runs_on(pieces, line, point)
+          == (true_ink(runs_on(design_ink, line, point), runs_on(brand_ink, line, point)) == ink)
+      }
+    }
+  }
+
   // The design stays where it is, but is counted in the same parts of a square as the moved brand.
   fixed = design.map(stroke => shifted(stroke, FinePoint { ..movement.shift, x: 0, y: 0 }))
   moved = brand.map(stroke => movement.apply(stroke))
+  proof moved_marks_are_strokes(design, brand, movement, in_place)
   only_design = uncovered(fixed, moved)
 
   // A part's ends are rounded, so painting it over its whole stroke wouldn't hide that.
@@ -27,36 +55,6 @@ pub fn draw(design: [Stroke], brand: [Stroke], movement: Movement) -> List<Text>
   canvas.paint(only_design, :add_to_brand)
   canvas.paint(uncovered(moved, fixed), :add_to_design)
   canvas.lines() + ["", canvas.caption()]
-}
-
-// The parts of the strokes that a mark doesn't cover.
-fn uncovered(strokes: [FineSegment], mark: [FineSegment]) -> List<FineSegment> {
-  strokes.flat_map(stroke => gaps(stroke, mark))
-}
-
-fn gaps(stroke: FineSegment, mark: [FineSegment]) -> List<FineSegment> {
-  var found = List<FineSegment>(), start = stroke.start
-  for other in mark.filter(each => overlap(stroke, each)).sorted_by(each => order(each.start)) {
-    if order(start) < order(other.start) { found.push(FineSegment { start, end: other.start }) }
-    if order(start) < order(other.end) { start = other.end }
-  }
-
-  if order(start) < order(stroke.end) { found.push(FineSegment { start, end: stroke.end }) }
-  found
-}
-
-// The order along a line of points that are counted in the same parts.
-fn order(point: FinePoint) -> (i128, i128) { (point.x, point.y) }
-
-fn overlap(a: FineSegment, b: FineSegment) -> Bool {
-  require a.start.parts == b.start.parts
-
-  // A stroke's run and rise are whole squares wherever it lies. In parts, a product could overflow.
-  FinePoint { x, y, parts } = a.start
-  (run, rise) = ((a.end.x - x) / parts, (a.end.y - y) / parts)
-  order(a.start) < order(b.end)
-    and order(b.start) < order(a.end)
-    and [b.start, b.end].all(point => run * (point.y - y) == rise * (point.x - x))
 }
 
 // The widest picture then fits in 80 columns.

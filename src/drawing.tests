@@ -1,6 +1,6 @@
 import ./marks { Mark }
 import ./model { Dot, Link, Place, Sketch, Split, follow, ink, magnified, strokes_of, traced }
-import ./movements { Orientation, Shift, no_shift }
+import ./movements { Orientation, no_shift }
 import ./notation { format_strokes, parse_design }
 
 fn drawn(design: Str, brand: Str, shift: Shift = no_shift) -> List<Text> {
@@ -69,7 +69,7 @@ test "what's drawn as missing is what the model finds" (
   movement = Movement { orientation: :upright, shift: FinePoint { x: shift.0, y: shift.1, parts } }
   fixed = design.map(stroke => shifted(stroke, FinePoint { x: 0, y: 0, parts }))
   moved = brand.map(stroke => movement.apply(stroke))
-  missing = fixed.flat_map(stroke => gaps(stroke, moved))
+  missing = uncovered(fixed, moved)
 
   design_ink = magnified(ink(design), parts)
   brand_ink = follow(movement.describe(), ink(brand), parts)
