@@ -63,6 +63,9 @@ const max_rows = 32
 // A character is about twice as tall as it's wide.
 const columns_per_row = 2
 
+// A column and a row.
+type Cell = (Int, Int)
+
 type Canvas {
   low: Point,
   high: Point,
@@ -106,13 +109,18 @@ fn frame_of(point: FinePoint) -> (Point, Point) {
 
 fn Canvas.is_reduced(self) -> Bool { @rows < @squares }
 
-fn Canvas.cell_of(self, point: FinePoint) -> (Int, Int) {
+fn Canvas.cell_of(self, point: FinePoint) -> Cell {
   (across, up) = point.offset_from(@low)
   size = i128(@squares) * point.parts
   (nearest(across * @rows * columns_per_row, size), nearest(up * @rows, size))
 }
 
 fn nearest(numerator: i128, denominator: i128) -> Int {
+  // It's within a half, and a tie goes up.
+  claim if denominator > 0 {
+    -denominator < 2 * (result * denominator - numerator) <= denominator
+  }
+
   Int((2 * numerator + denominator).floor_div(2 * denominator))
 }
 
@@ -125,18 +133,61 @@ fn Canvas.dot_grid_points(edit self) {
   }
 }
 
-fn Canvas.paint(edit self, strokes: [FineSegment], ink: Ink) {
-  for stroke in strokes {
-    (column, row) = @cell_of(stroke.start)
-    (last_column, last_row) = @cell_of(stroke.end)
-    (across, up) = (last_column - column, last_row - row)
+// The cell is between the ends, and within half a character of the straight line that joins them.
+spec fn is_on_the_way(cell: Cell, first: Cell, last: Cell) -> Bool {
+  opaque
+  (across, up) = (last.0 - first.0, last.1 - first.1)
+  error = across * (cell.1 - first.1) - up * (cell.0 - first.0)
+  min(first.0, last.0) <= cell.0 <= max(first.0, last.0)
+    and min(first.1, last.1) <= cell.1 <= max(first.1, last.1)
+    and 2 * max(error, -error) <= max(max(across, -across), max(up, -up))
+}
 
-    // A stroke that's diagonal or steeper looks best with one character in each row.
-    is_steep = across <= up.abs() * columns_per_row
-    steps = if is_steep { max(up.abs(), 1) } else { across }
-    for step in 0..=steps {
-      @cells[row + nearest(up * step, steps)][column + nearest(across * step, steps)] = ink.symbol
+spec fn Canvas.at(self, cell: Cell) -> u8? { (try @cells.get(cell.1)).get(cell.0) }
+
+fn Canvas.paint(edit self, strokes: [FineSegment], ink: Ink) {
+  // Only the cells along the strokes change.
+  claim every cell: Cell {
+    @at(cell) == (old self).at(cell)
+      or (@at(cell) == ink.symbol and any stroke in strokes {
+        is_on_the_way(cell, (old self).cell_of(stroke.start), (old self).cell_of(stroke.end))
+      })
+  }
+
+  // However short a stroke is, both of its ends show.
+  claim every stroke in strokes {
+    @at((old self).cell_of(stroke.start)) == ink.symbol
+      and @at((old self).cell_of(stroke.end)) == ink.symbol
+  }
+
+  for stroke in strokes {
+    @trace(@cell_of(stroke.start), @cell_of(stroke.end), ink.symbol)
+  }
+}
+
+fn Canvas.trace(edit self, first: Cell, last: Cell, symbol: u8) {
+  claim every cell: Cell {
+    @at(cell) == (old self).at(cell) or (@at(cell) == symbol and is_on_the_way(cell, first, last))
+  }
+
+  claim @at(first) == symbol and @at(last) == symbol
+
+  (column, row) = first
+  (across, up) = (last.0 - column, last.1 - row)
+
+  // A stroke that's diagonal or steeper looks best with one character in each row.
+  is_steep = across <= up.abs() * columns_per_row
+  steps = if is_steep { max(up.abs(), 1) } else { across }
+  for step in 0..steps + 1 {
+    invariant every cell: Cell {
+      @at(cell) == (old self).at(cell) or (@at(cell) == symbol and is_on_the_way(cell, first, last))
     }
+
+    invariant step == 0 or @at(first) == symbol, step <= steps or @at(last) == symbol
+
+    next = (column + nearest(across * step, steps), row + nearest(up * step, steps))
+    proof rounding_stays_on_the_way(next, first, last, step, steps)
+    @cells[next.1][next.0] = symbol
   }
 }
 

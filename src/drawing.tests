@@ -50,6 +50,15 @@ test "a huge mark is reduced, and a tiny gap in it still shows" {
   ]
 }
 
+test "an end that's halfway between two characters goes right or up" {
+  expect drawn("0,0 0,1", "0,0 1,0", FinePoint { x: 1, y: 2, parts: 8 })[..3]
+    == ["+   .   .", "+ooooo", "+   .   ."]
+}
+
+test "where two missing parts cross, the one that the design lacks shows" {
+  expect drawn("0,1 2,1", "1,0 1,2")[2] == "++++o++++"
+}
+
 test "a picture fits a terminal at every scale" {
   size = each(1..70)
   lines = drawn("0,0 {size},{size}", "0,{size} {size},1")
