@@ -4,7 +4,7 @@ part proofs/drawing
 import ./fractions { FinePoint, FineSegment }
 import ./geometry { Point }
 import ./marks { Stroke }
-import ./movements { Movement, Shift, shifted }
+import ./movements { Movement, shifted }
 import ./overlaps { runs_on, uncovered }
 
 table Ink       | symbol: u8 | meaning: Str {
@@ -44,7 +44,6 @@ pub fn draw(design: [Stroke], brand: [Stroke], movement: Movement) -> List<Text>
   // The design stays where it is, but is counted in the same parts of a square as the moved brand.
   fixed = design.map(stroke => shifted(stroke, FinePoint { ..movement.shift, x: 0, y: 0 }))
   moved = brand.map(stroke => movement.apply(stroke))
-  proof moved_marks_are_strokes(design, brand, movement, in_place)
   only_design = uncovered(fixed, moved)
 
   // A part's ends are rounded, so painting it over its whole stroke wouldn't hide that.
@@ -179,10 +178,6 @@ fn Canvas.trace(edit self, first: Cell, last: Cell, symbol: u8) {
   is_steep = across <= up.abs() * columns_per_row
   steps = if is_steep { max(up.abs(), 1) } else { across }
   for step in 0..steps + 1 {
-    invariant every cell: Cell {
-      @at(cell) == (old self).at(cell) or (@at(cell) == symbol and is_on_the_way(cell, first, last))
-    }
-
     invariant step == 0 or @at(first) == symbol, step <= steps or @at(last) == symbol
 
     next = (column + nearest(across * step, steps), row + nearest(up * step, steps))

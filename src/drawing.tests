@@ -1,6 +1,6 @@
 import ./marks { Mark }
 import ./model { Dot, Link, Place, Sketch, Split, follow, ink, magnified, strokes_of, traced }
-import ./movements { Orientation, no_shift }
+import ./movements { Orientation, Shift, no_shift }
 import ./notation { format_strokes, parse_design }
 
 fn drawn(design: Str, brand: Str, shift: Shift = no_shift) -> List<Text> {

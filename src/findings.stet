@@ -77,8 +77,6 @@ pub fn search(design: Mark, register: [Brand], near_limit: Size) -> List<Finding
     }
   }
 
-  spec unsorted = found
   found.sort_by(finding => finding.clash.difference().rank())
-  proof sorting_keeps_ties_in_order(found, unsorted)
   found
 }

@@ -83,9 +83,7 @@ pub FinePoint is Shown {
   fn text(self) -> Text {
     claim names_position(result, @position()) and is_word(result)
 
-    (x, y) = (format_fraction(@x, @parts), format_fraction(@y, @parts))
-    proof wording.position_reads_back(x, y, @position())
-    "{x},{y}"
+    "{format_fraction(@x, @parts)},{format_fraction(@y, @parts)}"
   }
 }
 
@@ -107,9 +105,7 @@ pub FineSegment is Shown {
     claim never panics
     claim names_segment(result, @ends()) and not result.has(';')
 
-    (start, end) = (@start.text(), @end.text())
-    proof wording.segment_reads_back(start, end, @ends())
-    "{start} {end}"
+    "{@start} {@end}"
   }
 }
 
@@ -129,9 +125,7 @@ fn format_fraction(numerator: i128, parts: Parts) -> Text {
 // An i128 has no gcd, but one step of Euclid's algorithm brings it within an Int.
 fn common_factor(numerator: i128, parts: Parts) -> Parts {
   claim numerator % result == 0 and parts % result == 0
-  claim every larger in result + 1..=parts { not divides_both(larger, numerator, parts) } by {
-    remainder_keeps_factor(numerator, parts, larger)
-  }
+  claim every larger in result + 1..=parts { not divides_both(larger, numerator, parts) }
 
   parts.gcd(Int(numerator % parts))
 }

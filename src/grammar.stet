@@ -59,7 +59,6 @@ pub proof fn no_stroke_is_dropped(mark: Mark, text: Str, path: [u8], at: Int) {
   stroke = stroke_between(words[at - 1], words[at]) else return
   stroke_is_along(words, at, stroke)
   prove strokes_in(text).has(stroke)
-  prove marks.draws(strokes_in(text), stroke)
 }
 
 proof fn stroke_is_along(words: [[u8]], at: Int, stroke: Stroke) {

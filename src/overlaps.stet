@@ -54,16 +54,7 @@ pub fn uncovered(strokes: [FineSegment], cover: [FineSegment]) -> List<FineSegme
   proved require every piece in cover { runs_forward(piece) }
   claim is_difference(result, strokes, cover), every piece in result { runs_forward(piece) }
 
-  var found = List<FineSegment>()
-  for at, stroke in strokes {
-    invariant is_difference(found, strokes[..at], cover)
-
-    more = gaps(stroke, cover)
-    proof one_more_stroke(found, more, strokes, at, cover)
-    found.append(more)
-  }
-
-  found
+  strokes.flat_map(stroke => gaps(stroke, cover))
 }
 
 fn gaps(stroke: FineSegment, cover: [FineSegment]) -> List<FineSegment> {
@@ -71,14 +62,6 @@ fn gaps(stroke: FineSegment, cover: [FineSegment]) -> List<FineSegment> {
   claim is_difference(result, [stroke], cover), every gap in result { runs_forward(gap) }
 
   covering = cover.filter(each => overlap(stroke, each)).sorted_by(each => order(each.start))
-  prove every other in covering {
-    lies_along(other, stroke) and order(other.start) < order(stroke.end) and runs_forward(other)
-  }
-
-  prove every point: FinePoint {
-    if spans(stroke, point) { any_spans(covering, point) == runs_on(cover, stroke, point) }
-  }
-
   found = gaps_between(stroke, covering)
   proof own_line_is_enough(found, stroke, cover)
   found

@@ -46,11 +46,6 @@ spec fn divides_both(factor: Int, a: Int, b: Int) -> Bool {
   factor > 0 and a % factor == 0 and b % factor == 0
 }
 
-proof fn remainder_keeps_factor(number: Int, divisor: Int, factor: Int) {
-  require divisor > 0, divides_both(factor, number, divisor)
-  claim number % divisor % factor == 0
-}
-
 proof fn greatest_factor_leaves_none(numerator: Int, parts: Int, factor: Int, reduced: Fraction) {
   require factor > 0, reduced.numerator * factor == numerator, reduced.denominator * factor == parts
   require every larger in factor + 1..=parts { not divides_both(larger, numerator, parts) }
@@ -59,7 +54,6 @@ proof fn greatest_factor_leaves_none(numerator: Int, parts: Int, factor: Int, re
   prove every other in 2..=reduced.denominator {
     reduced.numerator % other != 0 or reduced.denominator % other != 0
   } by {
-    prove factor < other * factor <= parts
     prove divides_both(other * factor, numerator, parts)
   }
 }

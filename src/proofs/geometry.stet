@@ -44,8 +44,3 @@ pub proof fn parallels_carry_over(a: Vector, middle: Vector, b: Vector) {
   require middle.sign() != 0, are_parallel(a, middle), are_parallel(middle, b)
   claim are_parallel(a, b)
 }
-
-pub proof fn parallels_add_up(line: Vector, a: Vector, b: Vector) {
-  require are_parallel(line, a)
-  claim are_parallel(line, a.plus(b)) == are_parallel(line, b)
-}

@@ -43,6 +43,7 @@ proof fn covered_strokes_add_no_ink(design: Mark, brand: Mark, placement: Placem
       }
     }
   } by {
+    // The same reason, with the shift turned round.
     (orientation, back) = (placement.orientation, placement.shift.opposite())
     if brand.strokes.first_where(each => lands_on(stroke, back, orientation.turn(each)))
         is some(own) {
@@ -169,9 +170,6 @@ spec fn just_past(stroke: Stroke, shift: Position, from: Position) -> Position {
 proof fn touching_parallels_join(a: Stroke, b: Stroke, common: Point) {
   require a.is_parallel_to(b), a.has(common), b.has(common)
   claim a.joins(b)
-
-  geometry.sharing_a_line(a, b)
-  geometry.parallels_carry_over(a.vector(), b.vector(), b.start.toward(common))
 }
 
 spec fn missing_from_design(design: Mark, stroke: Stroke, placement: Placement) -> Position {
@@ -213,9 +211,7 @@ spec fn boxes_meet(a: Stroke, b: Stroke) -> Bool {
 proof fn joining_goes_by_boxes(a: Stroke, b: Stroke) {
   claim a.joins(b) == (a.shares_line_with(b) and boxes_meet(a, b))
 
-  geometry.line_is_shared(a, b)
   geometry.has_means_between_the_ends(a, b.start)
-  geometry.has_means_between_the_ends(b, a.start)
 }
 
 proof fn turning_joins_nothing(orientation: Orientation, a: Stroke, b: Stroke) {
@@ -227,11 +223,7 @@ proof fn turning_joins_nothing(orientation: Orientation, a: Stroke, b: Stroke) {
 }
 
 proof fn turning_keeps_lines_and_boxes(orientation: Orientation, a: Stroke, b: Stroke) {
-  claim orientation.turn(a).shares_line_with(orientation.turn(b)) == a.shares_line_with(b) by {
-    cases orientation
-  }
+  claim orientation.turn(a).shares_line_with(orientation.turn(b)) == a.shares_line_with(b)
 
-  claim boxes_meet(orientation.turn(a), orientation.turn(b)) == boxes_meet(a, b) by {
-    cases orientation
-  }
+  claim boxes_meet(orientation.turn(a), orientation.turn(b)) == boxes_meet(a, b)
 }

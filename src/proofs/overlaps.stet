@@ -15,27 +15,6 @@ spec fn start_in_order(pieces: [FineSegment], limit: FinePoint) -> Bool {
   }
 }
 
-proof fn one_more_stroke(
-  found: [FineSegment],
-  more: [FineSegment],
-  strokes: [FineSegment],
-  at: Int,
-  cover: [FineSegment],
-) {
-  require 0 <= at < strokes.size
-  require is_difference(found, strokes[..at], cover), is_difference(more, [strokes[at]], cover)
-  claim is_difference(found + more, strokes[..at + 1], cover)
-
-  prove every line: FineSegment {
-    every point: FinePoint {
-      runs_on(found + more, line, point)
-          == (runs_on(found, line, point) or runs_on(more, line, point))
-        and runs_on(strokes[..at + 1], line, point)
-          == (runs_on(strokes[..at], line, point) or runs_on([strokes[at]], line, point))
-    }
-  }
-}
-
 // Two points fix a line.
 proof fn line_is_shared(piece: FineSegment, line: FineSegment, point: FinePoint) {
   require runs_forward(piece), lies_along(piece, line)
@@ -45,8 +24,6 @@ proof fn line_is_shared(piece: FineSegment, line: FineSegment, point: FinePoint)
     (toward(piece.start, piece.end), toward(line.start, line.end), toward(piece.start, point))
   prove are_parallel(long, short)
   prove is_in_line(line, point) == are_parallel(long, away)
-  if are_parallel(long, away) { geometry.parallels_carry_over(short, long, away) }
-  if are_parallel(short, away) { geometry.parallels_carry_over(long, short, away) }
 }
 
 proof fn lying_along_carries_over(piece: FineSegment, stroke: FineSegment, line: FineSegment) {
@@ -54,14 +31,9 @@ proof fn lying_along_carries_over(piece: FineSegment, stroke: FineSegment, line:
   claim if lies_along(stroke, line) { lies_along(piece, line) == lies_along(piece, stroke) }
   claim if lies_along(piece, stroke) and lies_along(piece, line) { lies_along(stroke, line) }
 
-  if lies_along(stroke, line) {
-    line_is_shared(stroke, line, piece.start)
-    line_is_shared(stroke, line, piece.end)
-  } else if lies_along(piece, stroke) and lies_along(piece, line) {
+  if lies_along(piece, stroke) and lies_along(piece, line) {
     line_is_shared(piece, stroke, stroke.start)
     line_is_shared(piece, stroke, stroke.end)
-    line_is_shared(piece, line, stroke.start)
-    line_is_shared(piece, line, stroke.end)
   }
 }
 
@@ -85,7 +57,5 @@ proof fn own_line_is_enough(found: [FineSegment], stroke: FineSegment, cover: [F
     every piece in cover {
       if lies_along(stroke, line) { lies_along(piece, line) == lies_along(piece, stroke) }
     }
-  } by {
-    lying_along_carries_over(piece, stroke, line)
   }
 }

@@ -103,11 +103,6 @@ proof fn offsets_add_up(position: Position, from: Point, shift: Position, to: Po
   claim min(first.sign(), second.sign()) <= whole.sign() <= max(first.sign(), second.sign())
 
   prove whole == first.times(position.parts).plus(second.times(shift.parts))
-  geometry.scaling_keeps_direction(first, position.parts, line)
-  geometry.scaling_keeps_direction(second, shift.parts, line)
-  if are_parallel(line, first) {
-    geometry.parallels_add_up(line, first.times(position.parts), second.times(shift.parts))
-  }
 }
 
 pub proof fn there_and_back(position: Position, shift: Position, segment: Segment) {

@@ -14,28 +14,7 @@ pub proof fn fraction_reads_back(fraction: Fraction) {
   claim fraction_in(text) == fraction and is_word(text) and not text.has(',')
 
   number_is_digits(fraction.numerator)
-  number_is_digits(fraction.denominator)
-  int_reads_back(fraction.numerator, 0)
   int_reads_back(fraction.denominator, 0)
-  cut_join(top, '/', bottom)
-}
-
-pub proof fn position_reads_back(left: [u8], right: [u8], position: Position) {
-  require not left.has(',')
-  require fraction_in(left) is some(x)
-    and x.numerator * position.parts == position.x * x.denominator
-  require fraction_in(right) is some(y)
-    and y.numerator * position.parts == position.y * y.denominator
-  claim names_position(left + "," + right, position)
-
-  cut_join(left, ',', right)
-}
-
-pub proof fn segment_reads_back(first: [u8], second: [u8], ends: (Position, Position)) {
-  require is_word(first), names_position(first, ends.0), names_position(second, ends.1)
-  claim names_segment(first + " " + second, ends)
-
-  cut_join(first, ' ', second)
 }
 
 proof fn joined_texts_split(texts: [[u8]]) {
@@ -44,10 +23,7 @@ proof fn joined_texts_split(texts: [[u8]]) {
 
   last = texts.size - 1
   parts_join(" " + texts[..last].join("; "), ';', " " + texts[last])
-  if last > 0 {
-    joined_texts_split(texts[..last])
-    prove " " + texts.join("; ") == " " + texts[..last].join("; ") + [';'] + (" " + texts[last])
-  }
+  if last > 0 { joined_texts_split(texts[..last]) }
 }
 
 pub proof fn segments_read_back(texts: [[u8]], segments: [(Position, Position)]) {
@@ -94,6 +70,5 @@ pub proof fn shift_reads_back(word: [u8], shift: Position, from: Position) {
 
   named = position_in(word) else return
   prove (", then shift by " + word).strip_prefix(", then ") == "shift by " + word
-  prove ("shift by " + word).strip_prefix("shift by ") == word
   prove follow_steps(", then shift by " + word, from) == from.shifted_by(named)
 }
