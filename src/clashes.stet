@@ -112,7 +112,13 @@ pub spec fn Clash.is_accurate(self, design: Mark, brand: Mark) -> Bool {
         .map(stroke => @movement.apply(stroke))
 }
 
-// If this placement gives a clash, then `found` is at least as serious.
+// The least is the simplest: a whole shift, then no mirroring, and then the least turn.
+spec fn effort(placement: Placement) -> (Bool, Bool, Int) {
+  (not placement.shift.is_whole(), placement.orientation.is_mirrored, placement.orientation.degrees)
+}
+
+// If this placement gives a clash, then `found` is more serious, or as serious and at least as
+// simple.
 pub spec fn accounts_for(
   found: Clash?,
   design: Mark,
@@ -122,7 +128,8 @@ pub spec fn accounts_for(
 ) -> Bool {
   not clashes_under(design, brand, placement, near_limit)
     or (found is some(clash)
-      and clash.difference().rank() <= difference_under(design, brand, placement).rank())
+      and (clash.difference().rank(), effort(clash.movement.placement()))
+        <= (difference_under(design, brand, placement).rank(), effort(placement)))
 }
 
 // Returns the most serious clash under any movement, or none if the marks are clear of each other.
@@ -144,6 +151,8 @@ pub fn find(design: Mark, brand: Mark, near_limit: Size) -> Clash? {
   // A tie goes to the earlier orientation: not mirrored if possible, and with the least turn.
   var best: Clash? = none
   for at, orientation in Orientation.all {
+    invariant if best is some(known) { Int(known.movement.orientation) < at }
+
     // The orientations that are done are accounted for at every shift.
     invariant every placement: Placement {
       if Int(placement.orientation) < at {
@@ -154,6 +163,7 @@ pub fn find(design: Mark, brand: Mark, near_limit: Size) -> Clash? {
     turned = brand.strokes.map(stroke => orientation.turn(stroke))
     tried = shifts.worth_trying(turned, design.strokes)
     for shift in tried {
+      invariant if best is some(known) { Int(known.movement.orientation) <= at }
       invariant every placement: Placement {
         if Int(placement.orientation) < at {
           accounts_for(best, design, brand, placement, near_limit)

@@ -51,6 +51,16 @@ test "marks in opposite corners of the grid are identical" {
   expect verdict([low], [high]) == (:identical, 0)
 }
 
+test "a shift that's whole only one way doesn't win a tie" {
+  letter_v: List<Link> = [((0, 2), (1, 0)), ((1, 0), (2, 2))]
+  tall_x: List<Link> = [((0, 0), (3, 6)), ((0, 6), (3, 0))]
+  roof: List<Link> = [((5, 0), (6, 2)), ((6, 2), (7, 0))]
+  expect find(mark_of(tall_x), mark_of(letter_v), 0)?.movement
+    == Movement { orientation: :upright, shift: FinePoint { x: 1, y: 6, parts: 2 } }
+  expect find(mark_of(tall_x + roof), mark_of(letter_v), 0)?.movement
+    == Movement { orientation: :half_turn, shift: FinePoint { x: 7, y: 2, parts: 1 } }
+}
+
 // Checks the verdict, the movement and the strokes to add.
 fn expect_as_modeled(design: Set<Link>, brand: Set<Link>, near_limit: Size) {
   best = closest(design, brand)

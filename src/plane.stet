@@ -13,6 +13,8 @@ pub spec fn Position.is_same_as(self, other: Position) -> Bool {
   @x * other.parts == other.x * @parts and @y * other.parts == other.y * @parts
 }
 
+pub spec fn Position.is_whole(self) -> Bool { @x % @parts == 0 and @y % @parts == 0 }
+
 pub spec fn Position.plus(self, point: Point) -> Position {
   Position { x: @x + point.x * @parts, y: @y + point.y * @parts, parts: @parts }
 }

@@ -43,16 +43,25 @@ pub spec fn keeps_every_cover(
   }
 }
 
+pub spec fn is_as_good(
+  moving: [Stroke],
+  fixed: [Stroke],
+  shift: Position,
+  better: Position,
+) -> Bool {
+  keeps_every_cover(moving, fixed, shift, better) and (better.is_whole() or not shift.is_whole())
+}
+
 pub fn worth_trying(moving: [Stroke], fixed: [Stroke]) -> Set<Shift> {
   // No shift is better than all of those that are tried.
   claim every shift: Position {
-    any tried in result { keeps_every_cover(moving, fixed, shift, tried.position()) }
+    any tried in result { is_as_good(moving, fixed, shift, tried.position()) }
   }
 
   slides = slides_between(moving, fixed)
   found = landmarks(slides)
   prove every shift: Position {
-    any tried in found { keeps_every_cover(moving, fixed, shift, tried.position()) }
+    any tried in found { is_as_good(moving, fixed, shift, tried.position()) }
   } by {
     staying_keeps_covers(
       moving,

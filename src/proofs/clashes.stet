@@ -10,7 +10,7 @@ proof fn keeping_covers_is_no_worse(
   near_limit: Int,
 ) {
   require turned == brand.strokes.map(stroke => placement.orientation.turn(stroke))
-  require shifts.keeps_every_cover(turned, design.strokes, placement.shift, shift)
+  require shifts.is_as_good(turned, design.strokes, placement.shift, shift)
   require accounts_for(found, design, brand, Placement { ..placement, shift }, near_limit)
   claim accounts_for(found, design, brand, placement, near_limit)
 
@@ -36,7 +36,7 @@ proof fn tried_shifts_are_enough(
   require turned == brand.strokes.map(stroke => orientation.turn(stroke))
   require every shift: Position {
     any better in tried {
-      shifts.keeps_every_cover(turned, design.strokes, shift, better.position())
+      shifts.is_as_good(turned, design.strokes, shift, better.position())
     }
   }
 
@@ -50,7 +50,7 @@ proof fn tried_shifts_are_enough(
     }
   } by {
     if tried.keys().first_where(
-      each => shifts.keeps_every_cover(turned, design.strokes, placement.shift, each.position())
+      each => shifts.is_as_good(turned, design.strokes, placement.shift, each.position())
     ) is some(better) {
       keeping_covers_is_no_worse(
         found,

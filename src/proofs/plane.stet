@@ -10,6 +10,13 @@ pub proof fn same_position_is_on(a: Position, b: Position, segment: Segment) {
   claim b.is_on(segment)
 }
 
+pub proof fn same_position_is_whole(a: Position, b: Position) {
+  require a.is_same_as(b), a.is_whole()
+  claim b.is_whole()
+
+  prove b.x == a.x / a.parts * b.parts and b.y == a.y / a.parts * b.parts
+}
+
 pub proof fn order_carries_over(a: Point, middle: Position, b: Point) {
   claim if not middle.is_before(a) and not middle.is_after(b) { a <= b }
 }

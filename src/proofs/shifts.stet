@@ -53,6 +53,7 @@ proof fn crossing_is_found(
 spec fn landmark_for(found: Set<Shift>, slides: [Slide], shift: Position) -> Shift {
   require has_landmarks(found, slides, slides.size)
   claim found.has(result)
+  claim if shift.is_whole() { result.position().is_whole() }
   claim every each in slides {
     if shift.is_on(each) { result.position().is_on(each) }
   }
@@ -64,6 +65,7 @@ spec fn landmark_for(found: Set<Shift>, slides: [Slide], shift: Position) -> Shi
       plane.same_position_is_on(shift, same.position(), each)
     }
 
+    if shift.is_whole() { plane.same_position_is_whole(shift, same.position()) }
     return same
   }
 
