@@ -18,7 +18,7 @@ None.
 - A name ends at the first colon. Two brands may share a name, and their line numbers tell them apart.
 - `#12: …` is a brand and not a comment.
 - Files are UTF-8, with LF or CR LF line ends. A control character other than a tab is refused, even
-  in a comment.
+  in a comment or on a line that's otherwise blank.
 - Size matters: a mark that's drawn twice as large is a different mark.
 - Registered brands aren't compared with each other, and the register is never written.
 - Clashes of one kind are listed by how many strokes apart they are, and then in the register's order.
@@ -26,5 +26,6 @@ None.
   the least turn.
 - A drawing's frame widens to whole grid points, and the ends of strokes go to the nearest character.
   One that's halfway between two goes right or up.
+- Where parts of a drawing share a character, `o` hides `+`, and both hide `#`.
 - A drawing of more than 32 squares across or up is reduced to fit, and says so. The listed strokes
   stay exact.

@@ -62,21 +62,45 @@ in `shift by 2/3,5/3`. Only the drawing is rounded.
 
 ## What's proved
 
-For any design and register, once they've been read, and any run that finishes:
+These hold for any two files, in any run that finishes.
 
-- A design that contains a registered brand is never judged clear. It's judged clear exactly when no
-  movement makes any brand clash with it. That covers a shift by any whole number or fraction,
-  however large or fine.
-- Every clash that's found holds exactly under its movement, and its strokes to add are just those
-  that each mark lacks. No other movement gives a more serious clash, or the same kind with fewer
-  strokes.
-- Joining loses no ink and adds none, and strokes that draw the same thing make the same mark,
+- **Reading.** Each line of the register that isn't blank or a comment becomes one brand, with that
+  line's name, number and strokes. The design has every stroke of every line. Nothing is dropped or
+  made up. A text is refused exactly when it breaks the notation, and then there's no verdict.
+- **Joining** loses no ink and adds none, and strokes that draw the same thing make the same mark,
   whatever pieces they come in.
+- **The verdict.** A design that has all of a registered brand's ink is never judged clear. It's
+  judged clear exactly when no movement makes any brand clash with it. That covers a shift by any
+  whole number or fraction, however large or fine. Once the arguments are accepted, only a clear
+  design exits with 0.
+- **Each clash** holds exactly under its movement. No other movement gives a more serious clash, or
+  the same kind with fewer strokes. A tie goes to a whole shift, then no mirroring, then the least
+  turn.
+- **The strokes to add** make the two marks the same at every position, and each has some ink that
+  its mark lacks.
+- **The report** has each brand that clashes once, and no others. They're ordered by seriousness,
+  then strokes apart, then line. Each heading names the brand and the kind of clash that's below it,
+  and the last line has the right verdict and counts. Following a printed movement makes the one
+  that was proved. The printed strokes read back exactly, with fractions in lowest terms.
+- **A drawing** paints "add to the brand" on just the parts that only the design has, "add to the
+  design" on just those that only the moved brand has, and "in both" on the rest. Painting a part
+  marks both of its rounded ends, and nothing off the line between them.
 
-Reading the files, the choice among equally good movements, the report's words, fractions and order,
-the drawings and passing on the exit code are only tested. The tests also follow printed movements
-step by step, and compare verdicts with a slow model that tries shifts one at a time, down to fifths
-of a square.
+What the claims take a file to say is in src/grammar.stet, and what they take a printed movement or
+stroke to mean is in src/wording.stet. They rely on Stet's library to read the arguments and the
+files' bytes, and to deliver the output. The limits in package.stet let the program write no file.
+
+## What's only tested
+
+- In a drawing: the frame, the scale and so where an end is rounded to, that a line has no holes,
+  which symbol shows where two meet, turning the cells into text, and the caption with its key. A
+  test checks each `#`, `+` and `o` against a slow model, to within one character.
+- The wording of errors, their exit codes 2 and 3, and the default for `--near`.
+- That a run finishes. Arithmetic and indexes that aren't proved safe are checked at run time, and
+  would stop it before the verdict.
+
+The tests also read whole reports as a user would, and compare them with the slow model, which tries
+shifts one at a time, down to fifths of a square.
 
 A register of 100,000 brands of six strokes takes about 3 seconds. The length of the strokes hardly
 matters, but their number does: one pair of marks can take a second with 100 strokes each, and half
