@@ -138,6 +138,13 @@ fn main() -> u8 {
     }
   }
 
+  // The design is always judged, unless an argument or a file was refused.
+  claim judge called
+    or cli.read<Options> failed _
+    or read_input failed _
+    or notation.parse_register failed _
+    or notation.parse_design failed _
+
   // The exit code is the verdict's, and nothing else gives 0 but a request such as --help.
   claim every judge(_, _, _) returned outcome { result == outcome.exit_code }
   claim if result == 0 { judge returned :clear or cli.read<Options> failed _ }

@@ -20,11 +20,12 @@ pub spec fn Fraction.is_in_lowest_terms(self) -> Bool {
   every factor in 2..=@denominator { @numerator % factor != 0 or @denominator % factor != 0 }
 }
 
-// Reads a point or a shift, such as "2/3,-5".
+// Reads a point or a shift, such as "2/3,-5". Its fractions have to be in lowest terms.
 pub spec fn position_in(text: [u8]) -> Position? {
   opaque
   (left, some(right)) = text.cut(',') else return none
   (x, y) = (try fraction_in(left), try fraction_in(right))
+  if not (x.is_in_lowest_terms() and y.is_in_lowest_terms()) { return none }
   Position {
     x: x.numerator * y.denominator,
     y: y.numerator * x.denominator,
