@@ -32,7 +32,6 @@ proof fn steps_read_back(movement: Movement, word: [u8], text: [u8]) {
     turned = wording.turned_by(degrees, mirrored)
     wording.mirroring_reads_back(turn + shift, start)
     if degrees != 0 { wording.turn_reads_back(degrees, shift, mirrored) }
-    prove wording.follow_steps(steps, start) == wording.follow_steps(shift, turned)
     wording.shift_reads_back(word, movement.shift.position(), turned)
     prove turned.shifted_by(movement.shift.position()) == movement.by_hand(point)
   }

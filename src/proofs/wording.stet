@@ -3,18 +3,11 @@ part of wording
 // It has nothing that would end a word or a segment.
 pub spec fn is_word(text: [u8]) -> Bool { not text.has(' ') and not text.has(';') }
 
-proof fn number_is_digits(number: Int) {
-  claim every byte in signed_decimal(number) { byte == '-' or '0' <= byte <= '9' }
-}
-
 pub proof fn fraction_reads_back(fraction: Fraction) {
   spec top = signed_decimal(fraction.numerator)
   spec bottom = signed_decimal(fraction.denominator)
   spec text = if fraction.denominator == 1 { top } else { top + "/" + bottom }
   claim fraction_in(text) == fraction and is_word(text) and not text.has(',')
-
-  number_is_digits(fraction.numerator)
-  int_reads_back(fraction.denominator, 0)
 }
 
 proof fn joined_texts_split(texts: [[u8]]) {
