@@ -59,6 +59,16 @@ test "where two missing parts cross, the one that the design lacks shows" {
   expect drawn("0,1 2,1", "1,0 1,2")[2] == "++++o++++"
 }
 
+test "a stroke for the brand still shows where one for the design has all of its characters" {
+  expect drawn("0,0 1,0; 0,1 1,1", "0,0 5,1; 0,1 1,1") == [
+    "#####   .   .  oooooo",
+    "     oooooooooo",
+    "*****   .   .   .   .",
+    "",
+    "# in both   o add to the design   * add to each   (0,0 to 5,1)",
+  ]
+}
+
 test "a picture fits a terminal at every scale" {
   size = each(1..70)
   lines = drawn("0,0 {size},{size}", "0,{size} {size},1")
