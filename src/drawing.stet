@@ -41,6 +41,20 @@ pub fn draw(design: [Stroke], brand: [Stroke], movement: Movement) -> List<Text>
     }
   }
 
+  // Every missing part can still be seen in the finished picture, whatever else runs through it.
+  claim any Canvas.lines(_) returned picture { result.first_items(picture.size) == picture }
+  claim before Canvas.lines(finished) {
+    every Canvas.paint(_, pieces, ink) returned _ {
+      every piece in pieces {
+        match ink {
+          :in_both => true
+          :add_to_brand => finished.shows(piece, '+')
+          :add_to_design => finished.shows(piece, 'o')
+        }
+      }
+    }
+  }
+
   // The design stays where it is, but is counted in the same parts of a square as the moved brand.
   fixed = design.map(stroke => shifted(stroke, FinePoint { ..movement.shift, x: 0, y: 0 }))
   moved = brand.map(stroke => movement.apply(stroke))
@@ -143,6 +157,14 @@ spec fn is_on_the_way(cell: Cell, first: Cell, last: Cell) -> Bool {
 }
 
 spec fn Canvas.at(self, cell: Cell) -> u8? { (try @cells.get(cell.1)).get(cell.0) }
+
+// A cell along the stroke has the symbol, or the * that stands for both + and o.
+spec fn Canvas.shows(self, stroke: FineSegment, symbol: u8) -> Bool {
+  any cell: Cell {
+    is_on_the_way(cell, @cell_of(stroke.start), @cell_of(stroke.end))
+      and (@at(cell) == symbol or @at(cell) == '*')
+  }
+}
 
 fn Canvas.paint(edit self, strokes: [FineSegment], ink: Ink) {
   // Only the cells along the strokes change.
