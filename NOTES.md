@@ -26,6 +26,7 @@ None.
   the least turn.
 - A drawing's frame widens to whole grid points, and the ends of strokes go to the nearest character.
   One that's halfway between two goes right or up.
-- Where parts of a drawing share a character, `o` hides `+`, and both hide `#`.
+- Where parts of a drawing share a character, `o` hides `+`, and both hide `#`. But a missing part
+  never vanishes: if all of its `+`s would be hidden, they're drawn as `*`, "add to each".
 - A drawing of more than 32 squares across or up is reduced to fit, and says so. The listed strokes
   stay exact.

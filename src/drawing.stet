@@ -11,6 +11,7 @@ table Ink       | symbol: u8 | meaning: Str {
   in_both       | '#'        | "in both"
   add_to_brand  | '+'        | "add to the brand"
   add_to_design | 'o'        | "add to the design"
+  add_to_each   | '*'        | "add to each"
 }
 
 spec fn true_ink(in_design: Bool, in_brand: Bool) -> Ink? {
@@ -30,8 +31,9 @@ pub fn draw(design: [Stroke], brand: [Stroke], movement: Movement) -> List<Text>
   spec design_ink = design.map(stroke => shifted(stroke, in_place))
   spec brand_ink = brand.map(stroke => movement.apply(stroke))
 
-  // Each ink is painted on all the stretches that it stands for, and on no others.
-  claim every ink in Ink.all { Canvas.paint(ink: ink) called }
+  // Each ink is painted on all the stretches that it stands for, and on no others. No stretch is
+  // missing from both marks, so * only comes from two that share a cell.
+  claim every ink in Ink.all { ink == :add_to_each or Canvas.paint(ink: ink) called }
   claim before Canvas.paint(_, pieces, ink) {
     every line: FineSegment {
       every point: FinePoint {
@@ -47,7 +49,7 @@ pub fn draw(design: [Stroke], brand: [Stroke], movement: Movement) -> List<Text>
     every Canvas.paint(_, pieces, ink) returned _ {
       every piece in pieces {
         match ink {
-          :in_both => true
+          :in_both | :add_to_each => true
           :add_to_brand => finished.shows(piece, '+')
           :add_to_design => finished.shows(piece, 'o')
         }
@@ -67,6 +69,7 @@ pub fn draw(design: [Stroke], brand: [Stroke], movement: Movement) -> List<Text>
   // What's missing is painted last, so that it shows even if it's smaller than a character.
   canvas.paint(only_design, :add_to_brand)
   canvas.paint(uncovered(moved, fixed), :add_to_design)
+  canvas.bring_out(only_design)
   canvas.lines() + ["", canvas.caption()]
 }
 
@@ -181,17 +184,49 @@ fn Canvas.paint(edit self, strokes: [FineSegment], ink: Ink) {
       and @at((old self).cell_of(stroke.end)) == ink.symbol
   }
 
+  claim every stroke in strokes {
+    every cell in (old self).cells_along(stroke) { @at(cell) == ink.symbol }
+  }
+
+  for stroke in strokes { @fill(@cells_along(stroke), ink) }
+}
+
+// Takes strokes that were painted +, and turns the o's to * on any that they hide altogether.
+fn Canvas.bring_out(edit self, strokes: [FineSegment]) {
+  proved require every stroke in strokes {
+    every cell in @cells_along(stroke) { @at(cell) == '+' or @at(cell) == 'o' }
+  }
+
+  claim every stroke in strokes { @shows(stroke, '+') }
+  claim every cell: Cell {
+    @at(cell) == (old self).at(cell)
+      or ((old self).at(cell) == 'o' and @at(cell) == '*' and any stroke in strokes {
+        is_on_the_way(cell, (old self).cell_of(stroke.start), (old self).cell_of(stroke.end))
+      })
+  }
+
   for stroke in strokes {
-    @trace(@cell_of(stroke.start), @cell_of(stroke.end), ink.symbol)
+    cells = @cells_along(stroke)
+    is_shown = cells.any(((column, row)) => @cells[row][column] == Ink.add_to_brand.symbol)
+    if not is_shown { @fill(cells, :add_to_each) }
   }
 }
 
-fn Canvas.trace(edit self, first: Cell, last: Cell, symbol: u8) {
+fn Canvas.fill(edit self, cells: [Cell], ink: Ink) {
   claim every cell: Cell {
-    @at(cell) == (old self).at(cell) or (@at(cell) == symbol and is_on_the_way(cell, first, last))
+    if cells.has(cell) { @at(cell) == ink.symbol } else { @at(cell) == (old self).at(cell) }
   }
 
-  claim @at(first) == symbol and @at(last) == symbol
+  for (column, row) in cells { @cells[row][column] = ink.symbol }
+}
+
+fn Canvas.cells_along(self, stroke: FineSegment) -> List<Cell> {
+  cells_between(@cell_of(stroke.start), @cell_of(stroke.end))
+}
+
+fn cells_between(first: Cell, last: Cell) -> List<Cell> {
+  claim every cell in result { is_on_the_way(cell, first, last) }
+  claim result.has(first) and result.has(last)
 
   (column, row) = first
   (across, up) = (last.0 - column, last.1 - row)
@@ -199,13 +234,16 @@ fn Canvas.trace(edit self, first: Cell, last: Cell, symbol: u8) {
   // A stroke that's diagonal or steeper looks best with one character in each row.
   is_steep = across <= up.abs() * columns_per_row
   steps = if is_steep { max(up.abs(), 1) } else { across }
+  var cells = List<Cell>()
   for step in 0..steps + 1 {
-    invariant step == 0 or @at(first) == symbol, step <= steps or @at(last) == symbol
+    invariant step == 0 or cells.has(first), step <= steps or cells.has(last)
 
     next = (column + nearest(across * step, steps), row + nearest(up * step, steps))
     proof rounding_stays_on_the_way(next, first, last, step, steps)
-    @cells[next.1][next.0] = symbol
+    cells.push(next)
   }
+
+  cells
 }
 
 fn Canvas.lines(self) -> List<Text> { @cells.reversed().map(row => row.trim_end().utf8_lossy()) }

@@ -93,8 +93,11 @@ test "what's drawn as missing is what the model finds" (
   design_ink = magnified(ink(design), parts)
   brand_ink = follow(movement.describe(), ink(brand), parts)
   expect traced(format_strokes(missing), parts) == design_ink.difference(brand_ink)
-  expect draw(design, brand, movement).any(line => line.contains("o add to the design"))
-    == not design_ink.has_all(brand_ink)
+
+  text = draw(design, brand, movement).join("\n")
+  for_each = text.contains("* add to each")
+  expect (for_each or text.contains("o add to the design")) == not design_ink.has_all(brand_ink)
+  expect (for_each or text.contains("+ add to the brand")) == not brand_ink.has_all(design_ink)
 }
 
 // A picture as its reader sees it. Its units are small enough to measure characters and links
@@ -139,20 +142,30 @@ fn Picture.is_near(self, link: Link, spot: Dot, characters: Int) -> Bool {
     and (run * y - rise * x).abs() <= reach * (run + rise.abs())
 }
 
+fn layers_under(symbol: u8) -> List<Int> {
+  match symbol {
+    '#' => [0]
+    '+' => [1]
+    'o' => [2]
+    '*' => [1, 2]
+    else => panic("not a symbol")
+  }
+}
+
 // Each symbol is beside ink of its own kind, and all ink shows, unless a later symbol hides it.
 fn expect_true_picture(design: [Stroke], brand: [Stroke], movement: Movement) {
   parts = movement.shift.parts
   picture = read_picture(draw(design, brand, movement), parts)
   (fixed, moved) = (magnified(ink(design), parts), follow(movement.describe(), ink(brand), parts))
   layers = [fixed.intersection(moved), fixed.difference(moved), moved.difference(fixed)]
-  symbols = "#+o"
   for (spot, symbol) in picture.characters {
-    layer = symbols.find(symbol) else panic("not a symbol")
-    expect layers[layer].any(link => picture.is_near(link, spot, 1))
+    for layer in layers_under(symbol) {
+      expect layers[layer].any(link => picture.is_near(link, spot, 1))
+    }
   }
 
   for layer, links in layers {
-    shown = picture.characters.filter(((_, symbol)) => symbols[layer..].has(symbol))
+    shown = picture.characters.filter(((_, symbol)) => "#+o*"[layer..].has(symbol))
     expect links.all(link => shown.any(((spot, _)) => picture.is_near(link, spot, 2)))
   }
 }
@@ -161,6 +174,17 @@ test "a missing part has no # beside it, where its ends are rounded" {
   (design, brand) = (parse_design("-2,-1 4,2; 0,1 2,-3"), parse_design("2,1 0,0 1,-2"))
   movement = Movement { orientation: :upright, shift: FinePoint { x: 2, y: 1, parts: 5 } }
   expect_true_picture(design.strokes, brand.strokes, movement)
+}
+
+test "a short stroke shows beside a long one, at every scale" {
+  (design, brand) = ("0,0 {each("1,0", "0,1")}", "0,0 {each(1..70)},{each(1, 20)}")
+  lines = drawn(design, brand)
+  key = lines[lines.size - 1]
+  expect key.contains("+ add to the brand") != key.contains("* add to each")
+  expect key.contains("o add to the design")
+
+  in_place = Movement { orientation: :upright, shift: no_shift }
+  expect_true_picture(parse_design(design).strokes, parse_design(brand).strokes, in_place)
 }
 
 type FewSketches = List<Sketch> where 1 <= it.size <= 6
