@@ -45,3 +45,6 @@ expect_found("100,000 brands", random_mark(8, 8), [random_mark(6, 8) for _ in ra
 expect_found("100 strokes", random_mark(100, 100), [random_mark(100, 100)])
 expect_found("the whole grid", random_mark(100, GRID_LIMIT), [random_mark(100, GRID_LIMIT)])
 expect_found("100,000 pieces", [[(x, 0), (x + 1, 0)] for x in range(100_000)], [])
+
+pieces = [[(x, 0), (x + 1, 0)] for x in range(500_000)]
+expect_found("500,000 pieces, every other one first", pieces[::2] + pieces[1::2], [])
