@@ -20,6 +20,19 @@ def random_mark(count, size):
     return strokes
 
 
+def cut_up(strokes):
+    """Pieces of a random mark that are one or two squares long, in any order and direction."""
+    pieces = []
+    for (x, y), (end_x, end_y) in strokes:
+        length = max(abs(end_x - x), abs(end_y - y))
+        dx, dy = (end_x - x) // length, (end_y - y) // length
+        for first in range(length):
+            last = min(first + rng.choice([1, 1, 1, 2]), length)
+            pieces.append([(x + dx * at, y + dy * at) for at in rng.sample([first, last], 2)])
+    rng.shuffle(pieces)
+    return pieces
+
+
 def written(strokes):
     return "; ".join(" ".join(f"{x},{y}" for x, y in stroke) for stroke in strokes)
 
@@ -48,3 +61,6 @@ expect_found("100,000 pieces", [[(x, 0), (x + 1, 0)] for x in range(100_000)], [
 
 pieces = [[(x, 0), (x + 1, 0)] for x in range(500_000)]
 expect_found("500,000 pieces, every other one first", pieces[::2] + pieces[1::2], [])
+
+*body, extra = random_mark(9, 400_000)
+expect_found("a mark in shuffled pieces", cut_up(body) + [extra], [])
