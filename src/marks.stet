@@ -50,15 +50,18 @@ pub spec fn Mark.is_drawn_by(self, pieces: [Stroke]) -> Bool {
 pub fn Mark.new(pieces: [Stroke]) -> Mark {
   claim result.is_drawn_by(pieces)
 
+  // In this order a stroke grows from one end, so there are never many fragments to look through.
+  ordered = pieces.sorted()
   var strokes = List<Stroke>()
-  for at, piece in pieces {
-    invariant are_joined(strokes) and have_same_ink(strokes, pieces[..at])
+  for at, piece in ordered {
+    invariant are_joined(strokes) and have_same_ink(strokes, ordered[..at])
 
     spec before = strokes
     strokes = joined_with(strokes, piece)
-    proof one_more_piece(strokes, before, pieces, at)
+    proof one_more_piece(strokes, before, ordered, at)
   }
 
+  prove have_same_ink(ordered, pieces)
   spec unsorted = strokes
   sorted = strokes.sorted()
   proof order_is_ignored(unsorted, sorted, pieces)
