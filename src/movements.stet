@@ -19,6 +19,12 @@ pub table Orientation     | is_mirrored: Bool | degrees: Int {
   mirrored_three_quarters | true              | 270
 }
 
+// The claims about every movement only range over that table, so it mustn't leave one out.
+pub proof fn no_orientation_is_missing(is_mirrored: Bool, degrees: Int) {
+  require degrees is 0 | 90 | 180 | 270
+  claim any each in Orientation.all { each.is_mirrored == is_mirrored and each.degrees == degrees }
+}
+
 pub fn Orientation.turn_point(self, point: GridPoint) -> GridPoint {
   Point { x, y } = point
   match self {
