@@ -44,6 +44,15 @@ fn read_input(path: Path?) -> Input {
     }
   }
 
+  // It only refuses what can't be read, or isn't UTF-8.
+  claim if fails {
+    io.reader_or_stdin failed _
+      or io.Reader.read_all failed _
+      or any io.Reader.read_all(_) returned bytes { bytes.utf8() is none }
+  }
+
+  claim before io.Reader.read_all(_, max_bytes) { max_bytes == system.no_limit }
+
   reader = io.reader_or_stdin(path) catch e { fail BadInput { message: e.unquoted() } }
   name = copy reader.name
   bytes = reader.read_all() catch e { fail BadInput { message: e.unquoted() } }
@@ -71,6 +80,9 @@ fn print_report(design: Mark, found: [Finding], brand_count: Size) {
 
 fn judge(design: Mark, register: [Brand], near_limit: Size) -> Outcome {
   proved require notation.are_in_line_order(register)
+
+  // There's always a verdict, unless the report couldn't be written.
+  claim if succeeds { result is :clear | :clash } else { print_report failed _ }
 
   // A design is clear exactly when no movement of any brand gives a clash.
   claim if succeeds {
@@ -148,6 +160,12 @@ fn main() -> u8 {
   // The exit code is the verdict's, and nothing else gives 0 but a request such as --help.
   claim every judge(_, _, _) returned outcome { result == outcome.exit_code }
   claim if result == 0 { judge returned :clear or cli.read<Options> failed _ }
+
+  // The codes are those that README.md gives.
+  claim if judge returned :clear { result == 0 }
+  claim if judge returned :clash { result == 1 }
+  claim if cli.read<Options> returned _ and judge never called { result == 2 }
+  claim if judge failed _ { result == 3 }
 
   // Nothing is printed beside the one report.
   claim judge.calls.size <= 1
