@@ -224,19 +224,30 @@ fn Canvas.cells_along(self, stroke: FineSegment) -> List<Cell> {
   cells_between(@cell_of(stroke.start), @cell_of(stroke.end))
 }
 
+// Two columns are as far as one row.
+spec fn are_neighbors(a: Cell, b: Cell) -> Bool { -2 <= b.0 - a.0 <= 2 and -1 <= b.1 - a.1 <= 1 }
+
 fn cells_between(first: Cell, last: Cell) -> List<Cell> {
   claim every cell in result { is_on_the_way(cell, first, last) }
   claim result.has(first) and result.has(last)
+
+  // The line has no holes.
+  claim every at in 1..result.size { are_neighbors(result[at - 1], result[at]) }
 
   (column, row) = first
   (across, up) = (last.0 - column, last.1 - row)
 
   // A stroke that's diagonal or steeper looks best with one character in each row.
-  is_steep = across <= up.abs() * columns_per_row
-  steps = if is_steep { max(up.abs(), 1) } else { across }
+  is_steep = across.abs() <= up.abs() * columns_per_row
+  steps = if is_steep { max(up.abs(), 1) } else { across.abs() }
   var cells = List<Cell>()
   for step in 0..steps + 1 {
     invariant step == 0 or cells.has(first), step <= steps or cells.has(last)
+    invariant every at in 1..cells.size { are_neighbors(cells[at - 1], cells[at]) }
+    invariant if cells.last() is some(latest) {
+      is_rounded(latest.0 - column, across, step - 1, steps)
+        and is_rounded(latest.1 - row, up, step - 1, steps)
+    }
 
     next = (column + nearest(across * step, steps), row + nearest(up * step, steps))
     proof rounding_stays_on_the_way(next, first, last, step, steps)

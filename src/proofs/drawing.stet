@@ -15,7 +15,7 @@ proof fn rounding_stays_on_the_way(cell: Cell, first: Cell, last: Cell, step: In
   spec across = last.0 - first.0
   spec up = last.1 - first.1
 
-  require 0 <= step <= steps, steps == across or steps == max(max(up, -up), 1)
+  require 0 <= step <= steps, steps == max(across, -across) or steps == max(max(up, -up), 1)
   require is_rounded(cell.0 - first.0, across, step, steps),
     is_rounded(cell.1 - first.1, up, step, steps)
 
