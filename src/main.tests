@@ -54,6 +54,37 @@ test "clashes are listed with the most serious first" with scenarios {
   })
 }
 
+const sample_register: [u8] = embed "../examples/register.txt"
+
+test "the example in README.md" with scenarios {
+  stdout = """
+    The design contains Plain F (line 3), 1 stroke apart
+      Movement of the brand: none
+      Add to the moved brand: 2,0 2,2
+
+        #############
+        #
+        #   .   .   .
+        #
+        ########+   .
+        #       +
+        #   .   +   .
+        #       +
+        #   .   +   .
+
+        # in both   + add to the brand   (0,0 to 3,4)
+
+    NOT CLEAR: 1 clash among 7 registered brands
+
+    """
+
+  with_tool(() => {
+    write_file("register", sample_register)
+    expect run_command("register - --near 1", input: "0,0 0,4 3,4; 0,2 2,2 2,0\n")
+      == CommandResult { exit_code: 1, stdout }
+  })
+}
+
 test "a design that's unlike any brand is clear" with scenarios {
   with_tool(() => {
     expect run_command("register -", input: "0,4 2,0 4,4")
