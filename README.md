@@ -29,7 +29,7 @@ NOT CLEAR: 1 clash among 7 registered brands
 ```
 
 It exits with 0 if the design is clear, 1 if it clashes, 2 if an argument or a file is wrong, and 3
-if the report couldn't be written.
+if the report couldn't be written. A closed pipe, as with `| head`, ends it with 141.
 
 ## Writing marks
 
@@ -55,7 +55,8 @@ once, under the movement that gives its most serious clash. From the most seriou
 
 Marks are one stroke apart for each joined stroke that one has and the other lacks, in whole or in
 part. The design stays where you drew it, so the strokes to add are in its coordinates. They're
-listed whole, and the drawing shows just the parts that are missing.
+listed whole, and the drawing shows just the parts that are missing: `+` for the brand and `o` for
+the design. If `o` would hide the whole of a part for the brand, `*` stands for the two together.
 
 In a movement or a stroke to add, a number that isn't whole is an exact fraction in lowest terms, as
 in `shift by 2/3,5/3`. Only the drawing is rounded.
@@ -66,13 +67,14 @@ These hold for any two files, in any run that finishes.
 
 - **Reading.** Each line of the register that isn't blank or a comment becomes one brand, with that
   line's name, number and strokes. The design has every stroke of every line. Nothing is dropped or
-  made up. A text is refused exactly when it breaks the notation, and then there's no verdict.
+  made up. A file is refused exactly when it can't be read, isn't UTF-8 or breaks the notation, and
+  then there's no verdict.
 - **Joining** loses no ink and adds none, and strokes that draw the same thing make the same mark,
   whatever pieces they come in.
 - **The verdict.** A design that has all of a registered brand's ink is never judged clear. It's
-  judged clear exactly when no movement makes any brand clash with it. That covers a shift by any
-  whole number or fraction, however large or fine. Once the arguments are accepted, only a clear
-  design exits with 0.
+  judged clear exactly when no movement makes any brand clash with it. That covers all eight ways to
+  turn and mirror it, and a shift by any whole number or fraction, however large or fine. Once the
+  arguments are accepted, the exit codes 0 to 3 are as above.
 - **Each clash** holds exactly under its movement. No other movement gives a more serious clash, or
   the same kind with fewer strokes. A tie goes to a whole shift, then no mirroring, then the least
   turn.
@@ -84,7 +86,9 @@ These hold for any two files, in any run that finishes.
   that was proved. The printed strokes read back exactly, with fractions in lowest terms.
 - **A drawing** paints "add to the brand" on just the parts that only the design has, "add to the
   design" on just those that only the moved brand has, and "in both" on the rest. Painting a part
-  marks both of its rounded ends, and nothing off the line between them.
+  marks both of its rounded ends and the line between them, in steps of at most a row and two
+  columns, and nothing else. In the finished cells, every missing part still has its symbol or a
+  `*` somewhere along it.
 
 What the claims take a file to say is in src/grammar.stet, and what they take a printed movement or
 stroke to mean is in src/wording.stet. They rely on Stet's library to read the arguments and the
@@ -92,16 +96,18 @@ files' bytes, and to deliver the output. The limits in package.stet let the prog
 
 ## What's only tested
 
-- In a drawing: the frame, the scale and so where an end is rounded to, that a line has no holes,
-  which symbol shows where two meet, turning the cells into text, and the caption with its key. A
-  test checks each `#`, `+` and `o` against a slow model, to within one character.
-- The wording of errors, their exit codes 2 and 3, and the default for `--near`.
+- In a drawing: the frame, the scale and so where an end is rounded to, which symbol shows where two
+  meet, turning the cells into text, and the caption with its key. A test checks each `#`, `+`, `o`
+  and `*` against a slow model, to within one character.
+- The wording of errors, the exit codes for a wrong argument and a closed pipe, and the default for
+  `--near`.
 - That a run finishes. Arithmetic and indexes that aren't proved safe are checked at run time, and
   would stop it before the verdict.
 
 The tests also read whole reports as a user would, and compare them with the slow model, which tries
 shifts one at a time, down to fifths of a square.
 
-A register of 100,000 brands of six strokes takes about 3 seconds. The length of the strokes hardly
-matters, but their number does: one pair of marks can take a second with 100 strokes each, and half
-a minute with 250.
+A design of eight strokes takes about 3 seconds against 100,000 brands of six, and a lattice of 20
+takes about 45. The time rises very steeply with the number of joined strokes, most of all where one
+mark is a lattice of long strokes and the other has short ones. One such pair can take a second with
+40 strokes each, and a minute and a half and 350 MB with 100.
