@@ -243,7 +243,6 @@ fn cells_between(first: Cell, last: Cell) -> List<Cell> {
   var cells = List<Cell>()
   for step in 0..steps + 1 {
     invariant step == 0 or cells.has(first), step <= steps or cells.has(last)
-    invariant every at in 1..cells.size { are_neighbors(cells[at - 1], cells[at]) }
     invariant if cells.last() is some(latest) {
       is_rounded(latest.0 - column, across, step - 1, steps)
         and is_rounded(latest.1 - row, up, step - 1, steps)

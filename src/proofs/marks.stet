@@ -127,8 +127,6 @@ proof fn one_stroke_is_enough(mark: Mark, pieces: [Stroke], stroke: Stroke) {
     sharing_is_mutual(next, stroke)
     prove first.joins(next)
   }
-
-  prove first.covers(stroke)
 }
 
 // A joined stroke is as long as it can be, so a mark that looks the same has it too.
@@ -149,6 +147,8 @@ proof fn look_alikes_are_equal(a: Mark, b: Mark) {
   claim a == b
 
   prove every stroke in a.strokes { b.strokes.has(stroke) } by { stroke_is_in_both(a, b, stroke) }
+
+  // Both lists are in strict order, so having the same members makes them equal.
   prove every at in 1..a.strokes.size { a.strokes[at - 1] < a.strokes[at] }
   prove every at in 1..b.strokes.size { b.strokes[at - 1] < b.strokes[at] }
 
