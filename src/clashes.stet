@@ -4,7 +4,7 @@ part proofs/clashes
 
 import ./fractions { FineSegment }
 import ./marks { Mark, Stroke }
-import ./movements { Movement, Orientation, Placement, Shift, opposite }
+import ./movements { Movement, Orientation, Placement, Shift, Transform }
 import ./plane { Position, lands_on }
 import ./shifts
 
@@ -55,20 +55,20 @@ pub fn Clash.difference(self) -> Difference {
 
 // The lowest is reported. Of equally serious clashes, one with a whole shift comes first.
 fn Clash.preference(self) -> ((Int, Int), Bool) {
-  (@difference().rank(), not @movement.shift.is_whole())
+  (@difference().rank(), not @movement.shift().is_whole())
 }
 
 // The design has this stroke of the brand, once that's moved.
 pub spec fn design_has(design: Mark, stroke: Stroke, placement: Placement) -> Bool {
   any own in design.strokes {
-    lands_on(placement.orientation.turn(stroke), placement.shift, own)
+    lands_on(placement.orientation.turn(stroke), placement.mapping, own)
   }
 }
 
 // The moved brand has this stroke of the design, so shifting the stroke back lands it on the brand.
 pub spec fn brand_has(brand: Mark, stroke: Stroke, placement: Placement) -> Bool {
   any own in brand.strokes {
-    lands_on(stroke, placement.shift.opposite(), placement.orientation.turn(own))
+    lands_on(stroke, placement.mapping.inverse(), placement.orientation.turn(own))
   }
 }
 
@@ -114,7 +114,11 @@ pub spec fn Clash.is_accurate(self, design: Mark, brand: Mark) -> Bool {
 
 // The least is the simplest: a whole shift, then no mirroring, and then the least turn.
 spec fn effort(placement: Placement) -> (Bool, Bool, Int) {
-  (not placement.shift.is_whole(), placement.orientation.is_mirrored, placement.orientation.degrees)
+  (
+    not placement.mapping.shift().is_whole(),
+    placement.orientation.is_mirrored,
+    placement.orientation.degrees,
+  )
 }
 
 // If this placement gives a clash, then `found` is more serious, or as serious and at least as
@@ -126,7 +130,8 @@ pub spec fn accounts_for(
   placement: Placement,
   near_limit: Int,
 ) -> Bool {
-  not clashes_under(design, brand, placement, near_limit)
+  not placement.mapping.keeps_size()
+    or not clashes_under(design, brand, placement, near_limit)
     or (found is some(clash)
       and (clash.difference().rank(), effort(clash.movement.placement()))
         <= (difference_under(design, brand, placement).rank(), effort(placement)))
@@ -143,7 +148,9 @@ pub fn find(design: Mark, brand: Mark, near_limit: Size) -> Clash? {
 
   // A containment is never played down as a near miss.
   claim every placement: Placement {
-    if design_contains(design, brand, placement) or brand_contains(design, brand, placement) {
+    if placement.mapping.keeps_size()
+        and (design_contains(design, brand, placement)
+          or brand_contains(design, brand, placement)) {
       result is some(clash) and clash.difference().kind() is not :near
     }
   }
@@ -177,12 +184,12 @@ pub fn find(design: Mark, brand: Mark, near_limit: Size) -> Clash? {
             best,
             design,
             brand,
-            Movement { orientation, shift: done }.placement(),
+            Movement.at_own_size(orientation, done).placement(),
             near_limit,
           )
       }
 
-      movement = Movement { orientation, shift }
+      movement = Movement.at_own_size(orientation, shift)
       clash = overlay(design, brand, turned, movement, near_limit) else continue
       if best is some(known) and known.preference() <= clash.preference() { continue }
       best = clash
@@ -210,26 +217,26 @@ fn overlay(
     clash.movement == movement and clash.is_accurate(design, brand)
   }
 
-  Movement { orientation, shift } = movement
-  back = opposite(shift)
-  prove back.position() == placement.shift.opposite()
+  Movement { orientation, transform } = movement
+  back = transform.inverse()
+  prove back.mapping() == placement.mapping.inverse()
   prove every stroke in design.strokes {
     lacks(turned, stroke, back) == not brand_has(brand, stroke, placement)
   }
 
   prove every stroke in brand.strokes {
-    lacks(design.strokes, orientation.turn(stroke), shift)
+    lacks(design.strokes, orientation.turn(stroke), transform)
       == not design_has(design, stroke, placement)
   }
 
-  spec design_lacks = turned.count(stroke => lacks(design.strokes, stroke, shift))
+  spec design_lacks = turned.count(stroke => lacks(design.strokes, stroke, transform))
   spec brand_lacks = design.strokes.count(stroke => lacks(turned, stroke, back))
   prove difference_under(design, brand, placement) == Difference { design_lacks, brand_lacks }
   prove design_contains(design, brand, placement) == (design_lacks == 0)
   prove brand_contains(design, brand, placement) == (brand_lacks == 0)
 
   // Nearly every movement is hopeless, and a few strokes are enough to show it.
-  if lacks_more_than(0, design.strokes, turned, shift)
+  if lacks_more_than(0, design.strokes, turned, transform)
       and lacks_more_than(near_limit, turned, design.strokes, back) {
     return none
   }
@@ -237,7 +244,7 @@ fn overlay(
   clash = Clash {
     movement,
     add_to_design: brand.strokes
-      .filter(stroke => lacks(design.strokes, orientation.turn(stroke), shift))
+      .filter(stroke => lacks(design.strokes, orientation.turn(stroke), transform))
       .map(stroke => movement.apply(stroke)),
     add_to_brand: design.strokes.filter(stroke => lacks(turned, stroke, back)),
   }
@@ -246,16 +253,16 @@ fn overlay(
 }
 
 // A mark's strokes are joined, so if they cover the shifted stroke, one of them does it alone.
-fn lacks(mark: [Stroke], stroke: Stroke, shift: Shift) -> Bool {
-  not mark.any(own => shifts.covers(own, stroke, shift))
+fn lacks(mark: [Stroke], stroke: Stroke, transform: Transform) -> Bool {
+  not mark.any(own => shifts.covers(own, stroke, transform))
 }
 
-fn lacks_more_than(limit: Size, mark: [Stroke], strokes: [Stroke], shift: Shift) -> Bool {
-  claim result == (strokes.count(stroke => lacks(mark, stroke, shift)) > limit)
+fn lacks_more_than(limit: Size, mark: [Stroke], strokes: [Stroke], transform: Transform) -> Bool {
+  claim result == (strokes.count(stroke => lacks(mark, stroke, transform)) > limit)
 
   var count = 0
   for stroke in strokes {
-    if lacks(mark, stroke, shift) { count += 1 }
+    if lacks(mark, stroke, transform) { count += 1 }
     if count > limit { return true }
   }
 

@@ -42,7 +42,7 @@ test "a stroke isn't contained across a gap" {
 test "a small brand is found in the middle of a design that fills the grid" {
   cross: List<Link> = [((-grid_limit, 7), (grid_limit, 7)), ((5, -grid_limit), (5, grid_limit))]
   expect find(mark_of(cross), mark_of(letter_l), 0)?.movement
-    == Movement { orientation: :upright, shift: FinePoint { x: 5, y: 7, parts: 1 } }
+    == Movement.at_own_size(:upright, FinePoint { x: 5, y: 7, parts: 1 })
 }
 
 test "marks in opposite corners of the grid are identical" {
@@ -56,9 +56,9 @@ test "a shift that's whole only one way doesn't win a tie" {
   tall_x: List<Link> = [((0, 0), (3, 6)), ((0, 6), (3, 0))]
   roof: List<Link> = [((5, 0), (6, 2)), ((6, 2), (7, 0))]
   expect find(mark_of(tall_x), mark_of(letter_v), 0)?.movement
-    == Movement { orientation: :upright, shift: FinePoint { x: 1, y: 6, parts: 2 } }
+    == Movement.at_own_size(:upright, FinePoint { x: 1, y: 6, parts: 2 })
   expect find(mark_of(tall_x + roof), mark_of(letter_v), 0)?.movement
-    == Movement { orientation: :half_turn, shift: FinePoint { x: 7, y: 2, parts: 1 } }
+    == Movement.at_own_size(:half_turn, FinePoint { x: 7, y: 2, parts: 1 })
 }
 
 // Checks the verdict, the movement and the strokes to add.
@@ -99,7 +99,7 @@ test "marks with a moved part in common match the model" (
   shift: (Place, Place),
 ) {
   set_time_limit(120s)
-  movement = Movement { orientation, shift: FinePoint { x: shift.0, y: shift.1, parts: 1 } }
+  movement = Movement.at_own_size(orientation, FinePoint { x: shift.0, y: shift.1, parts: 1 })
   design = follow(movement.describe(), ink(strokes_of(common + extras.0)))
   expect_as_modeled(design, ink(strokes_of(common + extras.1)), 2)
 }

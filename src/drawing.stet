@@ -4,7 +4,7 @@ part proofs/drawing
 import ./fractions { FinePoint, FineSegment }
 import ./geometry { Point }
 import ./marks { Stroke }
-import ./movements { Movement, shifted }
+import ./movements { Movement, Transform, transformed }
 import ./overlaps { runs_on, uncovered }
 
 table Ink       | symbol: u8 | meaning: Str {
@@ -27,8 +27,8 @@ spec fn true_ink(in_design: Bool, in_brand: Bool) -> Ink? {
 pub fn draw(design: [Stroke], brand: [Stroke], movement: Movement) -> List<Text> {
   require design.size > 0
 
-  spec in_place = FinePoint { x: 0, y: 0, parts: movement.shift.parts }
-  spec design_ink = design.map(stroke => shifted(stroke, in_place))
+  spec in_place = Transform.shifting(FinePoint { x: 0, y: 0, parts: movement.transform.parts })
+  spec design_ink = design.map(stroke => transformed(stroke, in_place))
   spec brand_ink = brand.map(stroke => movement.apply(stroke))
 
   // Each ink is painted on all the stretches that it stands for, and on no others. No stretch is
@@ -58,17 +58,18 @@ pub fn draw(design: [Stroke], brand: [Stroke], movement: Movement) -> List<Text>
   }
 
   // The design stays where it is, but is counted in the same parts of a square as the moved brand.
-  fixed = design.map(stroke => shifted(stroke, FinePoint { ..movement.shift, x: 0, y: 0 }))
+  Transform { scale, parts, .. } = movement.transform
+  fixed = design.map(stroke => transformed(stroke, Transform { scale: parts, x: 0, y: 0, parts }))
   moved = brand.map(stroke => movement.apply(stroke))
-  only_design = uncovered(fixed, moved)
+  only_design = uncovered(fixed, parts, moved)
 
   // A part's ends are rounded, so painting it over its whole stroke wouldn't hide that.
   var canvas = Canvas(fixed + moved)
-  canvas.paint(uncovered(fixed, only_design), :in_both)
+  canvas.paint(uncovered(fixed, parts, only_design), :in_both)
 
   // What's missing is painted last, so that it shows even if it's smaller than a character.
   canvas.paint(only_design, :add_to_brand)
-  canvas.paint(uncovered(moved, fixed), :add_to_design)
+  canvas.paint(uncovered(moved, scale, fixed), :add_to_design)
   canvas.bring_out(only_design)
   canvas.lines() + ["", canvas.caption()]
 }

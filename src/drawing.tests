@@ -4,7 +4,7 @@ import ./movements { Orientation, Shift, no_shift }
 import ./notation { format_strokes, parse_design }
 
 fn drawn(design: Str, brand: Str, shift: Shift = no_shift) -> List<Text> {
-  movement = Movement { orientation: :upright, shift }
+  movement = Movement.at_own_size(:upright, shift)
   draw(parse_design(design).strokes, parse_design(brand).strokes, movement)
 }
 
@@ -83,16 +83,21 @@ test "what's drawn as missing is what the model finds" (
   second: Sketches,
   shift: (Place, Place),
   parts: Split,
+  other_scale: Split,
 ) {
   (design, brand) = (Mark(strokes_of(first)).strokes, Mark(strokes_of(second)).strokes)
-  movement = Movement { orientation: :upright, shift: FinePoint { x: shift.0, y: shift.1, parts } }
-  fixed = design.map(stroke => shifted(stroke, FinePoint { x: 0, y: 0, parts }))
+  scale = each(parts, other_scale)
+  transform = Transform { scale, x: shift.0, y: shift.1, parts }
+  movement = Movement { orientation: :upright, transform }
+  fixed = design.map(stroke => transformed(stroke, Transform { scale: parts, x: 0, y: 0, parts }))
   moved = brand.map(stroke => movement.apply(stroke))
-  missing = uncovered(fixed, moved)
+  missing = uncovered(fixed, parts, moved)
 
   design_ink = magnified(ink(design), parts)
   brand_ink = follow(movement.describe(), ink(brand), parts)
   expect traced(format_strokes(missing), parts) == design_ink.difference(brand_ink)
+  expect traced(format_strokes(uncovered(moved, scale, fixed)), parts)
+    == brand_ink.difference(design_ink)
 
   text = draw(design, brand, movement).join("\n")
   for_each = text.contains("* add to each")
@@ -154,7 +159,7 @@ fn layers_under(symbol: u8) -> List<Int> {
 
 // Each symbol is beside ink of its own kind, and all ink shows, unless a later symbol hides it.
 fn expect_true_picture(design: [Stroke], brand: [Stroke], movement: Movement) {
-  parts = movement.shift.parts
+  parts = movement.transform.parts
   picture = read_picture(draw(design, brand, movement), parts)
   (fixed, moved) = (magnified(ink(design), parts), follow(movement.describe(), ink(brand), parts))
   layers = [fixed.intersection(moved), fixed.difference(moved), moved.difference(fixed)]
@@ -172,7 +177,7 @@ fn expect_true_picture(design: [Stroke], brand: [Stroke], movement: Movement) {
 
 test "a missing part has no # beside it, where its ends are rounded" {
   (design, brand) = (parse_design("-2,-1 4,2; 0,1 2,-3"), parse_design("2,1 0,0 1,-2"))
-  movement = Movement { orientation: :upright, shift: FinePoint { x: 2, y: 1, parts: 5 } }
+  movement = Movement.at_own_size(:upright, FinePoint { x: 2, y: 1, parts: 5 })
   expect_true_picture(design.strokes, brand.strokes, movement)
 }
 
@@ -183,7 +188,7 @@ test "a short stroke shows beside a long one, at every scale" {
   expect key.contains("+ add to the brand") != key.contains("* add to each")
   expect key.contains("o add to the design")
 
-  in_place = Movement { orientation: :upright, shift: no_shift }
+  in_place = Movement.at_own_size(:upright, no_shift)
   expect_true_picture(parse_design(design).strokes, parse_design(brand).strokes, in_place)
 }
 
@@ -209,6 +214,21 @@ test "every character is where the model has ink of its kind" (
   (design, brand) = (enlarged(first, scale), enlarged([first[0]] + second, scale))
   slope = first[0].slope
   shift = FinePoint { x: slope.dx * distance * scale, y: slope.dy * distance * scale, parts }
-  expect_true_picture(design, brand, Movement { orientation: :upright, shift })
-  expect_true_picture(design, brand, Movement { orientation, shift })
+  expect_true_picture(design, brand, Movement.at_own_size(:upright, shift))
+  expect_true_picture(design, brand, Movement.at_own_size(orientation, shift))
+}
+
+test "a scaled brand is drawn where the model has it" (
+  design: FewSketches,
+  extra: Sketch,
+  scale: Split,
+  parts: Split,
+) {
+  set_time_limit(120s)
+
+  // The start of the first stroke stays in place, so that the two marks partly overlap.
+  Sketch { x, y, .. } = design[0]
+  transform = Transform { scale, x: x * (parts - scale), y: y * (parts - scale), parts }
+  movement = Movement { orientation: :upright, transform }
+  expect_true_picture(enlarged(design, 1), enlarged(design + [extra], 1), movement)
 }

@@ -18,7 +18,7 @@ pub spec fn Finding.is_true(self, design: Mark, register: [Brand], near_limit: I
 // If the brand clashes under any movement, it's among the findings, with a clash that's as serious.
 pub spec fn is_reported(brand: Brand, found: [Finding], design: Mark, near_limit: Int) -> Bool {
   every placement: Placement {
-    if clashes_under(design, brand.mark, placement, near_limit) {
+    if placement.mapping.keeps_size() and clashes_under(design, brand.mark, placement, near_limit) {
       any finding in found {
         finding.brand == brand
           and accounts_for(finding.clash, design, brand.mark, placement, near_limit)

@@ -7,9 +7,13 @@ import ./wording { Fraction, fraction_in, is_word, names_position, names_segment
 
 pub type Parts = Int where it > 0
 
-// The point at x / parts and y / parts. Its range keeps a cross product within an i128.
+// This has room for any mark once it's scaled and shifted, and keeps a cross product within an
+// i128.
+const fine_limit = 2 * coordinate_limit
+
+// The point at x / parts and y / parts.
 pub data FinePoint { x: i128, y: i128, parts: Parts }
-  where is_within(coordinate_limit, x, parts) and is_within(coordinate_limit, y, parts)
+  where is_within(fine_limit, x, parts) and is_within(fine_limit, y, parts)
 
 pub fn is_within(limit: i32, numerator: i128, parts: Parts) -> Bool {
   -i128(limit) * parts <= numerator <= i128(limit) * parts
@@ -22,7 +26,7 @@ pub spec fn FinePoint.position(self) -> Position { Position { x: @x, y: @y, part
 pub fn FinePoint.is_whole(self) -> Bool { @x % @parts == 0 and @y % @parts == 0 }
 
 // Whether it's on the way from one grid point to another that's no earlier.
-pub fn FinePoint.is_between(self, first: Point, last: Point) -> Bool {
+fn FinePoint.is_between(self, first: Point, last: Point) -> Bool {
   claim never panics
   claim result == @position().is_between(first, last)
 
@@ -109,10 +113,8 @@ pub FineSegment is Shown {
   }
 }
 
-fn format_fraction(numerator: i128, parts: Parts) -> Text {
-  claim fraction_in(result) is some(printed)
-    and printed.numerator * parts == numerator * printed.denominator
-    and printed.is_in_lowest_terms()
+pub fn format_fraction(numerator: i128, parts: Parts) -> Text {
+  claim wording.names_fraction(result, numerator, parts)
   claim is_word(result) and not result.has(',')
 
   factor = common_factor(numerator, parts)

@@ -5,8 +5,8 @@ part proofs/ink
 import ./clashes { Clash, brand_contains, brand_has, design_contains, design_has }
 import ./geometry { Point, Vector }
 import ./marks { Mark, Stroke }
-import ./movements { Movement, Orientation, Placement, Shift, shifted }
-import ./plane { Position, lands_on, position_of }
+import ./movements { ModestTransform, Movement, Orientation, Placement, transformed }
+import ./plane { Mapping, Position, lands_on, position_of }
 
 pub spec fn has_ink(strokes: [Stroke], position: Position) -> Bool {
   any stroke in strokes { position.is_on(stroke) }
@@ -18,7 +18,7 @@ pub spec fn has_ink_once_moved(
   position: Position,
 ) -> Bool {
   any stroke in strokes {
-    position.minus(placement.shift).is_on(placement.orientation.turn(stroke))
+    position.under(placement.mapping.inverse()).is_on(placement.orientation.turn(stroke))
   }
 }
 
@@ -69,7 +69,11 @@ pub proof fn adding_is_needed(clash: Clash, design: Mark, brand: Mark) {
     }
   } by {
     missing = missing_from_design(design, stroke, placement)
-    shifting_moves_the_ink(placement.orientation.turn(stroke), clash.movement.shift, missing)
+    transforming_moves_the_ink(
+      placement.orientation.turn(stroke),
+      clash.movement.transform,
+      missing,
+    )
   }
 
   prove every added in clash.add_to_brand {

@@ -87,21 +87,30 @@ fn judge(design: Mark, register: [Brand], near_limit: Size) -> Outcome {
   // A design is clear exactly when no movement of any brand gives a clash.
   claim if succeeds {
     (result == :clear) == every brand in register {
-      every placement: Placement { not clashes_under(design, brand.mark, placement, near_limit) }
+      every placement: Placement {
+        not placement.mapping.keeps_size()
+          or not clashes_under(design, brand.mark, placement, near_limit)
+      }
     }
   }
 
   // A design that contains a registered brand never gets exit code 0, wherever the brand sits.
   claim if succeeds and result.exit_code == 0 {
     every brand in register {
-      every placement: Placement { not design_contains(design, brand.mark, placement) }
+      every placement: Placement {
+        not placement.mapping.keeps_size() or not design_contains(design, brand.mark, placement)
+      }
     }
   }
 
   // Nor does one that has all of a brand's ink, in whichever strokes.
   claim every brand in register {
     every placement: Placement {
-      if succeeds and ink.design_has_all(design, brand.mark, placement) { result.exit_code == 1 }
+      if succeeds
+          and placement.mapping.keeps_size()
+          and ink.design_has_all(design, brand.mark, placement) {
+        result.exit_code == 1
+      }
     }
   } by {
     ink.containment_goes_by_ink(design, brand.mark, placement)

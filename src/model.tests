@@ -161,6 +161,10 @@ pub fn follow(movement: Str, links: Set<Link>, parts: Int = 1) -> Set<Link> {
   for step in movement.split_text(", then ") {
     match step.words().list() {
       ["none"] => {}
+      ["scale", "by", factor, "about", "0,0"] => {
+        expect movement.starts_with(step)
+        now = magnified(links, count_of_parts(factor, parts))
+      }
       ["mirror", "x", "to", "-x"] => now = mirrored(now)
       ["turn", degrees, "degrees", "anticlockwise", "about", "0,0"] => for _ in 0
           ..number(degrees) / 90 {

@@ -1,10 +1,10 @@
-// The ways to move a mark: mirror it or not, turn it about 0,0, and then shift it.
+// The ways to move a mark: scale it, mirror it or not, turn it about 0,0, and then shift it.
 part proofs/movements
 
-import ./fractions { FinePoint, FineSegment, is_within }
+import ./fractions { FinePoint, FineSegment, Parts, format_fraction, is_within }
 import ./geometry { Point, Segment }
 import ./marks { GridPoint, Stroke, grid_limit }
-import ./plane { Position, position_of }
+import ./plane { Mapping, Position, position_of }
 import ./wording
 
 // Mirroring swaps left and right, and comes first. Turns are anticlockwise.
@@ -63,32 +63,77 @@ pub fn shift_between(from: GridPoint, to: GridPoint) -> WholeShift {
   Point { x: to.x - from.x, y: to.y - from.y }
 }
 
-pub fn opposite(shift: Shift) -> Shift { FinePoint { ..shift, x: -shift.x, y: -shift.y } }
+pub const max_factor = 10
 
-fn shifted_point(point: GridPoint, shift: Shift) -> FinePoint {
-  claim never panics
+type Numerator = i128 where is_within(shift_limit, it, Int.max_value())
 
-  FinePoint { x, y, parts } = shift
-  FinePoint { x: i128(point.x) * parts + x, y: i128(point.y) * parts + y, parts }
+// Scales by scale / parts about 0,0, and then shifts by x / parts and y / parts.
+pub data Transform { scale: Parts, x: Numerator, y: Numerator, parts: Parts }
+
+pub fn Transform.shifting(shift: Shift) -> Transform {
+  Transform { scale: shift.parts, x: shift.x, y: shift.y, parts: shift.parts }
 }
 
-// Both ends are counted in the shift's parts.
-pub fn shifted(stroke: Stroke, shift: Shift) -> FineSegment {
-  FineSegment { start: shifted_point(stroke.start, shift), end: shifted_point(stroke.end, shift) }
+pub spec fn Transform.mapping(self) -> Mapping {
+  Mapping { scale: @scale, x: @x, y: @y, parts: @parts }
+}
+
+pub fn Transform.inverse(self) -> Transform {
+  Transform { scale: @parts, x: -@x, y: -@y, parts: @scale }
+}
+
+// How far past `target` it takes a point, counted in parts.
+pub fn Transform.overshoot(self, point: GridPoint, target: GridPoint) -> (i128, i128) {
+  (
+    i128(point.x) * @scale + @x - i128(target.x) * @parts,
+    i128(point.y) * @scale + @y - i128(target.y) * @parts,
+  )
+}
+
+// One that leaves every mark within the range of a FinePoint.
+pub type ModestTransform = Transform
+  where is_within(max_factor, it.scale, it.parts)
+    and is_within(shift_limit, it.x, it.parts)
+    and is_within(shift_limit, it.y, it.parts)
+
+fn transformed_point(point: GridPoint, transform: ModestTransform) -> FinePoint {
+  claim never panics
+
+  Transform { scale, x, y, parts } = transform
+  FinePoint { x: i128(point.x) * scale + x, y: i128(point.y) * scale + y, parts }
+}
+
+// Both ends are counted in the transform's parts.
+pub fn transformed(stroke: Stroke, transform: ModestTransform) -> FineSegment {
+  FineSegment {
+    start: transformed_point(stroke.start, transform),
+    end: transformed_point(stroke.end, transform),
+  }
 }
 
 // Any way to lay a mark on a hide. The claims range over these, and not just over Movements.
-pub spec data Placement { orientation: Orientation, shift: Position }
+pub spec data Placement { orientation: Orientation, mapping: Mapping }
 
-pub data Movement { orientation: Orientation, shift: Shift }
+pub data Movement { orientation: Orientation, transform: ModestTransform }
+
+pub fn Movement.at_own_size(orientation: Orientation, shift: Shift) -> Movement {
+  Movement { orientation, transform: Transform.shifting(shift) }
+}
 
 pub spec fn Movement.placement(self) -> Placement {
-  Placement { orientation: @orientation, shift: @shift.position() }
+  Placement { orientation: @orientation, mapping: @transform.mapping() }
+}
+
+pub fn Movement.is_scaled(self) -> Bool { @transform.scale != @transform.parts }
+
+pub fn Movement.shift(self) -> Shift {
+  FinePoint { x: @transform.x, y: @transform.y, parts: @transform.parts }
 }
 
 // Where a point ends up after the steps that `describe` prints.
 spec fn Movement.by_hand(self, point: Point) -> Position {
-  (x, y) = (if @orientation.is_mirrored { -point.x } else { point.x }, point.y)
+  (across, y) = (point.x * @transform.scale, point.y * @transform.scale)
+  x = if @orientation.is_mirrored { -across } else { across }
   (cosine, sine) = match @orientation.degrees {
     0 => (1, 0)
     90 => (0, 1)
@@ -98,14 +143,14 @@ spec fn Movement.by_hand(self, point: Point) -> Position {
   }
 
   Position {
-    x: (x * cosine - y * sine) * @shift.parts + @shift.x,
-    y: (x * sine + y * cosine) * @shift.parts + @shift.y,
-    parts: @shift.parts,
+    x: x * cosine - y * sine + @transform.x,
+    y: x * sine + y * cosine + @transform.y,
+    parts: @transform.parts,
   }
 }
 
 pub fn Movement.apply(self, stroke: Stroke) -> FineSegment {
-  shifted(@orientation.turn(stroke), @shift)
+  transformed(@orientation.turn(stroke), @transform)
 }
 
 pub proof fn movement_is_as_described(movement: Movement, stroke: Stroke) {
@@ -129,14 +174,16 @@ pub fn Movement.describe(self) -> Text {
   claim @is_described_by(result)
 
   var steps = List<Text>()
+  factor = format_fraction(@transform.scale, @transform.parts)
+  if @is_scaled() { steps.push("scale by {factor} about 0,0") }
   if @orientation.is_mirrored { steps.push("mirror x to -x") }
   if @orientation.degrees != 0 {
     steps.push("turn {@orientation.degrees} degrees anticlockwise about 0,0")
   }
 
-  shift = @shift.text()
-  if @shift.x != 0 or @shift.y != 0 { steps.push("shift by {shift}") }
+  shift = @shift().text()
+  if @transform.x != 0 or @transform.y != 0 { steps.push("shift by {shift}") }
   text: Text = if steps.is_empty() { "none" } else { steps.join(", then ") }
-  proof steps_read_back(self, shift, text)
+  proof steps_read_back(self, factor, shift, text)
   text
 }

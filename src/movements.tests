@@ -2,11 +2,16 @@ import ./model { Place, Sketch, Split, follow, ink, stroke_of, strokes_of, trace
 import ./notation { format_strokes }
 
 test "a movement is described in the order that it's made" {
-  expect Movement { orientation: :upright, shift: no_shift }.describe() == "none"
-  expect Movement {
-    orientation: :mirrored_quarter_turn,
-    shift: FinePoint.at(Point { x: 3, y: -1 }),
-  }.describe() == "mirror x to -x, then turn 90 degrees anticlockwise about 0,0, then shift by 3,-1"
+  expect Movement.at_own_size(:upright, no_shift).describe() == "none"
+  expect Movement.at_own_size(:mirrored_quarter_turn, FinePoint.at(Point { x: 3, y: -1 }))
+      .describe()
+    == "mirror x to -x, then turn 90 degrees anticlockwise about 0,0, then shift by 3,-1"
+}
+
+test "scaling is the first step, and is in lowest terms" {
+  transform = Transform { scale: 6, x: 2, y: -4, parts: 4 }
+  expect Movement { orientation: :mirrored, transform }.describe()
+    == "scale by 3/2 about 0,0, then mirror x to -x, then shift by 1/2,-1"
 }
 
 test "there are eight different orientations" {
@@ -19,10 +24,12 @@ test "following the description makes the movement" (
   x: Place,
   y: Place,
   parts: Split,
+  other_scale: Split,
 ) {
+  scale = each(parts, other_scale)
   strokes = strokes_of(sketches)
   for orientation in Orientation.all {
-    movement = Movement { orientation, shift: FinePoint { x, y, parts } }
+    movement = Movement { orientation, transform: Transform { scale, x, y, parts } }
     expect follow(movement.describe(), ink(strokes), parts)
       == traced(format_strokes(strokes.map(stroke => movement.apply(stroke))), parts)
   }

@@ -2,7 +2,7 @@
 // square, so their ends are points of one fine grid.
 part proofs/overlaps
 
-import ./fractions { FinePoint, FineSegment }
+import ./fractions { FinePoint, FineSegment, Parts }
 import ./geometry { Vector, are_parallel }
 
 spec fn toward(from: FinePoint, to: FinePoint) -> Vector {
@@ -29,10 +29,10 @@ pub spec fn runs_on(pieces: [FineSegment], line: FineSegment, point: FinePoint) 
 
 pub spec fn runs_forward(piece: FineSegment) -> Bool { spans(piece, piece.start) }
 
-// A stroke's run and rise are whole squares wherever it lies.
-pub spec fn is_stroke(segment: FineSegment) -> Bool {
+// A stroke's run and rise are whole squares of its own mark, which span `square` parts each.
+pub spec fn is_stroke(segment: FineSegment, square: Parts) -> Bool {
   Vector { x, y } = toward(segment.start, segment.end)
-  runs_forward(segment) and x % segment.start.parts == 0 and y % segment.start.parts == 0
+  runs_forward(segment) and x % square == 0 and y % square == 0
 }
 
 // What's found has ink just where the strokes have it and the cover doesn't.
@@ -49,19 +49,20 @@ pub spec fn is_difference(
   }
 }
 
-pub fn uncovered(strokes: [FineSegment], cover: [FineSegment]) -> List<FineSegment> {
-  proved require every stroke in strokes { is_stroke(stroke) }
+pub fn uncovered(strokes: [FineSegment], square: Parts, cover: [FineSegment]) -> List<FineSegment> {
+  proved require every stroke in strokes { is_stroke(stroke, square) }
   proved require every piece in cover { runs_forward(piece) }
   claim is_difference(result, strokes, cover), every piece in result { runs_forward(piece) }
 
-  strokes.flat_map(stroke => gaps(stroke, cover))
+  strokes.flat_map(stroke => gaps(stroke, square, cover))
 }
 
-fn gaps(stroke: FineSegment, cover: [FineSegment]) -> List<FineSegment> {
-  proved require is_stroke(stroke), every piece in cover { runs_forward(piece) }
+fn gaps(stroke: FineSegment, square: Parts, cover: [FineSegment]) -> List<FineSegment> {
+  proved require is_stroke(stroke, square), every piece in cover { runs_forward(piece) }
   claim is_difference(result, [stroke], cover), every gap in result { runs_forward(gap) }
 
-  covering = cover.filter(each => overlap(stroke, each)).sorted_by(each => order(each.start))
+  covering =
+    cover.filter(each => overlap(stroke, square, each)).sorted_by(each => order(each.start))
   found = gaps_between(stroke, covering)
   proof own_line_is_enough(found, stroke, cover)
   found
@@ -96,21 +97,21 @@ fn gaps_between(stroke: FineSegment, pieces: [FineSegment]) -> List<FineSegment>
 // The order of points along a line.
 fn order(point: FinePoint) -> (i128, i128) { (point.x, point.y) }
 
-fn overlap(a: FineSegment, b: FineSegment) -> Bool {
+fn overlap(a: FineSegment, square: Parts, b: FineSegment) -> Bool {
   require a.start.parts == b.start.parts
-  claim if is_stroke(a) {
+  claim if is_stroke(a, square) {
     result == (lies_along(b, a) and order(a.start) < order(b.end) and order(b.start) < order(a.end))
   }
 
   // The run and rise are in whole squares. In parts, a product could overflow.
-  FinePoint { x, y, parts } = a.start
-  (run, rise) = ((a.end.x - x) / parts, (a.end.y - y) / parts)
+  FinePoint { x, y, .. } = a.start
+  (run, rise) = ((a.end.x - x) / square, (a.end.y - y) / square)
   proof geometry.scaling_keeps_direction(
     Vector { x: run, y: rise },
-    parts,
+    square,
     toward(a.start, b.start),
   )
-  proof geometry.scaling_keeps_direction(Vector { x: run, y: rise }, parts, toward(a.start, b.end))
+  proof geometry.scaling_keeps_direction(Vector { x: run, y: rise }, square, toward(a.start, b.end))
   order(a.start) < order(b.end)
     and order(b.start) < order(a.end)
     and [b.start, b.end].all(point => run * (point.y - y) == rise * (point.x - x))

@@ -15,10 +15,6 @@ pub spec fn Position.is_same_as(self, other: Position) -> Bool {
 
 pub spec fn Position.is_whole(self) -> Bool { @x % @parts == 0 and @y % @parts == 0 }
 
-pub spec fn Position.plus(self, point: Point) -> Position {
-  Position { x: @x + point.x * @parts, y: @y + point.y * @parts, parts: @parts }
-}
-
 pub spec fn Position.shifted_by(self, shift: Position) -> Position {
   Position {
     x: @x * shift.parts + shift.x * @parts,
@@ -61,8 +57,35 @@ pub proof fn on_means_between_the_ends(position: Position, segment: Segment) {
       and low * parts <= position.y <= high * parts)
 }
 
-// Once it's shifted, all of `moving` lies on `fixed`.
-pub spec fn lands_on(moving: Segment, shift: Position, fixed: Segment) -> Bool {
+// Scales by scale / parts about 0,0, and then shifts by x / parts and y / parts.
+pub spec data Mapping { scale: Int, x: Int, y: Int, parts: Int } where scale > 0 and parts > 0
+
+pub spec fn shifting(shift: Position) -> Mapping {
+  Mapping { scale: shift.parts, x: shift.x, y: shift.y, parts: shift.parts }
+}
+
+pub spec fn Mapping.shift(self) -> Position { Position { x: @x, y: @y, parts: @parts } }
+
+pub spec fn Mapping.keeps_size(self) -> Bool { @scale == @parts }
+
+pub spec fn Mapping.inverse(self) -> Mapping {
+  Mapping { scale: @parts, x: -@x, y: -@y, parts: @scale }
+}
+
+pub spec fn Mapping.image(self, point: Point) -> Position {
+  Position { x: @x + point.x * @scale, y: @y + point.y * @scale, parts: @parts }
+}
+
+pub spec fn Position.under(self, mapping: Mapping) -> Position {
+  Position {
+    x: @x * mapping.scale + mapping.x * @parts,
+    y: @y * mapping.scale + mapping.y * @parts,
+    parts: @parts * mapping.parts,
+  }
+}
+
+// Once it's mapped, all of `moving` lies on `fixed`.
+pub spec fn lands_on(moving: Segment, mapping: Mapping, fixed: Segment) -> Bool {
   opaque
-  shift.plus(moving.start).is_on(fixed) and shift.plus(moving.end).is_on(fixed)
+  mapping.image(moving.start).is_on(fixed) and mapping.image(moving.end).is_on(fixed)
 }

@@ -10,36 +10,39 @@ part proofs/shifts
 import ./fractions { FinePoint, crossing }
 import ./geometry { Segment }
 import ./marks { Stroke }
-import ./movements { Shift, is_shift, no_shift, shift_between }
-import ./plane { Position, lands_on, position_of }
+import ./movements { Shift, Transform, is_shift, no_shift, shift_between }
+import ./plane { Mapping, Position, lands_on, position_of, shifting }
 
 type Slide = Segment where is_shift(it.start) and is_shift(it.end)
 
-// Whether `fixed` covers `moving`, once that's shifted.
-pub fn covers(fixed: Stroke, moving: Stroke, shift: Shift) -> Bool {
+// Whether `fixed` covers `moving`, once that's scaled and shifted.
+pub fn covers(fixed: Stroke, moving: Stroke, transform: Transform) -> Bool {
   claim never panics
-  claim result == lands_on(moving, shift.position(), fixed)
+  claim result == lands_on(moving, transform.mapping(), fixed)
 
-  (starts, ends) = (shift_between(moving.start, fixed.start), shift_between(moving.end, fixed.end))
-  proof plane.landing_shifts(moving, shift.position(), fixed, starts, ends)
-  moving.is_parallel_to(fixed) and shift.is_between(starts, ends)
+  proof plane.landing_goes_by_the_ends(moving, transform.mapping(), fixed)
+  if not moving.is_parallel_to(fixed) { return false }
+  (across, up) = transform.overshoot(moving.start, fixed.start)
+  fixed.run() * up == fixed.rise() * across
+    and (across, up) >= (0, 0)
+    and transform.overshoot(moving.end, fixed.end) <= (0, 0)
 }
 
-// Whichever of the two strokes covers the other at `shift` still does at `better`.
-pub spec fn keeps_cover(moving: Stroke, fixed: Stroke, shift: Position, better: Position) -> Bool {
-  (lands_on(moving, better, fixed) or not lands_on(moving, shift, fixed))
-    and (lands_on(fixed, better.opposite(), moving)
-      or not lands_on(fixed, shift.opposite(), moving))
+// Whichever of the two strokes covers the other under `mapping` still does under `better`.
+pub spec fn keeps_cover(moving: Stroke, fixed: Stroke, mapping: Mapping, better: Mapping) -> Bool {
+  (lands_on(moving, better, fixed) or not lands_on(moving, mapping, fixed))
+    and (lands_on(fixed, better.inverse(), moving)
+      or not lands_on(fixed, mapping.inverse(), moving))
 }
 
 pub spec fn keeps_every_cover(
   moving: [Stroke],
   fixed: [Stroke],
-  shift: Position,
-  better: Position,
+  mapping: Mapping,
+  better: Mapping,
 ) -> Bool {
   every stroke in moving {
-    every other in fixed { keeps_cover(stroke, other, shift, better) }
+    every other in fixed { keeps_cover(stroke, other, mapping, better) }
   }
 }
 
@@ -49,7 +52,8 @@ pub spec fn is_as_good(
   shift: Position,
   better: Position,
 ) -> Bool {
-  keeps_every_cover(moving, fixed, shift, better) and (better.is_whole() or not shift.is_whole())
+  keeps_every_cover(moving, fixed, shifting(shift), shifting(better))
+    and (better.is_whole() or not shift.is_whole())
 }
 
 pub fn worth_trying(moving: [Stroke], fixed: [Stroke]) -> Set<Shift> {

@@ -20,6 +20,13 @@ pub spec fn Fraction.is_in_lowest_terms(self) -> Bool {
   every factor in 2..=@denominator { @numerator % factor != 0 or @denominator % factor != 0 }
 }
 
+// The text is that fraction, in lowest terms.
+pub spec fn names_fraction(text: [u8], numerator: Int, denominator: Int) -> Bool {
+  fraction_in(text) is some(named)
+    and named.numerator * denominator == numerator * named.denominator
+    and named.is_in_lowest_terms()
+}
+
 // Reads a point or a shift, such as "2/3,-5". Its fractions have to be in lowest terms.
 pub spec fn position_in(text: [u8]) -> Position? {
   opaque
@@ -63,6 +70,11 @@ pub spec fn follow_steps(steps: [u8], position: Position) -> Position? {
   follow_steps(rest, moved)
 }
 
+pub spec fn scaled_by(factor: Fraction, position: Position) -> Position {
+  Position { x, y, parts } = position
+  Position { x: x * factor.numerator, y: y * factor.numerator, parts: parts * factor.denominator }
+}
+
 // Where the first step takes a position, and the text that's left.
 spec fn first_step(text: [u8], position: Position) -> (Position, [u8])? {
   Position { x, y, parts } = position
@@ -76,6 +88,11 @@ spec fn first_step(text: [u8], position: Position) -> (Position, [u8])? {
     (Position { x: y, y: -x, parts }, rest)
   } else if text.strip_prefix("shift by ") is some(rest) and position_in(rest) is some(shift) {
     (position.shifted_by(shift), [])
+  } else if text.strip_prefix("scale by ") is some(rest) {
+    (word, after) = rest.cut(' ')
+    factor = try fraction_in(word)
+    if not factor.is_in_lowest_terms() { return none }
+    (scaled_by(factor, position), try (try after).strip_prefix("about 0,0"))
   } else {
     none
   }

@@ -10,11 +10,17 @@ proof fn keeping_covers_is_no_worse(
   near_limit: Int,
 ) {
   require turned == brand.strokes.map(stroke => placement.orientation.turn(stroke))
-  require shifts.is_as_good(turned, design.strokes, placement.shift, shift)
-  require accounts_for(found, design, brand, Placement { ..placement, shift }, near_limit)
+  require shifts.is_as_good(turned, design.strokes, placement.mapping.shift(), shift)
+  require accounts_for(
+    found,
+    design,
+    brand,
+    Placement { ..placement, mapping: plane.shifting(shift) },
+    near_limit,
+  )
   claim accounts_for(found, design, brand, placement, near_limit)
 
-  better = Placement { ..placement, shift }
+  better = Placement { ..placement, mapping: plane.shifting(shift) }
   prove every stroke in brand.strokes {
     if design_has(design, stroke, placement) { design_has(design, stroke, better) }
   }
@@ -41,7 +47,13 @@ proof fn tried_shifts_are_enough(
   }
 
   require every shift in tried {
-    accounts_for(found, design, brand, Movement { orientation, shift }.placement(), near_limit)
+    accounts_for(
+      found,
+      design,
+      brand,
+      Movement.at_own_size(orientation, shift).placement(),
+      near_limit,
+    )
   }
 
   claim every placement: Placement {
@@ -50,7 +62,7 @@ proof fn tried_shifts_are_enough(
     }
   } by {
     if tried.keys().first_where(
-      each => shifts.is_as_good(turned, design.strokes, placement.shift, each.position())
+      each => shifts.is_as_good(turned, design.strokes, placement.mapping.shift(), each.position())
     ) is some(better) {
       keeping_covers_is_no_worse(
         found,

@@ -1,16 +1,21 @@
 part of ink
 
-proof fn shifting_moves_the_ink(stroke: Stroke, shift: Shift, position: Position) {
-  claim shifted(stroke, shift).has(position) == position.minus(shift.position()).is_on(stroke)
+proof fn transforming_moves_the_ink(
+  stroke: Stroke,
+  transform: ModestTransform,
+  position: Position,
+) {
+  claim transformed(stroke, transform).has(position)
+    == position.under(transform.mapping().inverse()).is_on(stroke)
 
-  (moved, source) = (shifted(stroke, shift), position.minus(shift.position()))
+  (moved, source) = (transformed(stroke, transform), position.under(transform.mapping().inverse()))
   (from_start, from_end) =
     (position.minus(moved.start.position()), position.minus(moved.end.position()))
   prove from_start.x == source.x - stroke.start.x * source.parts
   prove from_start.y == source.y - stroke.start.y * source.parts
   prove from_end.x == source.x - stroke.end.x * source.parts
   prove from_end.y == source.y - stroke.end.y * source.parts
-  geometry.scaling_keeps_direction(stroke.vector(), shift.parts, Vector {
+  geometry.scaling_keeps_direction(stroke.vector(), transform.scale, Vector {
     x: from_start.x,
     y: from_start.y,
   })
@@ -24,15 +29,16 @@ proof fn covered_strokes_add_no_ink(design: Mark, brand: Mark, placement: Placem
   claim every position: Position {
     every stroke in brand.strokes {
       if design_has(design, stroke, placement)
-          and position.minus(placement.shift).is_on(placement.orientation.turn(stroke)) {
+          and position.under(placement.mapping.inverse())
+            .is_on(placement.orientation.turn(stroke)) {
         has_ink(design.strokes, position)
       }
     }
   } by {
-    (turned, shift) = (placement.orientation.turn(stroke), placement.shift)
-    if design.strokes.first_where(each => lands_on(turned, shift, each)) is some(own) {
-      plane.all_of_it_lands(turned, shift, own, position.minus(shift))
-      plane.there_and_back(position, shift, own)
+    (turned, mapping) = (placement.orientation.turn(stroke), placement.mapping)
+    if design.strokes.first_where(each => lands_on(turned, mapping, each)) is some(own) {
+      plane.all_of_it_lands(turned, mapping, own, position.under(mapping.inverse()))
+      plane.there_and_back(position, mapping, own)
     }
   }
 
@@ -43,8 +49,8 @@ proof fn covered_strokes_add_no_ink(design: Mark, brand: Mark, placement: Placem
       }
     }
   } by {
-    // The same reason, with the shift turned round.
-    (orientation, back) = (placement.orientation, placement.shift.opposite())
+    // The same reason, with the mapping turned round.
+    (orientation, back) = (placement.orientation, placement.mapping.inverse())
     if brand.strokes.first_where(each => lands_on(stroke, back, orientation.turn(each)))
         is some(own) {
       plane.all_of_it_lands(stroke, back, orientation.turn(own), position)
@@ -56,29 +62,30 @@ proof fn applying_moves_the_ink(movement: Movement, strokes: [Stroke]) {
   claim every position: Position {
     every stroke in strokes {
       movement.apply(stroke).has(position)
-        == position.minus(movement.shift.position()).is_on(movement.orientation.turn(stroke))
+        == position.under(movement.transform.mapping().inverse())
+          .is_on(movement.orientation.turn(stroke))
     }
   } by {
-    shifting_moves_the_ink(movement.orientation.turn(stroke), movement.shift, position)
+    transforming_moves_the_ink(movement.orientation.turn(stroke), movement.transform, position)
   }
 }
 
-// A position of the stroke that the shift takes to bare hide. Either nothing runs on from the
+// A position of the stroke that the mapping takes to bare hide. Either nothing runs on from the
 // stroke's start, or what does stops short. Then nothing runs on from there, or the two would join.
-spec fn bare_spot(strokes: [Stroke], stroke: Stroke, shift: Position) -> Position {
+spec fn bare_spot(strokes: [Stroke], stroke: Stroke, mapping: Mapping) -> Position {
   opaque
 
-  require marks.are_joined(strokes), every own in strokes { not lands_on(stroke, shift, own) }
-  claim result.is_on(stroke) and not has_ink(strokes, result.shifted_by(shift))
+  require marks.are_joined(strokes), every own in strokes { not lands_on(stroke, mapping, own) }
+  claim result.is_on(stroke) and not has_ink(strokes, result.under(mapping))
 
-  start = shift.plus(stroke.start)
-  near_start = just_past(stroke, shift, start)
-  first = strokes.first_where(own => near_start.shifted_by(shift).is_on(own)) else return near_start
+  start = mapping.image(stroke.start)
+  near_start = just_past(stroke, mapping, start)
+  first = strokes.first_where(own => near_start.under(mapping).is_on(own)) else return near_start
 
-  stopping_short(stroke, shift, first)
-  end = counted_in(first.end, shift.parts)
-  past_end = just_past(stroke, shift, end)
-  prove every next in strokes { not past_end.shifted_by(shift).is_on(next) } by {
+  stopping_short(stroke, mapping, first)
+  end = counted_in(first.end, mapping.parts)
+  past_end = just_past(stroke, mapping, end)
+  prove every next in strokes { not past_end.under(mapping).is_on(next) } by {
     plane.same_position_is_on(end, position_of(first.end), next)
     plane.grid_point_is_on(first.end, next)
     geometry.parallels_carry_over(first.vector(), stroke.vector(), next.vector())
@@ -100,21 +107,21 @@ spec fn runs_on_from(stroke: Stroke, position: Position) -> Bool {
   position.is_on(stroke) and position.is_before(stroke.end)
 }
 
-// Takes a shift off a position that's counted in the same parts.
-spec fn unshifted(position: Position, shift: Position) -> Position {
-  Position { x: position.x - shift.x, y: position.y - shift.y, parts: shift.parts }
+// Undoes a mapping, for a position that's counted in the same parts.
+spec fn unmapped(position: Position, mapping: Mapping) -> Position {
+  Position { x: position.x - mapping.x, y: position.y - mapping.y, parts: mapping.scale }
 }
 
-proof fn stopping_short(stroke: Stroke, shift: Position, own: Stroke) {
+proof fn stopping_short(stroke: Stroke, mapping: Mapping, own: Stroke) {
   require stroke.is_parallel_to(own),
-    shift.plus(stroke.start).is_on(own),
-    not lands_on(stroke, shift, own)
-  claim runs_on_from(stroke, unshifted(counted_in(own.end, shift.parts), shift))
+    mapping.image(stroke.start).is_on(own),
+    not lands_on(stroke, mapping, own)
+  claim runs_on_from(stroke, unmapped(counted_in(own.end, mapping.parts), mapping))
 
-  end = unshifted(counted_in(own.end, shift.parts), shift)
+  end = unmapped(counted_in(own.end, mapping.parts), mapping)
   geometry.parallels_carry_over(stroke.vector(), own.vector(), plane.offset(stroke.start, end))
-  plane.ends_are_in_line(stroke, shift, own)
-  plane.ends_stay_in_order(stroke, shift, own.start)
+  plane.ends_are_in_line(stroke, mapping, own)
+  plane.ends_stay_in_order(stroke, mapping, own.start)
 }
 
 // More than the cross product of any two strokes.
@@ -141,26 +148,26 @@ proof fn nudging_finds_what_runs_on(position: Position, stroke: Stroke, other: S
     or not nudged(position, stroke).is_in_line_with(other)
 }
 
-// The position of the stroke that the shift takes to just past `from`.
-spec fn just_past(stroke: Stroke, shift: Position, from: Position) -> Position {
+// The position of the stroke that the mapping takes to just past `from`.
+spec fn just_past(stroke: Stroke, mapping: Mapping, from: Position) -> Position {
   opaque
 
-  require from.parts == shift.parts, runs_on_from(stroke, unshifted(from, shift))
+  require from.parts == mapping.parts, runs_on_from(stroke, unmapped(from, mapping))
   claim result.is_on(stroke)
   claim every other: Stroke {
-    if result.shifted_by(shift).is_on(other) {
+    if result.under(mapping).is_on(other) {
       stroke.is_parallel_to(other) and runs_on_from(other, from)
     }
   }
 
-  found = nudged(unshifted(from, shift), stroke)
-  nudging_finds_what_runs_on(unshifted(from, shift), stroke, stroke)
+  found = nudged(unmapped(from, mapping), stroke)
+  nudging_finds_what_runs_on(unmapped(from, mapping), stroke, stroke)
   prove every other: Stroke {
-    if found.shifted_by(shift).is_on(other) {
+    if found.under(mapping).is_on(other) {
       stroke.is_parallel_to(other) and runs_on_from(other, from)
     }
   } by {
-    plane.same_position_is_on(found.shifted_by(shift), nudged(from, stroke), other)
+    plane.same_position_is_on(found.under(mapping), nudged(from, stroke), other)
     nudging_finds_what_runs_on(from, stroke, other)
   }
 
@@ -176,13 +183,13 @@ spec fn missing_from_design(design: Mark, stroke: Stroke, placement: Placement) 
   opaque
 
   require not design_has(design, stroke, placement)
-  claim result.minus(placement.shift).is_on(placement.orientation.turn(stroke))
+  claim result.under(placement.mapping.inverse()).is_on(placement.orientation.turn(stroke))
   claim not has_ink(design.strokes, result)
 
   turned = placement.orientation.turn(stroke)
-  source = bare_spot(design.strokes, turned, placement.shift)
-  plane.there_and_back(source, placement.shift.opposite(), turned)
-  source.shifted_by(placement.shift)
+  source = bare_spot(design.strokes, turned, placement.mapping)
+  plane.there_and_back(source, placement.mapping.inverse(), turned)
+  source.under(placement.mapping)
 }
 
 spec fn missing_from_brand(brand: Mark, stroke: Stroke, placement: Placement) -> Position {
@@ -198,7 +205,7 @@ spec fn missing_from_brand(brand: Mark, stroke: Stroke, placement: Placement) ->
     turning_joins_nothing(placement.orientation, brand.strokes[at], brand.strokes[other_at])
   }
 
-  bare_spot(turned, stroke, placement.shift.opposite())
+  bare_spot(turned, stroke, placement.mapping.inverse())
 }
 
 spec fn boxes_meet(a: Stroke, b: Stroke) -> Bool {

@@ -51,15 +51,29 @@ pub proof fn opposite_is_between(position: Position, a: Point, b: Point) {
     == position.opposite().is_between(Point { x: -b.x, y: -b.y }, Point { x: -a.x, y: -a.y })
 }
 
-pub proof fn ends_stay_in_order(moving: Segment, shift: Position, point: Point) {
-  claim if shift.plus(moving.end).is_before(point) { shift.plus(moving.start).is_before(point) }
-  claim if shift.plus(moving.start).is_after(point) { shift.plus(moving.end).is_after(point) }
+pub proof fn ends_stay_in_order(moving: Segment, mapping: Mapping, point: Point) {
+  spec start = mapping.image(moving.start)
+  spec end = mapping.image(moving.end)
+  claim if end.is_before(point) { start.is_before(point) }
+  claim if start.is_after(point) { end.is_after(point) }
 }
 
-pub proof fn ends_are_in_line(moving: Segment, shift: Position, fixed: Segment) {
-  claim if shift.plus(moving.start).is_in_line_with(fixed) {
-    shift.plus(moving.end).is_in_line_with(fixed) == moving.is_parallel_to(fixed)
+pub proof fn ends_are_in_line(moving: Segment, mapping: Mapping, fixed: Segment) {
+  claim if mapping.image(moving.start).is_in_line_with(fixed) {
+    mapping.image(moving.end).is_in_line_with(fixed) == moving.is_parallel_to(fixed)
   }
+}
+
+pub proof fn landing_goes_by_the_ends(moving: Segment, mapping: Mapping, fixed: Segment) {
+  claim lands_on(moving, mapping, fixed)
+    == (moving.is_parallel_to(fixed)
+      and mapping.image(moving.start).is_in_line_with(fixed)
+      and not mapping.image(moving.start).is_before(fixed.start)
+      and not mapping.image(moving.end).is_after(fixed.end))
+
+  ends_stay_in_order(moving, mapping, fixed.start)
+  ends_stay_in_order(moving, mapping, fixed.end)
+  ends_are_in_line(moving, mapping, fixed)
 }
 
 // One segment lands on another from the shift at which their starts meet to that of their ends.
@@ -73,16 +87,14 @@ pub proof fn landing_shifts(
   require fixed.start < fixed.end
   require starts.x == fixed.start.x - moving.start.x, starts.y == fixed.start.y - moving.start.y
   require ends.x == fixed.end.x - moving.end.x, ends.y == fixed.end.y - moving.end.y
-  claim lands_on(moving, shift, fixed)
+  claim lands_on(moving, shifting(shift), fixed)
     == (moving.is_parallel_to(fixed) and shift.is_between(starts, ends))
 
   (along, gone) = (starts.toward(ends), offset(starts, shift))
   is_in_range = not shift.is_before(starts) and not shift.is_after(ends)
-  prove lands_on(moving, shift, fixed)
+  prove lands_on(moving, shifting(shift), fixed)
       == (is_in_range and moving.is_parallel_to(fixed) and are_parallel(fixed.vector(), gone)) by {
-    ends_stay_in_order(moving, shift, fixed.start)
-    ends_stay_in_order(moving, shift, fixed.end)
-    ends_are_in_line(moving, shift, fixed)
+    landing_goes_by_the_ends(moving, shifting(shift), fixed)
   }
 
   if not (is_in_range and moving.is_parallel_to(fixed)) { return }
@@ -90,30 +102,41 @@ pub proof fn landing_shifts(
 }
 
 // If a segment's ends land on another, so does all that's between them.
-pub proof fn all_of_it_lands(moving: Segment, shift: Position, fixed: Segment, position: Position) {
-  require moving.start < moving.end, lands_on(moving, shift, fixed), position.is_on(moving)
-  claim position.shifted_by(shift).is_on(fixed)
+pub proof fn all_of_it_lands(
+  moving: Segment,
+  mapping: Mapping,
+  fixed: Segment,
+  position: Position,
+) {
+  require moving.start < moving.end, lands_on(moving, mapping, fixed), position.is_on(moving)
+  claim position.under(mapping).is_on(fixed)
 
-  landed = position.shifted_by(shift)
-  ends_are_in_line(moving, shift, fixed)
+  landed = position.under(mapping)
+  ends_are_in_line(moving, mapping, fixed)
   geometry.parallels_carry_over(fixed.vector(), moving.vector(), offset(moving.start, position))
-  offsets_add_up(position, moving.start, shift, fixed.start, fixed.vector())
-  offsets_add_up(position, moving.end, shift, fixed.end, fixed.vector())
+  offsets_add_up(position, moving.start, mapping, fixed.start, fixed.vector())
+  offsets_add_up(position, moving.end, mapping, fixed.end, fixed.vector())
 }
 
-// The way from `to` to a shifted position goes by way of `from`, once that's shifted too.
-proof fn offsets_add_up(position: Position, from: Point, shift: Position, to: Point, line: Vector) {
-  spec first = offset(to, shift.plus(from))
+// The way from `to` to a mapped position goes by way of `from`, once that's mapped too.
+proof fn offsets_add_up(
+  position: Position,
+  from: Point,
+  mapping: Mapping,
+  to: Point,
+  line: Vector,
+) {
+  spec first = offset(to, mapping.image(from))
   spec second = offset(from, position)
-  spec whole = offset(to, position.shifted_by(shift))
+  spec whole = offset(to, position.under(mapping))
   claim if are_parallel(line, first) and are_parallel(line, second) { are_parallel(line, whole) }
   claim min(first.sign(), second.sign()) <= whole.sign() <= max(first.sign(), second.sign())
 
-  prove whole == first.times(position.parts).plus(second.times(shift.parts))
+  prove whole == first.times(position.parts).plus(second.times(mapping.scale))
 }
 
-pub proof fn there_and_back(position: Position, shift: Position, segment: Segment) {
-  spec back = position.minus(shift).shifted_by(shift)
+pub proof fn there_and_back(position: Position, mapping: Mapping, segment: Segment) {
+  spec back = position.under(mapping.inverse()).under(mapping)
   claim back.is_on(segment) == position.is_on(segment)
 
   if back.is_on(segment) { same_position_is_on(back, position, segment) }

@@ -87,8 +87,8 @@ proof fn slide_is_exact(moving: Stroke, fixed: Stroke, shift: Position) {
   spec starts = shift_between(moving.start, fixed.start)
   spec ends = shift_between(moving.end, fixed.end)
   spec is_on_slide = moving.is_parallel_to(fixed) and shift.is_on(slide(moving, fixed))
-  claim lands_on(moving, shift, fixed) == (is_on_slide and starts <= ends)
-  claim lands_on(fixed, shift.opposite(), moving) == (is_on_slide and ends <= starts)
+  claim lands_on(moving, shifting(shift), fixed) == (is_on_slide and starts <= ends)
+  claim lands_on(fixed, shifting(shift).inverse(), moving) == (is_on_slide and ends <= starts)
 
   // The moving stroke lands on the fixed one.
   plane.landing_shifts(moving, shift, fixed, starts, ends)
@@ -117,10 +117,12 @@ proof fn staying_keeps_covers(
     if shift.is_on(each) { better.is_on(each) }
   }
 
-  claim keeps_every_cover(moving, fixed, shift, better)
+  claim keeps_every_cover(moving, fixed, shifting(shift), shifting(better))
 
   prove every stroke in moving {
-    every other in fixed { keeps_cover(stroke, other, shift, better) }
+    every other in fixed {
+      keeps_cover(stroke, other, shifting(shift), shifting(better))
+    }
   } by {
     slide_is_exact(stroke, other, shift)
     slide_is_exact(stroke, other, better)

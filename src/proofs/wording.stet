@@ -27,6 +27,19 @@ pub proof fn segments_read_back(texts: [[u8]], segments: [(Position, Position)])
   if texts.size > 0 { joined_texts_split(texts) }
 }
 
+pub proof fn scaling_reads_back(word: [u8], factor: Fraction, rest: [u8], from: Position) {
+  require is_word(word), fraction_in(word) == factor, factor.is_in_lowest_terms()
+  claim follow_steps(", then scale by " + word + " about 0,0" + rest, from)
+    == follow_steps(rest, scaled_by(factor, from))
+
+  tail = word + " about 0,0" + rest
+  prove (", then scale by " + word + " about 0,0" + rest).strip_prefix(", then ")
+    == "scale by " + tail
+  prove ("scale by " + tail).strip_prefix("scale by ") == tail
+  prove tail.cut(' ') == (word, "about 0,0" + rest)
+  prove first_step("scale by " + tail, from) == (scaled_by(factor, from), rest)
+}
+
 pub proof fn mirroring_reads_back(rest: [u8], from: Position) {
   claim follow_steps(", then mirror x to -x" + rest, from)
     == follow_steps(rest, Position { ..from, x: -from.x })
