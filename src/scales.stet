@@ -1,0 +1,55 @@
+// Which factors a brand may be scaled by, and which of two is reported in a tie.
+import ./fractions { format_fraction }
+import ./movements { Transform, max_factor }
+import ./plane { Mapping }
+
+type Term = Int where 1 <= it <= 100
+
+// Every factor from small / large to large / small, ends included.
+pub data ScaleRange { large: Term, small: Term } where small <= large <= max_factor * small
+
+pub const own_size = ScaleRange { large: 1, small: 1 }
+
+pub fn ScaleRange.has_other_sizes(self) -> Bool { @large > @small }
+
+pub ScaleRange is Shown {
+  fn text(self) -> Text { format_fraction(@large, @small) }
+}
+
+pub ScaleRange is FromText {
+  misfit = "must be from 1 to 10, such as 2 or 3/2, written with numbers from 1 to 100"
+
+  fn read(text: Str) -> ScaleRange? { parse_range(text) }
+}
+
+fn parse_range(text: Str) -> ScaleRange? {
+  (top, bottom) = text.cut('/')
+  large = try parse_term(top)
+  small = try parse_term(bottom else "1")
+  if small <= large <= max_factor * small { ScaleRange { large, small } } else { none }
+}
+
+fn parse_term(digits: Str) -> Term? { Term.of(try digits.parse_digits(10)) }
+
+pub spec fn ScaleRange.allows(self, mapping: Mapping) -> Bool {
+  mapping.parts * @small <= mapping.scale * @large
+    and mapping.scale * @small <= mapping.parts * @large
+}
+
+pub spec fn have_same_factor(a: Mapping, b: Mapping) -> Bool {
+  a.scale * b.parts == b.scale * a.parts
+}
+
+// The first factor is nearer 1 as a ratio, or as near and larger.
+pub spec fn has_better_factor(a: Mapping, b: Mapping) -> Bool {
+  ratio_of_a = max(a.scale, a.parts) * min(b.scale, b.parts)
+  ratio_of_b = max(b.scale, b.parts) * min(a.scale, a.parts)
+  ratio_of_a < ratio_of_b or (ratio_of_a == ratio_of_b and a.scale * b.parts > b.scale * a.parts)
+}
+
+pub fn is_factor_better(a: Transform, b: Transform) -> Bool {
+  claim result == has_better_factor(a.mapping(), b.mapping())
+
+  key = (i128(max(a.scale, a.parts)) * min(b.scale, b.parts), a.scale < a.parts)
+  key < (i128(max(b.scale, b.parts)) * min(a.scale, a.parts), b.scale < b.parts)
+}
