@@ -4,8 +4,10 @@ part proofs/clashes
 
 import ./fractions { FineSegment }
 import ./marks { Mark, Stroke }
-import ./movements { Movement, Orientation, Placement, Shift, Transform }
-import ./plane { Position, lands_on }
+import ./movements { ModestTransform, Movement, Orientation, Placement, Transform }
+import ./plane { Mapping, lands_on }
+import ./scales { ScaleRange, has_better_factor, have_same_factor, is_factor_better }
+import ./scalings
 import ./shifts
 
 // From the most serious to the least.
@@ -53,9 +55,16 @@ pub fn Clash.difference(self) -> Difference {
   Difference { design_lacks: @add_to_design.size, brand_lacks: @add_to_brand.size }
 }
 
-// The lowest is reported. Of equally serious clashes, one with a whole shift comes first.
-fn Clash.preference(self) -> ((Int, Int), Bool) {
-  (@difference().rank(), not @movement.shift().is_whole())
+// Of equally serious clashes, the one with the better factor is reported, and at the brand's own
+// size, one with a whole shift.
+fn Clash.beats(self, other: Clash) -> Bool {
+  (rank, other_rank) = (@difference().rank(), other.difference().rank())
+  if rank != other_rank { return rank < other_rank }
+  if @movement.is_scaled() or other.movement.is_scaled() {
+    return is_factor_better(@movement.transform, other.movement.transform)
+  }
+
+  @movement.shift().is_whole() and not other.movement.shift().is_whole()
 }
 
 // The design has this stroke of the brand, once that's moved.
@@ -112,13 +121,20 @@ pub spec fn Clash.is_accurate(self, design: Mark, brand: Mark) -> Bool {
         .map(stroke => @movement.apply(stroke))
 }
 
-// The least is the simplest: a whole shift, then no mirroring, and then the least turn.
+// The least is the simplest: a whole shift if the size is kept, then no mirroring, and then the
+// least turn.
 spec fn effort(placement: Placement) -> (Bool, Bool, Int) {
+  Placement { orientation, mapping } = placement
   (
-    not placement.mapping.shift().is_whole(),
-    placement.orientation.is_mirrored,
-    placement.orientation.degrees,
+    mapping.keeps_size() and not mapping.shift().is_whole(),
+    orientation.is_mirrored,
+    orientation.degrees,
   )
+}
+
+spec fn is_as_simple(a: Placement, b: Placement) -> Bool {
+  has_better_factor(a.mapping, b.mapping)
+    or (have_same_factor(a.mapping, b.mapping) and effort(a) <= effort(b))
 }
 
 // If this placement gives a clash, then `found` is more serious, or as serious and at least as
@@ -130,25 +146,32 @@ pub spec fn accounts_for(
   placement: Placement,
   near_limit: Int,
 ) -> Bool {
-  not placement.mapping.keeps_size()
-    or not clashes_under(design, brand, placement, near_limit)
-    or (found is some(clash)
-      and (clash.difference().rank(), effort(clash.movement.placement()))
-        <= (difference_under(design, brand, placement).rank(), effort(placement)))
+  if not clashes_under(design, brand, placement, near_limit) { return true }
+  clash = found else return false
+  (rank, other_rank) =
+    (clash.difference().rank(), difference_under(design, brand, placement).rank())
+  rank < other_rank or (rank == other_rank and is_as_simple(clash.movement.placement(), placement))
 }
 
-// Returns the most serious clash under any movement, or none if the marks are clear of each other.
-pub fn find(design: Mark, brand: Mark, near_limit: Size) -> Clash? {
+// Returns the most serious clash under any movement in the range, or none if the marks are clear of
+// each other.
+pub fn find(design: Mark, brand: Mark, near_limit: Size, range: ScaleRange) -> Clash? {
   claim if result is some(clash) {
-    clash.is_accurate(design, brand) and clash.difference().is_clash(near_limit)
+    clash.is_accurate(design, brand)
+      and clash.difference().is_clash(near_limit)
+      and range.allows(clash.movement.transform.mapping())
   }
 
   // No clash is missed, and none is reported as less serious than it is.
-  claim every placement: Placement { accounts_for(result, design, brand, placement, near_limit) }
+  claim every placement: Placement {
+    if range.allows(placement.mapping) {
+      accounts_for(result, design, brand, placement, near_limit)
+    }
+  }
 
   // A containment is never played down as a near miss.
   claim every placement: Placement {
-    if placement.mapping.keeps_size()
+    if range.allows(placement.mapping)
         and (design_contains(design, brand, placement)
           or brand_contains(design, brand, placement)) {
       result is some(clash) and clash.difference().kind() is not :near
@@ -160,45 +183,54 @@ pub fn find(design: Mark, brand: Mark, near_limit: Size) -> Clash? {
   for at, orientation in Orientation.all {
     invariant if best is some(known) { Int(known.movement.orientation) < at }
 
-    // The orientations that are done are accounted for at every shift.
+    // The orientations that are done are accounted for at every factor and shift.
     invariant every placement: Placement {
-      if Int(placement.orientation) < at {
+      if Int(placement.orientation) < at and range.allows(placement.mapping) {
         accounts_for(best, design, brand, placement, near_limit)
       }
     }
 
     turned = brand.strokes.map(stroke => orientation.turn(stroke))
-    tried = shifts.worth_trying(turned, design.strokes)
-    for shift in tried {
+    tried = worth_trying(turned, design.strokes, range)
+    for count, transform in tried {
       invariant if best is some(known) { Int(known.movement.orientation) <= at }
       invariant every placement: Placement {
-        if Int(placement.orientation) < at {
+        if Int(placement.orientation) < at and range.allows(placement.mapping) {
           accounts_for(best, design, brand, placement, near_limit)
         }
       }
 
-      // And so is this one, at the shifts that have been tried.
-      invariant every done in tried {
-        _rest.has(done)
-          or accounts_for(
-            best,
-            design,
-            brand,
-            Movement.at_own_size(orientation, done).placement(),
-            near_limit,
-          )
+      // And so is this one, under the transforms that have been tried.
+      invariant every done in tried[..count] {
+        accounts_for(
+          best,
+          design,
+          brand,
+          Placement { orientation, mapping: done.mapping() },
+          near_limit,
+        )
       }
 
-      movement = Movement.at_own_size(orientation, shift)
+      movement = Movement { orientation, transform }
       clash = overlay(design, brand, turned, movement, near_limit) else continue
-      if best is some(known) and known.preference() <= clash.preference() { continue }
+      if best is some(known) and not clash.beats(known) { continue }
       best = clash
     }
 
-    proof tried_shifts_are_enough(best, design, brand, orientation, turned, tried, near_limit)
+    proof tried_transforms_are_enough(
+      best, design, brand, orientation, turned, tried, near_limit, range,
+    )
   }
 
   best
+}
+
+fn worth_trying(moving: [Stroke], fixed: [Stroke], range: ScaleRange) -> List<ModestTransform> {
+  claim every tried in result { range.allows(tried.mapping()) }
+  claim are_enough(result, moving, fixed, range)
+
+  shifts.worth_trying(moving, fixed).map(shift => Transform.shifting(shift))
+    + scalings.worth_trying(moving, fixed, range)
 }
 
 // The clash under just this movement, if there is one.

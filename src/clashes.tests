@@ -1,15 +1,16 @@
 import ./fractions { FinePoint }
 import ./marks { grid_limit }
 import ./model {
-  Link, Place, Sketch, Slope, closest, follow, ink, magnified, standing, stroke_of, strokes_of,
-  traced,
+  Link, Place, Sketch, Slope, Split, closest, follow, ink, magnified, standing, stroke_of,
+  strokes_of, traced,
 }
-import ./notation { format_strokes }
+import ./notation { format_strokes, parse_design }
+import ./scales { own_size }
 
 fn mark_of(strokes: [Link]) -> Mark { Mark(strokes.map(stroke_of)) }
 
 fn verdict(design: [Link], brand: [Link], near_limit: Size = 2) -> (Kind, Int)? {
-  difference = (try find(mark_of(design), mark_of(brand), near_limit)).difference()
+  difference = (try find(mark_of(design), mark_of(brand), near_limit, own_size)).difference()
   (difference.kind(), difference.strokes_apart())
 }
 
@@ -41,7 +42,7 @@ test "a stroke isn't contained across a gap" {
 
 test "a small brand is found in the middle of a design that fills the grid" {
   cross: List<Link> = [((-grid_limit, 7), (grid_limit, 7)), ((5, -grid_limit), (5, grid_limit))]
-  expect find(mark_of(cross), mark_of(letter_l), 0)?.movement
+  expect find(mark_of(cross), mark_of(letter_l), 0, own_size)?.movement
     == Movement.at_own_size(:upright, FinePoint { x: 5, y: 7, parts: 1 })
 }
 
@@ -55,9 +56,9 @@ test "a shift that's whole only one way doesn't win a tie" {
   letter_v: List<Link> = [((0, 2), (1, 0)), ((1, 0), (2, 2))]
   tall_x: List<Link> = [((0, 0), (3, 6)), ((0, 6), (3, 0))]
   roof: List<Link> = [((5, 0), (6, 2)), ((6, 2), (7, 0))]
-  expect find(mark_of(tall_x), mark_of(letter_v), 0)?.movement
+  expect find(mark_of(tall_x), mark_of(letter_v), 0, own_size)?.movement
     == Movement.at_own_size(:upright, FinePoint { x: 1, y: 6, parts: 2 })
-  expect find(mark_of(tall_x + roof), mark_of(letter_v), 0)?.movement
+  expect find(mark_of(tall_x + roof), mark_of(letter_v), 0, own_size)?.movement
     == Movement.at_own_size(:half_turn, FinePoint { x: 7, y: 2, parts: 1 })
 }
 
@@ -65,7 +66,7 @@ test "a shift that's whole only one way doesn't win a tie" {
 fn expect_as_modeled(design: Set<Link>, brand: Set<Link>, near_limit: Size) {
   best = closest(design, brand)
   (kind, apart) = best.standing
-  found = find(Mark(design.map(stroke_of)), Mark(brand.map(stroke_of)), near_limit)
+  found = find(Mark(design.map(stroke_of)), Mark(brand.map(stroke_of)), near_limit, own_size)
   expect (found is none) == (kind == 3 and apart > near_limit)
 
   clash = found else return
@@ -124,4 +125,61 @@ test "crossed strokes and a fan with the same slopes match the model" (
   fan = ink(strokes_of(arms + extras))
   expect_as_modeled(crossed, fan, near_limit)
   expect_as_modeled(fan, crossed, near_limit)
+}
+
+// The kind of clash and its movement, at factors from small / large to large / small.
+fn scaled(design: Str, brand: Str, large: Int, small: Int = 1) -> Text {
+  range = ScaleRange { large, small }
+  clash = find(parse_design(design), parse_design(brand), 0, range) else return "clear"
+  "{clash.difference().kind().name}: {clash.movement.describe()}"
+}
+
+test "both ends of the range are tried, and nothing past them" {
+  (small, large) = ("0,0 2,0 2,2 0,2 0,0", "0,0 3,0 3,3 0,3 0,0")
+  expect scaled(large, small, 3, 2) == "identical: scale by 3/2 about 0,0"
+  expect scaled(small, large, 3, 2) == "identical: scale by 2/3 about 0,0"
+  expect scaled(large, small, 100, 67) == "clear"
+  expect scaled(small, large, 100, 67) == "clear"
+}
+
+test "a factor may be fixed by two ends, by an end and a line, or by three lines" {
+  expect scaled("0,0 7,0", "0,0 5,0", 2) == "identical: scale by 7/5 about 0,0"
+  expect scaled("-9,0 9,0; 0,0 0,3", "-5,0 5,0; 0,0 0,4", 2)
+    == "contains_brand: scale by 3/4 about 0,0"
+  expect scaled("-1,0 9,0; 0,-1 0,9; -1,6 6,-1", "0,0 3,0 0,3 0,0", 2)
+    == "contains_brand: scale by 5/3 about 0,0"
+}
+
+test "dashes on one line are scaled just until they fit on a stroke, or clear a gap" {
+  expect scaled("-9,0 0,0; 5,0 14,0", "-4,0 0,0; 3,0 7,0", 2)
+    == "contains_brand: scale by 9/11 about 0,0, then shift by -63/11,0"
+  expect scaled("-3,0 0,0; 10,0 13,0", "-1,0 0,0; 9,0 10,0", 2)
+    == "contains_brand: scale by 10/9 about 0,0"
+}
+
+test "a whole shift wins no tie at another size" {
+  // The brand has two flags. Its second would fit with a half turn and a whole shift.
+  expect scaled("0,0 2,0 0,1 0,0", "1,1 5,1 1,3 1,1; 10,10 6,10 10,8 10,10", 2)
+    == "inside_brand: scale by 1/2 about 0,0, then shift by -1/2,-1/2"
+}
+
+test "a copy at another size is found in a design that has more" (
+  sketches: Sketches,
+  extras: Extras,
+  orientation: Orientation,
+  sizes: (Split, Split),
+) {
+  set_time_limit(120s)
+  turn = Movement.at_own_size(orientation, FinePoint { x: 1, y: 0, parts: 1 }).describe()
+  design = follow(turn, ink(strokes_of(sketches + extras)), sizes.0)
+  brand = magnified(ink(strokes_of(sketches)), sizes.1)
+  range = ScaleRange { large: max(sizes.0, sizes.1), small: min(sizes.0, sizes.1) }
+  clash =
+    find(Mark(design.map(stroke_of)), Mark(brand.map(stroke_of)), 0, range) else panic("clear")
+  rank = clash.difference().rank()
+  expect rank <= standing(ink(strokes_of(sketches + extras)), ink(strokes_of(sketches)))
+
+  Transform { scale, x, y, parts: all_parts } = clash.movement.transform
+  parts = all_parts / all_parts.gcd(scale).gcd(Int(x)).gcd(Int(y))
+  expect standing(magnified(design, parts), follow(clash.movement.describe(), brand, parts)) == rank
 }

@@ -6,6 +6,7 @@ import ./ink
 import ./marks { Mark }
 import ./movements { Placement }
 import ./notation { Brand, are_in_line_order }
+import ./scales { own_size }
 
 pub data Finding { brand: Brand, clash: Clash }
 
@@ -72,7 +73,7 @@ pub fn search(design: Mark, register: [Brand], near_limit: Size) -> List<Finding
       every later in at..register.size { finding.brand.line_number < register[later].line_number }
     }
 
-    if clashes.find(design, brand.mark, near_limit) is some(clash) {
+    if clashes.find(design, brand.mark, near_limit, own_size) is some(clash) {
       found.push(Finding { brand, clash })
     }
   }

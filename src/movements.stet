@@ -70,7 +70,7 @@ type Numerator = i128 where is_within(shift_limit, it, Int.max_value())
 // Scales by scale / parts about 0,0, and then shifts by x / parts and y / parts.
 pub data Transform { scale: Parts, x: Numerator, y: Numerator, parts: Parts }
 
-pub fn Transform.shifting(shift: Shift) -> Transform {
+pub fn Transform.shifting(shift: Shift) -> ModestTransform {
   Transform { scale: shift.parts, x: shift.x, y: shift.y, parts: shift.parts }
 }
 

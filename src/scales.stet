@@ -3,6 +3,9 @@ import ./fractions { format_fraction }
 import ./movements { Transform, max_factor }
 import ./plane { Mapping }
 
+// Marks that are compared at other sizes have to be within this far of 0.
+pub const scaled_grid_limit = 1_000
+
 type Term = Int where 1 <= it <= 100
 
 // Every factor from small / large to large / small, ends included.
@@ -34,6 +37,11 @@ fn parse_term(digits: Str) -> Term? { Term.of(try digits.parse_digits(10)) }
 pub spec fn ScaleRange.allows(self, mapping: Mapping) -> Bool {
   mapping.parts * @small <= mapping.scale * @large
     and mapping.scale * @small <= mapping.parts * @large
+}
+
+// Whether scale / parts is in the range, and isn't 1.
+pub fn ScaleRange.has_other_factor(self, scale: Int, parts: Int) -> Bool {
+  scale != parts and i128(max(scale, parts)) * @small <= i128(min(scale, parts)) * @large
 }
 
 pub spec fn have_same_factor(a: Mapping, b: Mapping) -> Bool {
