@@ -17,10 +17,15 @@ pub spec fn stroke_between(first: [u8], second: [u8]) -> Stroke? {
   if a == b { none } else { Segment { start: min(a, b), end: max(a, b) } }
 }
 
+pub spec fn is_within(word: [u8], limit: Int) -> Bool {
+  point_in(word) is some(point) and -limit <= point.x <= limit and -limit <= point.y <= limit
+}
+
 // A path is empty, or else there's a stroke from each of its words to the next.
-pub spec fn is_path(path: [u8]) -> Bool {
+pub spec fn is_path(path: [u8], limit: Int) -> Bool {
   words = path.word_list()
   words.size != 1
+    and (every word in words { is_within(word, limit) })
     and every at in 1..words.size { stroke_between(words[at - 1], words[at]) is not none }
 }
 
@@ -43,15 +48,15 @@ pub spec fn is_printable(text: Str) -> Bool {
   every char in text.chars { char == '\t' or not char.is_unsafe_to_print() }
 }
 
-pub spec fn are_paths(text: Str) -> Bool {
-  is_printable(text) and every path in text.parts(';') { is_path(path) }
+pub spec fn are_paths(text: Str, limit: Int) -> Bool {
+  is_printable(text) and every path in text.parts(';') { is_path(path, limit) }
 }
 
 // Wherever two points are written side by side, the mark has all of the stroke between them.
-pub proof fn no_stroke_is_dropped(mark: Mark, text: Str, path: [u8], at: Int) {
+pub proof fn no_stroke_is_dropped(mark: Mark, text: Str, path: [u8], at: Int, limit: Int) {
   spec words = path.word_list()
 
-  require are_paths(text), mark.is_drawn_by(strokes_in(text))
+  require are_paths(text, limit), mark.is_drawn_by(strokes_in(text))
   require text.parts(';').has(path), 1 <= at < words.size
 
   claim stroke_between(words[at - 1], words[at]) is some(stroke) and mark.has(stroke)
@@ -72,24 +77,25 @@ pub spec fn is_ignored(line: Str) -> Bool {
   is_printable(line) and (words.size == 0 or words[0] == "#")
 }
 
-pub spec fn is_brand(line: Str) -> Bool {
+pub spec fn is_brand(line: Str, limit: Int) -> Bool {
   (label, some(paths)) = line.cut(':') else return false
   is_printable(label)
     and unicode.trim(label).size > 0
-    and are_paths(paths)
+    and are_paths(paths, limit)
     and strokes_in(paths).size > 0
 }
 
 pub spec fn lines_in(text: Str) -> List<Str> { text.trim_prefix("\u{feff}").lines() }
 
-pub spec fn is_register(lines: [Str]) -> Bool {
-  every line in lines { is_ignored(line) or is_brand(line) }
+pub spec fn is_register(lines: [Str], limit: Int) -> Bool {
+  every line in lines { is_ignored(line) or is_brand(line, limit) }
 }
 
 pub spec fn design_strokes(lines: [Str]) -> List<Stroke> {
   lines.flat_map(line => if is_ignored(line) { [] } else { strokes_in(line) })
 }
 
-pub spec fn is_design(lines: [Str]) -> Bool {
-  design_strokes(lines).size > 0 and every line in lines { is_ignored(line) or are_paths(line) }
+pub spec fn is_design(lines: [Str], limit: Int) -> Bool {
+  design_strokes(lines).size > 0
+    and every line in lines { is_ignored(line) or are_paths(line, limit) }
 }

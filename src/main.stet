@@ -136,7 +136,9 @@ fn stop(outcome: Outcome, message: Str) -> u8 {
 spec fn is_register_at(path: Path?, register: [Brand]) -> Bool {
   any read_input(opened) returned input {
     lines = grammar.lines_in(input.text)
-    opened == path and grammar.is_register(lines) and notation.are_read_from(register, lines)
+    opened == path
+      and grammar.is_register(lines, 100_000_000)
+      and notation.are_read_from(register, lines)
   }
 }
 
@@ -144,7 +146,7 @@ spec fn is_design_at(path: Path?, design: Mark) -> Bool {
   any read_input(opened) returned input {
     lines = grammar.lines_in(input.text)
     opened == path
-      and grammar.is_design(lines)
+      and grammar.is_design(lines, 100_000_000)
       and design.is_drawn_by(grammar.design_strokes(lines))
   }
 }
@@ -182,11 +184,12 @@ fn main() -> u8 {
   claim never uses Stdout except [print_report, cli.read, cli.report]
 
   options = cli.read<Options>("brand-clash") catch e { return cli.report(e) }
-  register = read_input(options.register.path()).parsed(notation.parse_register) catch e {
+  register = read_input(options.register.path())
+      .parsed(text => notation.parse_register(text)) catch e {
     return stop(:bad_input, e.message)
   }
 
-  design = read_input(options.design.path()).parsed(notation.parse_design) catch e {
+  design = read_input(options.design.path()).parsed(text => notation.parse_design(text)) catch e {
     return stop(:bad_input, e.message)
   }
 

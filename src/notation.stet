@@ -32,12 +32,15 @@ pub spec fn are_in_line_order(brands: [Brand]) -> Bool {
   }
 }
 
+// How far from 0 a coordinate may be.
+pub type Limit = Int where 0 < it <= grid_limit
+
 pub type Problem =
   | control_character
   | no_name
   | no_strokes
   | not_a_point(Text)
-  | off_grid(Text)
+  | off_grid(Text, Limit)
   | lone_point(Text)
   | repeated_point(Text)
 
@@ -50,7 +53,7 @@ pub fn Invalid.message(self) -> Text {
     :no_name => "expected a name and a colon, as in 'Bar: 0,0 4,0'"
     :no_strokes => "there are no strokes"
     :not_a_point(word) => "expected a point such as 3,-1, but found '{word}'"
-    :off_grid(word) => "{word} has a coordinate more than {grid_limit.with_commas()} from 0"
+    :off_grid(word, limit) => "{word} has a coordinate more than {limit.with_commas()} from 0"
     :lone_point(word) => "the stroke from {word} needs a second point"
     :repeated_point(word) => "the stroke from {word} ends where it starts"
   }
@@ -58,11 +61,11 @@ pub fn Invalid.message(self) -> Text {
   if @line_number is some(number) { "line {number}: {reason}" } else { reason }
 }
 
-pub fn parse_design(text: Str) -> Mark {
+pub fn parse_design(text: Str, limit: Limit = grid_limit) -> Mark {
   spec lines = grammar.lines_in(text)
 
   // A design is refused only if it's wrongly written, and it has every stroke of every line.
-  claim succeeds == grammar.is_design(lines)
+  claim succeeds == grammar.is_design(lines, limit)
   claim if succeeds { result.is_drawn_by(grammar.design_strokes(lines)) }
 
   var strokes = List<Stroke>()
@@ -70,7 +73,10 @@ pub fn parse_design(text: Str) -> Mark {
     invariant strokes == grammar.design_strokes(lines[..index])
 
     if is_blank_or_comment(line) { continue }
-    more = parse_paths(line) catch problem { fail Invalid { line_number: index + 1, problem } }
+    more = parse_paths(line, limit) catch problem {
+      fail Invalid { line_number: index + 1, problem }
+    }
+
     strokes.append(more)
   }
 
@@ -78,18 +84,21 @@ pub fn parse_design(text: Str) -> Mark {
   Mark(strokes)
 }
 
-pub fn parse_register(text: Str) -> List<Brand> {
+pub fn parse_register(text: Str, limit: Limit = grid_limit) -> List<Brand> {
   spec lines = grammar.lines_in(text)
 
   // One line that can't be read refuses the register, and otherwise it has every line's brand.
-  claim succeeds == grammar.is_register(lines)
+  claim succeeds == grammar.is_register(lines, limit)
   claim if succeeds { are_read_from(result, lines) and are_in_line_order(result) }
 
   var brands = List<Brand>()
   for index, line in lines_of(text) {
     if is_blank_or_comment(line) { continue }
     line_number = index + 1
-    brand = parse_brand(line, line_number) catch problem { fail Invalid { line_number, problem } }
+    brand = parse_brand(line, line_number, limit) catch problem {
+      fail Invalid { line_number, problem }
+    }
+
     brands.push(brand)
   }
 
@@ -114,8 +123,8 @@ fn has_control_character(text: Str) -> Bool {
   text.char_list().any(char => char != '\t' and char.is_unsafe_to_print())
 }
 
-fn parse_brand(line: Str, line_number: Int) -> Brand {
-  claim succeeds == grammar.is_brand(line)
+fn parse_brand(line: Str, line_number: Int, limit: Limit) -> Brand {
+  claim succeeds == grammar.is_brand(line, limit)
   claim if succeeds {
     result.line_number == line_number and result.is_written_as(line)
   }
@@ -126,25 +135,25 @@ fn parse_brand(line: Str, line_number: Int) -> Brand {
   name = unicode.trim(label)
   if name.is_empty() { fail Problem.no_name }
 
-  strokes = parse_paths(paths)
+  strokes = parse_paths(paths, limit)
   if strokes.is_empty() { fail Problem.no_strokes }
   Brand { name, line_number, mark: Mark(strokes) }
 }
 
-fn parse_paths(text: Str) -> List<Stroke> {
-  claim succeeds == grammar.are_paths(text)
+fn parse_paths(text: Str, limit: Limit) -> List<Stroke> {
+  claim succeeds == grammar.are_paths(text, limit)
   claim if succeeds { result == grammar.strokes_in(text) }
 
   if has_control_character(text) { fail Problem.control_character }
-  text.split(';').list().flat_map(path => parse_path(path))
+  text.split(';').list().flat_map(path => parse_path(path, limit))
 }
 
-fn parse_path(path: Str) -> List<Stroke> {
-  claim succeeds == grammar.is_path(path)
+fn parse_path(path: Str, limit: Limit) -> List<Stroke> {
+  claim succeeds == grammar.is_path(path, limit)
   claim if succeeds { result == grammar.strokes_along(path.word_list()) }
 
   words = path.words().list()
-  points = words.map(word => parse_point(word))
+  points = words.map(word => parse_point(word, limit))
   if words is [only] { fail Problem.lone_point(only) }
 
   var strokes = List<Stroke>()
@@ -156,15 +165,13 @@ fn parse_path(path: Str) -> List<Stroke> {
   strokes
 }
 
-fn parse_point(word: Str) -> GridPoint {
-  claim succeeds == (grammar.point_in(word) is not none)
+fn parse_point(word: Str, limit: Limit) -> GridPoint {
+  claim succeeds == grammar.is_within(word, limit)
   claim if succeeds { grammar.point_in(word) == result }
 
   (left, some(right)) = word.cut(',') else fail Problem.not_a_point(word)
   (some(x), some(y)) = (left.to_int(), right.to_int()) else fail Problem.not_a_point(word)
-  if not (-grid_limit <= x <= grid_limit and -grid_limit <= y <= grid_limit) {
-    fail Problem.off_grid(word)
-  }
+  if not (-limit <= x <= limit and -limit <= y <= limit) { fail Problem.off_grid(word, limit) }
 
   Point { x, y }
 }

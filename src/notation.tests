@@ -1,12 +1,12 @@
 import ./model { Sketch, strokes_of }
 
-fn design_as_read(text: Str) -> Text {
-  mark = parse_design(text) catch invalid { return invalid.message() }
+fn design_as_read(text: Str, limit: Limit = grid_limit) -> Text {
+  mark = parse_design(text, limit) catch invalid { return invalid.message() }
   format_strokes(mark.strokes)
 }
 
-fn register_as_read(text: Str) -> Text {
-  brands = parse_register(text) catch invalid { return invalid.message() }
+fn register_as_read(text: Str, limit: Limit = grid_limit) -> Text {
+  brands = parse_register(text, limit) catch invalid { return invalid.message() }
   brands.map(brand => "{brand.line_number}={brand.name}").join(", ")
 }
 
@@ -34,6 +34,17 @@ test "the edges of the grid" {
   word = each("100000001,0", "-100000001,0", "0,100000001", "0,-9223372036854775808")
   expect design_as_read("0,0 {word}")
     == "line 1: {word} has a coordinate more than 100,000,000 from 0"
+}
+
+test "a lower limit holds for both kinds of file, but not for a comment" {
+  corners = "-1000,-1000 1000,1000"
+  expect design_as_read(corners, 1_000) == corners
+  expect register_as_read("# Lapsed: 0,0 1001,0\nA: {corners}", 1_000) == "2=A"
+
+  word = each("1001,0", "-1001,0", "0,1001", "0,-1001", "100000001,0")
+  message = "line 2: {word} has a coordinate more than 1,000 from 0"
+  expect design_as_read("{corners}\n{word} 0,0", 1_000) == message
+  expect register_as_read("A: {corners}\nB: 0,0 {word}", 1_000) == message
 }
 
 test "a register keeps each brand's name and line" {
