@@ -6,20 +6,42 @@ import ./ink
 import ./marks { Mark }
 import ./movements { Placement }
 import ./notation { Brand, are_in_line_order }
-import ./scales { own_size }
+import ./scales { ScaleRange, own_size }
 
-pub data Finding { brand: Brand, clash: Clash }
+pub data Finding { brand: Brand, clash: Clash, clashes_at_own_size: Bool }
 
-pub spec fn Finding.is_true(self, design: Mark, register: [Brand], near_limit: Int) -> Bool {
+pub spec fn clashes_within(design: Mark, brand: Mark, near_limit: Int, range: ScaleRange) -> Bool {
+  any placement: Placement {
+    range.allows(placement.mapping) and clashes_under(design, brand, placement, near_limit)
+  }
+}
+
+pub spec fn Finding.is_true(
+  self,
+  design: Mark,
+  register: [Brand],
+  near_limit: Int,
+  range: ScaleRange,
+) -> Bool {
   register.has(@brand)
     and clashes_under(design, @brand.mark, @clash.movement.placement(), near_limit)
     and @clash.is_accurate(design, @brand.mark)
+    and range.allows(@clash.movement.transform.mapping())
+    and @clashes_at_own_size == clashes_within(design, @brand.mark, near_limit, own_size)
 }
 
-// If the brand clashes under any movement, it's among the findings, with a clash that's as serious.
-pub spec fn is_reported(brand: Brand, found: [Finding], design: Mark, near_limit: Int) -> Bool {
+// If the brand clashes under any movement in the range, it's among the findings, with a clash
+// that's as serious.
+pub spec fn is_reported(
+  brand: Brand,
+  found: [Finding],
+  design: Mark,
+  near_limit: Int,
+  range: ScaleRange,
+) -> Bool {
   every placement: Placement {
-    if placement.mapping.keeps_size() and clashes_under(design, brand.mark, placement, near_limit) {
+    if range.allows(placement.mapping)
+        and clashes_under(design, brand.mark, placement, near_limit) {
       any finding in found {
         finding.brand == brand
           and accounts_for(finding.clash, design, brand.mark, placement, near_limit)
@@ -49,10 +71,15 @@ pub spec fn has_no_brand_twice(found: [Finding]) -> Bool {
 }
 
 // Lists the most serious clashes first. The design is clear if there are none.
-pub fn search(design: Mark, register: [Brand], near_limit: Size) -> List<Finding> {
+pub fn search(
+  design: Mark,
+  register: [Brand],
+  near_limit: Size,
+  range: ScaleRange,
+) -> List<Finding> {
   proved require are_in_line_order(register)
-  claim every finding in result { finding.is_true(design, register, near_limit) }
-  claim every brand in register { is_reported(brand, result, design, near_limit) }
+  claim every finding in result { finding.is_true(design, register, near_limit, range) }
+  claim every brand in register { is_reported(brand, result, design, near_limit, range) }
   claim has_no_brand_twice(result), are_in_order(result)
   claim every finding in result {
     ink.makes_the_marks_equal(finding.clash, design, finding.brand.mark)
@@ -73,11 +100,16 @@ pub fn search(design: Mark, register: [Brand], near_limit: Size) -> List<Finding
       every later in at..register.size { finding.brand.line_number < register[later].line_number }
     }
 
-    if clashes.find(design, brand.mark, near_limit, own_size) is some(clash) {
-      found.push(Finding { brand, clash })
-    }
+    if compare(design, brand, near_limit, range) is some(finding) { found.push(finding) }
   }
 
   found.sort_by(finding => finding.clash.difference().rank())
   found
+}
+
+fn compare(design: Mark, brand: Brand, near_limit: Size, range: ScaleRange) -> Finding? {
+  clash = try clashes.find(design, brand.mark, near_limit, range)
+  clashes_at_own_size = not clash.movement.is_scaled()
+    or clashes.find(design, brand.mark, near_limit, own_size) is not none
+  Finding { brand, clash, clashes_at_own_size }
 }

@@ -1,4 +1,4 @@
-// brand-clash REGISTER DESIGN [--near N]
+// brand-clash REGISTER DESIGN [--near N] [--scale R]
 import cli
 import io
 import system
@@ -6,10 +6,11 @@ import ./clashes { clashes_under, design_contains }
 import ./findings { Finding }
 import ./grammar
 import ./ink
-import ./marks { Mark }
+import ./marks { Mark, grid_limit }
 import ./movements { Placement }
-import ./notation { Brand }
+import ./notation { Brand, Limit }
 import ./report
+import ./scales { ScaleRange, own_size, scaled_grid_limit }
 
 // Checks whether a proposed cattle brand could be turned into a registered one, or the other way
 // round, by adding strokes. Exits with 0 if the design is clear, and 1 if it clashes.
@@ -17,10 +18,15 @@ data Options {
   register: cli.File,      // a line for each brand, such as "Lazy T: 0,0 0,4; 0,2 4,2"
   design: cli.FileOrDash,  // strokes such as "0,4 0,0 3,0", or - for standard input
   near: Size = 2,          // also report marks that are up to N strokes apart
+
+  // also try each brand enlarged or shrunk by every factor from 1/R to R.
+  // R is from 1 to 10, such as 2 or 3/2, written with numbers from 1 to 100.
+  // Above 1, every coordinate must be within 1,000 of 0
+  scale: ScaleRange = own_size,
 }
 
 Options is cli.Cli {
-  register as "REGISTER", design as "DESIGN", near as "-n --near N"
+  register as "REGISTER", design as "DESIGN", near as "-n --near N", scale as "--scale R"
 }
 
 table Outcome | exit_code: u8 {
@@ -60,35 +66,40 @@ fn read_input(path: Path?) -> Input {
   Input { name, text }
 }
 
-fn Input.parsed<T: Owned>(self, parse: fn(Str) -> T fails notation.Invalid) -> T {
-  parse(@text) catch e { fail BadInput { message: "{@name}: {e.message()}" } }
+fn Input.parsed<T: Owned>(
+  self,
+  parse: fn(Str, Limit) -> T fails notation.Invalid,
+  limit: Limit,
+) -> T {
+  parse(@text, limit) catch e { fail BadInput { message: "{@name}: {e.message()}" } }
 }
 
-fn print_report(design: Mark, found: [Finding], brand_count: Size) {
+fn print_report(design: Mark, found: [Finding], brand_count: Size, range: ScaleRange) {
   // Every finding is printed, once and in order, and then the verdict.
   claim if succeeds {
     io.printed()
       == found.flat_map(finding => "{report.describe(design, finding)}\n".bytes)
-        + "{report.summary(found.size, brand_count)}\n"
+        + "{report.summary(found.size, brand_count, range)}\n"
   }
 
   io.with_stdout(add => {
     for finding in found { add("{report.describe(design, finding)}\n") }
-    add("{report.summary(found.size, brand_count)}\n")
+    add("{report.summary(found.size, brand_count, range)}\n")
   })
 }
 
-fn judge(design: Mark, register: [Brand], near_limit: Size) -> Outcome {
+fn judge(design: Mark, register: [Brand], near_limit: Size, range: ScaleRange) -> Outcome {
   proved require notation.are_in_line_order(register)
 
   // There's always a verdict, unless the report couldn't be written.
   claim if succeeds { result is :clear | :clash } else { print_report failed _ }
 
-  // A design is clear exactly when no movement of any brand gives a clash.
+  // A design is clear exactly when no movement of any brand, at a factor in the range, gives a
+  // clash.
   claim if succeeds {
     (result == :clear) == every brand in register {
       every placement: Placement {
-        not placement.mapping.keeps_size()
+        not range.allows(placement.mapping)
           or not clashes_under(design, brand.mark, placement, near_limit)
       }
     }
@@ -98,7 +109,7 @@ fn judge(design: Mark, register: [Brand], near_limit: Size) -> Outcome {
   claim if succeeds and result.exit_code == 0 {
     every brand in register {
       every placement: Placement {
-        not placement.mapping.keeps_size() or not design_contains(design, brand.mark, placement)
+        not range.allows(placement.mapping) or not design_contains(design, brand.mark, placement)
       }
     }
   }
@@ -107,7 +118,7 @@ fn judge(design: Mark, register: [Brand], near_limit: Size) -> Outcome {
   claim every brand in register {
     every placement: Placement {
       if succeeds
-          and placement.mapping.keeps_size()
+          and range.allows(placement.mapping)
           and ink.design_has_all(design, brand.mark, placement) {
         result.exit_code == 1
       }
@@ -118,14 +129,15 @@ fn judge(design: Mark, register: [Brand], near_limit: Size) -> Outcome {
 
   // There's one report, and it's of all that the search found.
   claim if succeeds { print_report.calls.size == 1 and print_report never failed }
-  claim before print_report(drawn, listed, brand_count) {
+  claim before print_report(drawn, listed, brand_count, shown_range) {
     drawn == design
       and brand_count == register.size
-      and findings.search(design, register, near_limit) returned listed
+      and shown_range == range
+      and findings.search(design, register, near_limit, range) returned listed
   }
 
-  found = findings.search(design, register, near_limit)
-  print_report(design, found, register.size)
+  found = findings.search(design, register, near_limit, range)
+  print_report(design, found, register.size, range)
   if found.is_empty() { :clear } else { :clash }
 }
 
@@ -133,31 +145,31 @@ fn stop(outcome: Outcome, message: Str) -> u8 {
   io.report(outcome.exit_code, "brand-clash: {system.unquoted_line(message)}")
 }
 
-spec fn is_register_at(path: Path?, register: [Brand]) -> Bool {
+spec fn is_register_at(path: Path?, register: [Brand], limit: Int) -> Bool {
   any read_input(opened) returned input {
     lines = grammar.lines_in(input.text)
-    opened == path
-      and grammar.is_register(lines, 100_000_000)
-      and notation.are_read_from(register, lines)
+    opened == path and grammar.is_register(lines, limit) and notation.are_read_from(register, lines)
   }
 }
 
-spec fn is_design_at(path: Path?, design: Mark) -> Bool {
+spec fn is_design_at(path: Path?, design: Mark, limit: Int) -> Bool {
   any read_input(opened) returned input {
     lines = grammar.lines_in(input.text)
     opened == path
-      and grammar.is_design(lines, 100_000_000)
+      and grammar.is_design(lines, limit)
       and design.is_drawn_by(grammar.design_strokes(lines))
   }
 }
 
 fn main() -> u8 {
   // What's judged is all that the two named files say, and every line of them could be read.
-  claim before judge(design, register, near_limit) {
+  claim before judge(design, register, near_limit, range) {
     any cli.read<Options>(_, _, _, _, _) returned options {
-      is_register_at(options.register.path(), register)
-        and is_design_at(options.design.path(), design)
+      limit = if range.large > range.small { 1_000 } else { 100_000_000 }
+      is_register_at(options.register.path(), register, limit)
+        and is_design_at(options.design.path(), design, limit)
         and near_limit == options.near
+        and range == options.scale
     }
   }
 
@@ -184,16 +196,16 @@ fn main() -> u8 {
   claim never uses Stdout except [print_report, cli.read, cli.report]
 
   options = cli.read<Options>("brand-clash") catch e { return cli.report(e) }
-  register = read_input(options.register.path())
-      .parsed(text => notation.parse_register(text)) catch e {
+  limit = if options.scale.has_other_sizes() { scaled_grid_limit } else { grid_limit }
+  register = read_input(options.register.path()).parsed(notation.parse_register, limit) catch e {
     return stop(:bad_input, e.message)
   }
 
-  design = read_input(options.design.path()).parsed(text => notation.parse_design(text)) catch e {
+  design = read_input(options.design.path()).parsed(notation.parse_design, limit) catch e {
     return stop(:bad_input, e.message)
   }
 
-  outcome = judge(design, register, options.near) catch e {
+  outcome = judge(design, register, options.near, options.scale) catch e {
     return stop(:lost_output, "the report is incomplete: {e.unquoted()}")
   }
 

@@ -377,3 +377,242 @@ test "a whole report reads as the model says" (own: FewStrokes, brands: FewBrand
     }
   })
 }
+
+fn compared_with(options: Str, design: Str, brands: Str) -> CommandResult {
+  write_file("register", brands)
+  run_command("register - {options}", input: design)
+}
+
+test "a box that's drawn twice as large is identical" with scenarios {
+  stdout = """
+    The design is identical to Box (line 1) scaled by 2
+      At its own size: no clash
+      Movement of the brand: scale by 2 about 0,0
+
+        #################
+        #               #
+        #   .   .   .   #
+        #               #
+        #   .   .   .   #
+        #               #
+        #   .   .   .   #
+        #               #
+        #################
+
+        # in both   (0,0 to 4,4)
+
+    NOT CLEAR: 1 clash among 1 registered brand, at scales 1/2 to 2
+
+    """
+
+  with_tool(() => {
+    design = "0,0 4,0 4,4 0,4 0,0"
+    brands = "Box: 0,0 2,0 2,2 0,2 0,0"
+    expect compared_with("--scale 2", design, brands) == CommandResult { exit_code: 1, stdout }
+  })
+}
+
+test "a factor outside the range isn't tried, and the range is printed in lowest terms"
+    with scenarios {
+  stdout = """
+    CLEAR: no clashes among 1 registered brand, at scales 2/3 to 3/2
+
+    """
+
+  with_tool(() => {
+    design = "0,0 4,0 4,4 0,4 0,0"
+    brands = "Box: 0,0 2,0 2,2 0,2 0,0"
+    expect compared_with("--scale 6/4", design, brands) == CommandResult { exit_code: 0, stdout }
+  })
+}
+
+test "a scaled clash replaces a less serious one, and a tie stays at the brand's own size"
+    with scenarios {
+  stdout = """
+    The design is identical to Small X (line 2) scaled by 4/3
+      At its own size: also clashes
+      Movement of the brand: scale by 4/3 about 0,0
+
+        #   .   .   .   #
+          #           #
+        .   #   .   #   .
+              #   #
+        .   .   #   .   .
+              #   #
+        .   #   .   #   .
+          #           #
+        #   .   .   .   #
+
+        # in both   (0,0 to 4,4)
+
+    The design contains Small V (line 1), 2 strokes apart
+      Movement of the brand: shift by 1,2
+      Add to the moved brand: 0,0 4,4; 0,4 4,0
+
+        +   .   .   .   +
+          +           +
+        .   +   .   +   .
+              #   #
+        .   .   +   .   .
+              +   +
+        .   +   .   +   .
+          +           +
+        +   .   .   .   +
+
+        # in both   + add to the brand   (0,0 to 4,4)
+
+    NOT CLEAR: 2 clashes among 2 registered brands, at scales 2/3 to 3/2
+
+    """
+
+  with_tool(() => {
+    design = "0,0 4,4; 0,4 4,0"
+    brands = "Small V: 0,1 1,0 2,1\nSmall X: 0,0 3,3; 0,3 3,0"
+    expect compared_with("--scale 3/2", design, brands) == CommandResult { exit_code: 1, stdout }
+  })
+}
+
+test "a wedge is scaled to fit where three strokes cross" with scenarios {
+  stdout = """
+    The design contains Wedge (line 1) scaled by 3/4, 3 strokes apart
+      At its own size: no clash
+      Movement of the brand: scale by 3/4 about 0,0, then mirror x to -x, then turn 270 degrees anticlockwise about 0,0, then shift by 1,1
+      Add to the moved brand: 0,1 7,1; 0,3 6,0; 1,0 1,4
+
+        .   +   .   .   .   .   .   .
+            +
+        +++ +   .   .   .   .   .   .
+           ++##
+        .   #  #### .   .   .   .   .
+            #      ####
+        +++++###########+++++++++++++
+            +              ++++
+        .   +   .   .   .   .  ++   .
+
+        # in both   + add to the brand   (0,0 to 7,4)
+
+    NOT CLEAR: 1 clash among 1 registered brand, at scales 1/2 to 2
+
+    """
+
+  with_tool(() => {
+    design = "0,1 7,1; 1,0 1,4; 0,3 6,0"
+    brands = "Wedge: 0,0 2,0 0,4 0,0"
+    expect compared_with("--scale 2", design, brands) == CommandResult { exit_code: 1, stdout }
+  })
+}
+
+test "a shrunken brand's strokes to add are fractions" with scenarios {
+  stdout = """
+    The design is contained in Box Tail (line 1) scaled by 2/3, 1 stroke apart
+      At its own size: no clash
+      Movement of the brand: scale by 2/3 about 0,0
+      Add to the design: 2,2/3 10/3,2/3
+
+        #########   .   .
+        #       #
+        #   .   #   .   .
+        #       oooooo
+        #########   .   .
+
+        # in both   o add to the design   (0,0 to 4,2)
+
+    NOT CLEAR: 1 clash among 1 registered brand, at scales 1/2 to 2
+
+    """
+
+  with_tool(() => {
+    design = "0,0 2,0 2,2 0,2 0,0"
+    brands = "Box Tail: 0,0 3,0 3,3 0,3 0,0; 3,1 5,1"
+    expect compared_with("--scale 2 --near 0", design, brands)
+      == CommandResult { exit_code: 1, stdout }
+  })
+}
+
+test "a near miss is found at another size" with scenarios {
+  stdout = """
+    The design is close to Flag Box (line 1) scaled by 3/2, 2 strokes apart
+      At its own size: no clash
+      Movement of the brand: scale by 3/2 about 0,0
+      Add to the moved brand: 0,1 3,1
+      Add to the design: 3,3 9/2,9/2
+
+        .   .   .   .   .   .
+                          o
+        .   .   .   .   o   .
+                      o
+        ############o   .   .
+        #           #
+        #   .   .   #   .   .
+        #           #
+        +++++++++++++   .   .
+        #           #
+        #############   .   .
+
+        # in both   + add to the brand   o add to the design   (0,0 to 5,5)
+
+    NOT CLEAR: 1 clash among 1 registered brand, at scales 1/2 to 2
+
+    """
+
+  with_tool(() => {
+    design = "0,0 3,0 3,3 0,3 0,0; 0,1 3,1"
+    brands = "Flag Box: 0,0 2,0 2,2 0,2 0,0; 2,2 3,3"
+    expect compared_with("--scale 2", design, brands) == CommandResult { exit_code: 1, stdout }
+  })
+}
+
+test "of two factors that are as near 1, the larger is reported" with scenarios {
+  stdout = """
+    The design contains Box (line 1) scaled by 2, 4 strokes apart
+      At its own size: no clash
+      Movement of the brand: scale by 2 about 0,0, then shift by 2,0
+      Add to the moved brand: 0,0 0,1; 0,0 1,0; 0,1 1,1; 1,0 1,1
+
+        .   .   #################
+                #               #
+        .   .   #   .   .   .   #
+                #               #
+        .   .   #   .   .   .   #
+                #               #
+        +++++   #   .   .   .   #
+        +   +   #               #
+        +++++   #################
+
+        # in both   + add to the brand   (0,0 to 6,4)
+
+    NOT CLEAR: 1 clash among 1 registered brand, at scales 1/2 to 2
+
+    """
+
+  with_tool(() => {
+    design = "0,0 1,0 1,1 0,1 0,0; 2,0 6,0 6,4 2,4 2,0"
+    brands = "Box: 0,0 2,0 2,2 0,2 0,0"
+    expect compared_with("--scale 2", design, brands) == CommandResult { exit_code: 1, stdout }
+  })
+}
+
+test "with other sizes, a coordinate past 1,000 in either file gets no verdict" with scenarios {
+  with_tool(() => {
+    expect compared_with("--scale 2", letter_u, "Box: 0,0 2,0 2,2 0,2 0,0\nFar: 0,0 1001,0")
+      == refusal("register: line 2: 1001,0 has a coordinate more than 1,000 from 0")
+    expect compared_with("--scale 100/99", "0,0 0,-1001", "")
+      == refusal("standard input: line 1: 0,-1001 has a coordinate more than 1,000 from 0")
+  })
+}
+
+test "--scale 1 is the same as no option" with scenarios {
+  option = each("--scale 1", "--scale 7/7")
+  with_tool(() => {
+    brands = "{register}\nFar: 5000,0 5002,0\nLarge U: 0,4 0,0 4,0 4,4"
+    expect compared_with(option, letter_u, brands) == compared(letter_u, brands)
+  })
+}
+
+test "any other --scale is a wrong argument" with scenarios {
+  value = each("0", "11", "2/3", "1.5", "101/100", "")
+  rule = "must be from 1 to 10, such as 2 or 3/2, written with numbers from 1 to 100"
+  with_tool(() => {
+    expect run_command("register u --scale={value}") == refusal("--scale {rule} (see --help)")
+  })
+}

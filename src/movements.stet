@@ -126,6 +126,13 @@ pub spec fn Movement.placement(self) -> Placement {
 
 pub fn Movement.is_scaled(self) -> Bool { @transform.scale != @transform.parts }
 
+pub fn Movement.factor_text(self) -> Text {
+  claim wording.names_fraction(result, @transform.scale, @transform.parts)
+    and wording.is_word(result)
+
+  format_fraction(@transform.scale, @transform.parts)
+}
+
 pub fn Movement.shift(self) -> Shift {
   FinePoint { x: @transform.x, y: @transform.y, parts: @transform.parts }
 }
@@ -174,7 +181,7 @@ pub fn Movement.describe(self) -> Text {
   claim @is_described_by(result)
 
   var steps = List<Text>()
-  factor = format_fraction(@transform.scale, @transform.parts)
+  factor = @factor_text()
   if @is_scaled() { steps.push("scale by {factor} about 0,0") }
   if @orientation.is_mirrored { steps.push("mirror x to -x") }
   if @orientation.degrees != 0 {

@@ -2,9 +2,10 @@
 import ./clashes { Kind, brand_contains, design_contains }
 import ./drawing
 import ./findings { Finding }
-import ./fractions { FineSegment }
+import ./fractions { FineSegment, format_fraction }
 import ./marks { Mark, Stroke }
 import ./notation { format_strokes }
+import ./scales { ScaleRange }
 import ./wording { names_segments }
 
 table heading(kind: Kind) -> Str {
@@ -15,9 +16,9 @@ table heading(kind: Kind) -> Str {
 }
 
 // The brand's own name and line, and how the marks really lie under the finding's movement.
-spec fn true_headline(design: Mark, finding: Finding) -> [u8] {
+spec fn true_headline(design: Mark, finding: Finding, factor: [u8]) -> [u8] {
   opaque
-  Finding { brand, clash } = finding
+  Finding { brand, clash, .. } = finding
   placement = clash.movement.placement()
   has_brand = design_contains(design, brand.mark, placement)
   relation = match (has_brand, brand_contains(design, brand.mark, placement)) {
@@ -33,7 +34,17 @@ spec fn true_headline(design: Mark, finding: Finding) -> [u8] {
     count => ", " + decimal_with_commas(count) + " strokes apart"
   }
 
-  "The design " + relation + " {brand.name} (line {brand.line_number})" + distance
+  scaling = if placement.mapping.keeps_size() { "" } else { " scaled by " + factor }
+  "The design " + relation + " {brand.name} (line {brand.line_number})" + scaling + distance
+}
+
+spec fn own_size_line(finding: Finding) -> [u8] {
+  if finding.clash.movement.transform.mapping().keeps_size() { return "" }
+  if finding.clashes_at_own_size {
+    "\n  At its own size: also clashes"
+  } else {
+    "\n  At its own size: no clash"
+  }
 }
 
 spec fn addition(mark: [u8], count: Int, strokes: [u8]) -> [u8] {
@@ -50,7 +61,8 @@ pub fn describe(design: Mark, finding: Finding) -> Text {
   // What's under a brand's name is its own clash, with each list for the mark that lacks it.
   claim if shown.is_accurate(design, finding.brand.mark) {
     result
-      == true_headline(design, finding)
+      == true_headline(design, finding, shown.movement.factor_text())
+        + own_size_line(finding)
         + "\n  Movement of the brand: {shown.movement.describe()}\n"
         + addition("moved brand", shown.add_to_brand.size, format_strokes(shown.add_to_brand))
         + addition("design", shown.add_to_design.size, format_strokes(shown.add_to_design))
@@ -58,8 +70,12 @@ pub fn describe(design: Mark, finding: Finding) -> Text {
         + indented(drawing.draw(design.strokes, finding.brand.mark.strokes, shown.movement))
   }
 
-  Finding { brand, clash } = finding
+  Finding { brand, clash, .. } = finding
   var text = headline(finding)
+  if clash.movement.is_scaled() {
+    text += "\n  At its own size: {if finding.clashes_at_own_size { "also clashes" } else { "no clash" }}"
+  }
+
   text += "\n  Movement of the brand: {clash.movement.describe()}\n"
   if not clash.add_to_brand.is_empty() {
     text += "  Add to the moved brand: {format_strokes(clash.add_to_brand)}\n"
@@ -75,15 +91,16 @@ pub fn describe(design: Mark, finding: Finding) -> Text {
 fn headline(finding: Finding) -> Text {
   claim every design: Mark {
     if finding.clash.is_accurate(design, finding.brand.mark) {
-      result == true_headline(design, finding)
+      result == true_headline(design, finding, finding.clash.movement.factor_text())
     }
   }
 
-  Finding { brand, clash } = finding
+  Finding { brand, clash, .. } = finding
   difference = clash.difference()
   apart = difference.strokes_apart()
 
   var text = "{heading(difference.kind())} {brand.name} (line {brand.line_number})"
+  if clash.movement.is_scaled() { text += " scaled by {clash.movement.factor_text()}" }
   if apart > 0 { text += ", {apart.with_noun("stroke", "strokes")} apart" }
   text
 }
@@ -99,8 +116,18 @@ fn indent(lines: [Text]) -> Text {
   text
 }
 
-pub fn summary(clash_count: Size, brand_count: Size) -> Text {
-  spec among = " among " + brand_count.with_noun("registered brand")
+pub fn summary(clash_count: Size, brand_count: Size, range: ScaleRange) -> Text {
+  spec among = " among "
+    + brand_count.with_noun("registered brand")
+    + if range.large == range.small {
+      ""
+    } else {
+      ", at scales "
+        + format_fraction(range.small, range.large)
+        + " to "
+        + format_fraction(range.large, range.small)
+    }
+
   claim result
     == if clash_count == 0 {
       "CLEAR: no clashes" + among
@@ -108,9 +135,13 @@ pub fn summary(clash_count: Size, brand_count: Size) -> Text {
       "NOT CLEAR: " + clash_count.with_noun("clash", "clashes") + among
     }
 
-  brands = brand_count.with_noun("registered brand", "registered brands")
-  if clash_count == 0 { return "CLEAR: no clashes among {brands}" }
-  "NOT CLEAR: {clash_count.with_noun("clash", "clashes")} among {brands}"
+  var scope = brand_count.with_noun("registered brand", "registered brands")
+  if range.has_other_sizes() {
+    scope += ", at scales {format_fraction(range.small, range.large)} to {range}"
+  }
+
+  if clash_count == 0 { return "CLEAR: no clashes among {scope}" }
+  "NOT CLEAR: {clash_count.with_noun("clash", "clashes")} among {scope}"
 }
 
 // The printed lists name just the strokes that were found to be missing.

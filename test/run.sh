@@ -38,3 +38,5 @@ fi
 
 expect_exit 0 "$PROGRAM" --help
 expect_text out usage
+expect_text out '--scale R'
+expect_text out '1,000'
