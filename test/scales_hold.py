@@ -1,0 +1,223 @@
+#!/usr/bin/env python3
+"""Compares whole reports under --scale with an exact model.
+
+The model tries every way to say which stroke lies on which. Each is a set of inequalities in the
+factor and the shift, and eliminating the shift leaves the factors at which it can be done.
+"""
+import math
+import os
+import random
+import re
+import subprocess
+import sys
+from collections import Counter
+from fractions import Fraction
+
+LIMIT = 1000
+RELATIONS = ["is identical to", "contains", "is contained in", "is close to"]
+ORIENTATIONS = [(is_mirrored, turns) for is_mirrored in (False, True) for turns in range(4)]
+ROUNDS = int(sys.argv[1]) if len(sys.argv) > 1 else 100
+rng = random.Random(ROUNDS)
+
+
+def cross(a, b):
+    return a[0] * b[1] - a[1] * b[0]
+
+
+def toward(a, b):
+    return (b[0] - a[0], b[1] - a[1])
+
+
+def moved(mark, factor=1, orientation=(False, 0), shift=(0, 0)):
+    def move(x, y):
+        x, y = factor * (-x if orientation[0] else x), factor * y
+        for _ in range(orientation[1]):
+            x, y = -y, x
+        return (x + shift[0], y + shift[1])
+
+    return [sorted(move(*end) for end in stroke) for stroke in mark]
+
+
+def is_on(point, stroke):
+    return cross(toward(*stroke), toward(stroke[0], point)) == 0 and stroke[0] <= point <= stroke[1]
+
+
+def lacking(mark, strokes):
+    return [each for each in strokes if not any(all(is_on(end, own) for end in each) for own in mark)]
+
+
+def rank(design_lacks, brand_lacks):
+    return (2 * (design_lacks > 0) + (brand_lacks > 0), design_lacks + brand_lacks)
+
+
+def conditions(moving, fixed, sign):
+    """Rows (a, b, c, d) that mean a x + b y + c factor + d >= 0, for a shift of x,y.
+
+    With a sign of 1 the moving stroke lies on the fixed one, and with -1 it's the other way round.
+    """
+    run, rise = toward(*fixed)
+    directions = [(rise, -run, 0), (-rise, run, 0), (run, rise, 0), (-run, -rise, 1)]
+    return {
+        tuple(sign * term for term in (a, b, cross((b, -a), moving[end]), cross((-b, a), fixed[end])))
+        for a, b, end in directions
+    }
+
+
+def nearest_factor(rows, largest):
+    for _ in "xy":
+        rows = {row[1:] for row in rows if row[0] == 0} | {
+            tuple(p * -below[0] + q * above[0] for p, q in zip(above[1:], below[1:]))
+            for above in rows if above[0] > 0
+            for below in rows if below[0] < 0
+        }
+        rows = {tuple(term // (math.gcd(*row) or 1) for term in row) for row in rows}
+    low = max([1 / largest] + [Fraction(-d, c) for c, d in rows if c > 0])
+    high = min([largest] + [Fraction(-d, c) for c, d in rows if c < 0])
+    if low <= high and all(c != 0 or d >= 0 for c, d in rows):
+        return min(max(low, Fraction(1)), high)
+
+
+def fits(choices, largest, rows=frozenset(), factor=Fraction(1), lacks=()):
+    if not choices:
+        yield rank(lacks.count(1), lacks.count(-1)), max(factor, 1 / factor), -factor
+        return
+    (sign, pairs), *rest = choices
+    yield from fits(rest, largest, rows, factor, lacks + (sign,))
+    for moving, fixed in pairs:
+        if cross(toward(*moving), toward(*fixed)) == 0:
+            more = rows | conditions(moving, fixed, sign)
+            if nearest := nearest_factor(more, largest):
+                yield from fits(rest, largest, more, nearest, lacks)
+
+
+def best_fit(design, brand, largest):
+    found = []
+    for orientation in ORIENTATIONS:
+        turned = moved(brand, orientation=orientation)
+        choices = [(1, [(moving, fixed) for fixed in design]) for moving in turned]
+        choices += [(-1, [(moving, fixed) for moving in turned]) for fixed in design]
+        found.append((min(fits(choices, largest)), orientation))
+    (best_rank, _, negated_factor), orientation = min(found)
+    return best_rank, -negated_factor, orientation
+
+
+def written(strokes):
+    return "; ".join(" ".join(f"{x},{y}" for x, y in stroke) for stroke in strokes)
+
+
+def report(design, brands, *options):
+    """Returns each brand's entry by its line number, in the report's order."""
+    with open("register", "w") as register:
+        register.writelines(f"B: {written(brand)}\n" for brand in brands)
+    command = [os.environ["PROGRAM"], "register", "-", *options]
+    run = subprocess.run(command, input=written(design), capture_output=True, text=True, timeout=60)
+    entries = re.findall(r"(The design .*?line (\d+).*?)(?=The design|NOT CLEAR)", run.stdout, re.S)
+    assert run.returncode == bool(entries), run
+    return {int(line): entry for entry, line in entries}
+
+
+def labeled(entry, label):
+    return "".join(re.findall(f"  {label}: (.*)", entry))
+
+
+def check_entry(entry, line, design, brand, fit):
+    (kind, apart), factor, orientation = fit
+    scaling = f" scaled by {factor}" if factor != 1 else ""
+    distance = f", {apart} stroke{'s' * (apart > 1)} apart" if apart else ""
+    assert entry.startswith(f"The design {RELATIONS[kind]} B (line {line}){scaling}{distance}\n")
+
+    movement = labeled(entry, "Movement of the brand")
+    turn, shift = re.search(r"turn (\d+)", movement), re.search("shift by (.+),(.+)", movement)
+    printed = ("mirror" in movement, int(turn[1]) // 90 if turn else 0)
+    if factor != 1:
+        assert movement.startswith(f"scale by {factor} about 0,0") and printed == orientation
+    laid = moved(brand, factor, printed, [Fraction(n) for n in shift.groups()] if shift else (0, 0))
+    missing = {"design": lacking(design, laid), "moved brand": lacking(laid, design)}
+    assert rank(*map(len, missing.values())) == (kind, apart)
+    for mark, strokes in missing.items():
+        listed = labeled(entry, f"Add to the {mark}")
+        assert sorted(listed.split("; ")) == sorted(written(strokes).split("; "))
+
+
+def check(design, brands, near, largest):
+    """Returns the factors that were reported."""
+    def is_clash(fit):
+        return fit[0][0] < 3 or fit[0][1] <= near
+
+    entries = report(design, brands, f"--near={near}", f"--scale={largest}")
+    plain = report(design, brands, f"--near={near}")
+    best = {line: best_fit(design, brand, largest) for line, brand in enumerate(brands, 1)}
+    try:
+        clashing = [line for line in best if is_clash(best[line])]
+        assert list(entries) == sorted(clashing, key=lambda line: best[line][0])
+        for line, entry in entries.items():
+            check_entry(entry, line, design, brands[line - 1], best[line])
+            if best[line][1] == 1:
+                assert entry == plain[line]
+            else:
+                verdict = "also clashes" if line in plain else "no clash"
+                assert entry.splitlines()[1] == f"  At its own size: {verdict}"
+    except AssertionError:
+        print(written(design), *map(written, brands), near, largest, best, *entries.values(), sep="\n")
+        raise
+    return [best[line][1] for line in entries]
+
+
+def unjoined(strokes):
+    """Leaves out each stroke that's a point, or that would be joined to an earlier one."""
+    def joins(a, b):
+        touches = any(is_on(end, b) for end in a) or any(is_on(end, a) for end in b)
+        return touches and cross(toward(*a), toward(*b)) == 0
+
+    kept = []
+    for stroke in map(sorted, strokes):
+        if stroke[0] != stroke[1] and not any(joins(stroke, other) for other in kept):
+            kept.append(stroke)
+    return kept
+
+
+def random_point(size):
+    return (rng.randint(-size, size), rng.randint(-size, size))
+
+
+def small_marks():
+    """A design and brands with few slopes. Some share a part, at different sizes."""
+    slopes = rng.sample([(1, 0), (0, 1), (1, 1), (1, -1), (1, 2), (-2, 1)], rng.randint(1, 4))
+
+    def strokes(count):
+        for _ in range(count):
+            (x, y), (run, rise), length = random_point(3), rng.choice(slopes), rng.randint(1, 6)
+            yield [(x, y), (x + run * length, y + rise * length)]
+
+    common = list(strokes(rng.randint(1, 3)))
+
+    def mark():
+        part = moved(common, rng.randint(1, 4), rng.choice(ORIENTATIONS), random_point(3))
+        return unjoined(rng.choice([part, list(strokes(2))]) + list(strokes(rng.randint(0, 1))))
+
+    return mark(), [mark() for _ in range(8)]
+
+
+def large_marks():
+    """Three long strokes that cross between grid points, and a triangle that has their slopes."""
+    while True:
+        corners = [random_point(LIMIT // 2) for _ in range(3)]
+        sides = [[corners[at - 1], corners[at]] for at in range(3)]
+        lines = []
+        for start, end in sides:
+            run, rise = toward(start, end)
+            x, y = toward(random_point(150), (start[0] + run // 2, start[1] + rise // 2))
+            lines.append([(x - run, y - rise), (x + run, y + rise)])
+        triangle = moved(sides, 1, rng.choice(ORIENTATIONS), random_point(LIMIT // 2))
+        marks = rng.sample([unjoined(lines), unjoined(triangle)], 2)
+        if all(abs(n) <= LIMIT for line in lines for end in line for n in end):
+            return marks[0], marks[1:]
+
+
+seen = Counter()
+for make_marks in [small_marks, large_marks] * ROUNDS:
+    largest = Fraction(rng.choice(["100/99", "5/4", "3/2", "2", "3", "10"]))
+    for factor in check(*make_marks(), rng.choice([0, 2, 3, 8]), largest):
+        seen["own size" if factor == 1 else "fine" if factor.denominator > 10_000 else "scaled"] += 1
+print(seen)
+assert len(seen) == 3
