@@ -1,6 +1,7 @@
 // Checks a design against a whole register.
 part proofs/findings
 
+import parallel
 import ./clashes { Clash, accounts_for, clashes_under }
 import ./ink
 import ./marks { Mark }
@@ -93,14 +94,15 @@ pub fn search(
     ink.adding_is_needed(finding.clash, design, finding.brand.mark)
   }
 
+  outcomes = parallel.map(register, brand => compare(design, brand, near_limit, range))
   var found = List<Finding>()
-  for at, brand in register {
+  for at, outcome in outcomes {
     invariant follow_the_register(found)
     invariant every finding in found {
       every later in at..register.size { finding.brand.line_number < register[later].line_number }
     }
 
-    if compare(design, brand, near_limit, range) is some(finding) { found.push(finding) }
+    if outcome is some(finding) { found.push(finding) }
   }
 
   found.sort_by(finding => finding.clash.difference().rank())

@@ -41,7 +41,7 @@ pub spec fn ScaleRange.allows(self, mapping: Mapping) -> Bool {
 
 // Whether scale / parts is in the range, and isn't 1.
 pub fn ScaleRange.has_other_factor(self, scale: Int, parts: Int) -> Bool {
-  scale != parts and i128(max(scale, parts)) * @small <= i128(min(scale, parts)) * @large
+  scale != parts and max(scale, parts) * @small <= min(scale, parts) * @large
 }
 
 pub spec fn have_same_factor(a: Mapping, b: Mapping) -> Bool {

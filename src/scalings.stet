@@ -8,7 +8,6 @@
 import ./marks { GridPoint, Stroke }
 import ./movements { ModestTransform, Transform }
 import ./scales { ScaleRange, scaled_grid_limit }
-import ./shifts { covers }
 
 const widest = 2 * scaled_grid_limit
 
@@ -17,6 +16,11 @@ type Area = Int where -widest * widest <= it <= widest * widest
 
 // A transform meets it if its scale, x, y and parts, each times the number here, add up to 0.
 data Equation { scale: Area, x: Length, y: Length, parts: Area }
+
+fn Equation.sign_at(self, transform: Transform) -> Int {
+  Transform { scale, x, y, parts } = transform
+  Int((i128(@scale) * scale + @x * x + @y * y + i128(@parts) * parts).sign())
+}
 
 // Says that `moving` ends up level with `fixed`, as measured in the direction x,y.
 fn level(moving: GridPoint, fixed: GridPoint, x: Int, y: Int) -> Equation {
@@ -37,53 +41,57 @@ fn Pair.new(moving: Stroke, fixed: Stroke) -> Pair {
   }
 }
 
+// For a transform that puts the strokes in line: one is neither ahead at both ends, nor behind.
 fn Pair.has_cover(self, transform: Transform) -> Bool {
-  covers(@fixed, @moving, transform) or covers(@moving, @fixed, transform.inverse())
+  @starts.sign_at(transform) * @ends.sign_at(transform) <= 0
 }
 
+fn Pair.crosses(self, other: Pair) -> Bool { cross(@lines, other.lines) != 0 }
+
 pub fn worth_trying(moving: [Stroke], fixed: [Stroke], range: ScaleRange) -> List<ModestTransform> {
-  var found = List<ModestTransform>()
-  if not range.has_other_sizes() { return found }
+  if not range.has_other_sizes() { return [] }
 
   pairs = pairs_between(moving, fixed)
-  for at, first in pairs {
-    found.append(held_by_pin(first.lines, first.starts, pairs, range))
-    found.append(held_by_pin(first.lines, first.ends, pairs, range))
-    for before, second in pairs[..at] {
-      found.append(held_by_lines(first, second, pairs[..before], range))
-    }
-  }
+  found = pairs.flat_map(first => {
+    across = pairs.filter(pair => first.crosses(pair))
+    held_by_pin(first.lines, first.starts, pairs, range)
+      + held_by_pin(first.lines, first.ends, pairs, range)
+      + pairs.flat_map(second => held_by_lines(first, second, across, range))
+  })
 
-  found
+  // Most are found several times over.
+  Set.of(found.map(transform => in_lowest_terms(transform))).keys()
 }
 
 // The two equations pin an end of one stroke to an end of another. A second pair fixes the factor.
-fn held_by_pin(
-  line: Equation,
-  end: Equation,
-  pairs: [Pair],
-  range: ScaleRange,
-) -> List<ModestTransform> {
-  var found = List<ModestTransform>()
+fn held_by_pin(line: Equation, end: Equation, pairs: [Pair], range: ScaleRange) -> List<Transform> {
+  var found = List<Transform>()
   for pair in pairs {
-    for third in [pair.lines, pair.starts, pair.ends] {
-      transform = solve(line, end, third, range) else continue
-      if pair.has_cover(transform) { found.push(transform) }
+    if solve(line, end, pair.lines, range) is some(transform) and pair.has_cover(transform) {
+      found.push(transform)
     }
+
+    // The pair's ends only matter if it's in line at every factor.
+    if factor_of(line, end, pair.lines) != (0, 0) { continue }
+    if solve(line, end, pair.starts, range) is some(transform) { found.push(transform) }
+    if solve(line, end, pair.ends, range) is some(transform) { found.push(transform) }
   }
 
   found
 }
 
-// Three pairs are each in line, as when a triangle lies on three strokes that cross.
-fn held_by_lines(
-  first: Pair,
-  second: Pair,
-  pairs: [Pair],
-  range: ScaleRange,
-) -> List<ModestTransform> {
-  var found = List<ModestTransform>()
+// Three pairs are each in line, as when a triangle lies on three strokes that cross, or a ladder on
+// two rails and a rung. The third pair crosses both of the others.
+fn held_by_lines(first: Pair, second: Pair, pairs: [Pair], range: ScaleRange) -> List<Transform> {
+  var found = List<Transform>()
+  if second.fixed <= first.fixed { return found }
+
+  // Two rails fix the factor by themselves, and it's seldom in the range.
+  are_rails = not first.crosses(second)
+  if are_rails and solve(first.lines, second.lines, first.starts, range) is none { return found }
+
   for third in pairs {
+    if not second.crosses(third) or (not are_rails and third.fixed <= second.fixed) { continue }
     transform = solve(first.lines, second.lines, third.lines, range) else continue
     if first.has_cover(transform) and second.has_cover(transform) and third.has_cover(transform) {
       found.push(transform)
@@ -91,6 +99,17 @@ fn held_by_lines(
   }
 
   found
+}
+
+fn in_lowest_terms(transform: Transform) -> ModestTransform {
+  Transform { scale, x, y, parts } = transform
+  divisor = parts.gcd(scale).gcd(Int(x)).gcd(Int(y))
+  Transform {
+    scale: scale / divisor,
+    x: Int(x) / divisor,
+    y: Int(y) / divisor,
+    parts: parts / divisor,
+  }
 }
 
 fn pairs_between(moving: [Stroke], fixed: [Stroke]) -> List<Pair> {
@@ -108,15 +127,20 @@ fn pairs_between(moving: [Stroke], fixed: [Stroke]) -> List<Pair> {
 fn solve(a: Equation, b: Equation, c: Equation, range: ScaleRange) -> Transform? {
   claim never panics
 
-  // This is Cramer's rule.
-  parts = a.scale * cross(b, c) + b.scale * cross(c, a) + c.scale * cross(a, b)
-  scale = -(a.parts * cross(b, c) + b.parts * cross(c, a) + c.parts * cross(a, b))
+  (scale, parts) = factor_of(a, b, c)
   sign = parts.sign()
   if not range.has_other_factor(sign * scale, sign * parts) { return none }
 
   x = -(a.y * minor(b, c) + b.y * minor(c, a) + c.y * minor(a, b))
   y = a.x * minor(b, c) + b.x * minor(c, a) + c.x * minor(a, b)
   Transform { scale: sign * scale, x: sign * x, y: sign * y, parts: sign * parts }
+}
+
+// By Cramer's rule, the scale and the parts at which all three can be met. Both may be negative.
+inline fn factor_of(a: Equation, b: Equation, c: Equation) -> (Int, Int) {
+  scale = -(a.parts * cross(b, c) + b.parts * cross(c, a) + c.parts * cross(a, b))
+  parts = a.scale * cross(b, c) + b.scale * cross(c, a) + c.scale * cross(a, b)
+  (scale, parts)
 }
 
 fn cross(a: Equation, b: Equation) -> Int { a.x * b.y - a.y * b.x }
