@@ -58,6 +58,15 @@ pub fn Clash.difference(self) -> Difference {
 // Of equally serious clashes, the one with the better factor is reported, and at the brand's own
 // size, one with a whole shift.
 fn Clash.beats(self, other: Clash) -> Bool {
+  claim if result { @is_no_worse_than(other) }
+  claim if not result and Int(other.movement.orientation) <= Int(@movement.orientation) {
+    other.is_no_worse_than(self)
+  }
+
+  proof scales.one_factor_is_better(
+    @movement.transform.mapping(),
+    other.movement.transform.mapping(),
+  )
   (rank, other_rank) = (@difference().rank(), other.difference().rank())
   if rank != other_rank { return rank < other_rank }
   if @movement.is_scaled() or other.movement.is_scaled() {
@@ -133,6 +142,7 @@ spec fn effort(placement: Placement) -> (Bool, Bool, Int) {
 }
 
 spec fn is_as_simple(a: Placement, b: Placement) -> Bool {
+  opaque
   has_better_factor(a.mapping, b.mapping)
     or (have_same_factor(a.mapping, b.mapping) and effort(a) <= effort(b))
 }
@@ -146,6 +156,7 @@ pub spec fn accounts_for(
   placement: Placement,
   near_limit: Int,
 ) -> Bool {
+  opaque
   if not clashes_under(design, brand, placement, near_limit) { return true }
   clash = found else return false
   (rank, other_rank) =
@@ -213,7 +224,13 @@ pub fn find(design: Mark, brand: Mark, near_limit: Size, range: ScaleRange) -> C
 
       movement = Movement { orientation, transform }
       clash = overlay(design, brand, turned, movement, near_limit) else continue
-      if best is some(known) and not clash.beats(known) { continue }
+      prove accounts_for(clash, design, brand, movement.placement(), near_limit)
+      if best is some(known) {
+        proof winner_accounts_for_more(known, clash, design, brand, near_limit)
+        proof winner_accounts_for_more(clash, known, design, brand, near_limit)
+        if not clash.beats(known) { continue }
+      }
+
       best = clash
     }
 

@@ -31,6 +31,8 @@ fn FinePoint.is_between(self, first: Point, last: Point) -> Bool {
   claim result == @position().is_between(first, last)
 
   (across, up) = @offset_from(first)
+  proof product_fits(last.x - first.x, up)
+  proof product_fits(last.y - first.y, across)
   (last.x - first.x) * up == (last.y - first.y) * across
     and (across, up) >= (0, 0)
     and @offset_from(last) <= (0, 0)

@@ -180,17 +180,35 @@ pub spec fn Movement.is_described_by(self, text: [u8]) -> Bool {
 pub fn Movement.describe(self) -> Text {
   claim @is_described_by(result)
 
+  (factor, shift) = (@factor_text(), @shift().text())
+  steps = @steps(factor, shift)
+  text: Text = if steps.is_empty() { "none" } else { steps.join(", then ") }
+  proof joining_chains(steps)
+  proof steps_read_back(self, factor, shift, text)
+  text
+}
+
+fn Movement.steps(self, factor: Str, shift: Str) -> List<Text> {
+  claim chained(result)
+    == scaling_step(@transform.mapping(), factor)
+      + mirroring_step(@orientation.is_mirrored)
+      + turning_step(@orientation.degrees)
+      + shifting_step(@transform.mapping(), shift)
+
   var steps = List<Text>()
-  factor = @factor_text()
   if @is_scaled() { steps.push("scale by {factor} about 0,0") }
+  spec scaled = chained(steps)
+  prove scaled == scaling_step(@transform.mapping(), factor)
   if @orientation.is_mirrored { steps.push("mirror x to -x") }
+  spec mirrored = chained(steps)
+  prove mirrored == scaled + mirroring_step(@orientation.is_mirrored)
   if @orientation.degrees != 0 {
     steps.push("turn {@orientation.degrees} degrees anticlockwise about 0,0")
   }
 
-  shift = @shift().text()
+  spec turned = chained(steps)
+  prove turned == mirrored + turning_step(@orientation.degrees)
   if @transform.x != 0 or @transform.y != 0 { steps.push("shift by {shift}") }
-  text: Text = if steps.is_empty() { "none" } else { steps.join(", then ") }
-  proof steps_read_back(self, factor, shift, text)
-  text
+  prove chained(steps) == turned + shifting_step(@transform.mapping(), shift)
+  steps
 }

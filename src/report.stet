@@ -4,6 +4,7 @@ import ./drawing
 import ./findings { Finding }
 import ./fractions { FineSegment, format_fraction }
 import ./marks { Mark, Stroke }
+import ./movements { Movement }
 import ./notation { format_strokes }
 import ./scales { ScaleRange }
 import ./wording { names_segments }
@@ -16,7 +17,7 @@ table heading(kind: Kind) -> Str {
 }
 
 // The brand's own name and line, and how the marks really lie under the finding's movement.
-spec fn true_headline(design: Mark, finding: Finding, factor: [u8]) -> [u8] {
+spec fn true_headline(design: Mark, finding: Finding, scaling: [u8]) -> [u8] {
   opaque
   Finding { brand, clash, .. } = finding
   placement = clash.movement.placement()
@@ -34,7 +35,6 @@ spec fn true_headline(design: Mark, finding: Finding, factor: [u8]) -> [u8] {
     count => ", " + decimal_with_commas(count) + " strokes apart"
   }
 
-  scaling = if placement.mapping.keeps_size() { "" } else { " scaled by " + factor }
   "The design " + relation + " {brand.name} (line {brand.line_number})" + scaling + distance
 }
 
@@ -61,7 +61,7 @@ pub fn describe(design: Mark, finding: Finding) -> Text {
   // What's under a brand's name is its own clash, with each list for the mark that lacks it.
   claim if shown.is_accurate(design, finding.brand.mark) {
     result
-      == true_headline(design, finding, shown.movement.factor_text())
+      == true_headline(design, finding, scaled_by(shown.movement))
         + own_size_line(finding)
         + "\n  Movement of the brand: {shown.movement.describe()}\n"
         + addition("moved brand", shown.add_to_brand.size, format_strokes(shown.add_to_brand))
@@ -91,7 +91,7 @@ pub fn describe(design: Mark, finding: Finding) -> Text {
 fn headline(finding: Finding) -> Text {
   claim every design: Mark {
     if finding.clash.is_accurate(design, finding.brand.mark) {
-      result == true_headline(design, finding, finding.clash.movement.factor_text())
+      result == true_headline(design, finding, scaled_by(finding.clash.movement))
     }
   }
 
@@ -100,9 +100,21 @@ fn headline(finding: Finding) -> Text {
   apart = difference.strokes_apart()
 
   var text = "{heading(difference.kind())} {brand.name} (line {brand.line_number})"
-  if clash.movement.is_scaled() { text += " scaled by {clash.movement.factor_text()}" }
+  text += scaled_by(clash.movement)
   if apart > 0 { text += ", {apart.with_noun("stroke", "strokes")} apart" }
   text
+}
+
+fn scaled_by(movement: Movement) -> Text {
+  spec mapping = movement.transform.mapping()
+  claim if mapping.keeps_size() {
+    result == ""
+  } else {
+    result.strip_prefix(" scaled by ") is some(factor)
+      and wording.names_fraction(factor, mapping.scale, mapping.parts)
+  }
+
+  if movement.is_scaled() { " scaled by {movement.factor_text()}" } else { "" }
 }
 
 fn indent(lines: [Text]) -> Text {

@@ -1,4 +1,6 @@
 // Which factors a brand may be scaled by, and which of two is reported in a tie.
+part proofs/scales
+
 import ./fractions { format_fraction }
 import ./movements { Transform, max_factor }
 import ./plane { Mapping }
@@ -35,6 +37,7 @@ fn parse_range(text: Str) -> ScaleRange? {
 fn parse_term(digits: Str) -> Term? { Term.of(try digits.parse_digits(10)) }
 
 pub spec fn ScaleRange.allows(self, mapping: Mapping) -> Bool {
+  opaque
   mapping.parts * @small <= mapping.scale * @large
     and mapping.scale * @small <= mapping.parts * @large
 }
@@ -45,11 +48,13 @@ pub fn ScaleRange.has_other_factor(self, scale: Int, parts: Int) -> Bool {
 }
 
 pub spec fn have_same_factor(a: Mapping, b: Mapping) -> Bool {
+  opaque
   a.scale * b.parts == b.scale * a.parts
 }
 
 // The first factor is nearer 1 as a ratio, or as near and larger.
 pub spec fn has_better_factor(a: Mapping, b: Mapping) -> Bool {
+  opaque
   ratio_of_a = max(a.scale, a.parts) * min(b.scale, b.parts)
   ratio_of_b = max(b.scale, b.parts) * min(a.scale, a.parts)
   ratio_of_a < ratio_of_b or (ratio_of_a == ratio_of_b and a.scale * b.parts > b.scale * a.parts)
@@ -58,6 +63,7 @@ pub spec fn has_better_factor(a: Mapping, b: Mapping) -> Bool {
 pub fn is_factor_better(a: Transform, b: Transform) -> Bool {
   claim result == has_better_factor(a.mapping(), b.mapping())
 
+  proof factors_go_by_ratio(a.mapping(), b.mapping())
   key = (i128(max(a.scale, a.parts)) * min(b.scale, b.parts), a.scale < a.parts)
   key < (i128(max(b.scale, b.parts)) * min(a.scale, a.parts), b.scale < b.parts)
 }

@@ -22,6 +22,35 @@ spec fn are_enough(
   }
 }
 
+proof fn simplicity_carries_over(a: Placement, b: Placement, c: Placement) {
+  claim if is_as_simple(a, b) and is_as_simple(b, c) { is_as_simple(a, c) } by {
+    scales.better_factors_carry_over(a.mapping, b.mapping, c.mapping)
+  }
+}
+
+spec fn Clash.is_no_worse_than(self, other: Clash) -> Bool {
+  (rank, other_rank) = (@difference().rank(), other.difference().rank())
+  rank < other_rank
+    or (rank == other_rank and is_as_simple(@movement.placement(), other.movement.placement()))
+}
+
+proof fn winner_accounts_for_more(
+  winner: Clash,
+  loser: Clash,
+  design: Mark,
+  brand: Mark,
+  near_limit: Int,
+) {
+  claim every placement: Placement {
+    if winner.is_no_worse_than(loser)
+        and accounts_for(loser, design, brand, placement, near_limit) {
+      accounts_for(winner, design, brand, placement, near_limit)
+    }
+  } by {
+    simplicity_carries_over(winner.movement.placement(), loser.movement.placement(), placement)
+  }
+}
+
 proof fn keeping_covers_is_no_worse(
   found: Clash?,
   design: Mark,
@@ -37,6 +66,11 @@ proof fn keeping_covers_is_no_worse(
   claim accounts_for(found, design, brand, placement, near_limit)
 
   better = Placement { ..placement, mapping }
+  if found is some(clash) {
+    simplicity_carries_over(clash.movement.placement(), better, placement)
+  }
+
+  prove is_as_simple(better, placement)
   prove every stroke in brand.strokes {
     if design_has(design, stroke, placement) { design_has(design, stroke, better) }
   }

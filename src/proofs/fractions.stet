@@ -32,7 +32,7 @@ proof fn cramers_rule(a: Segment, b: Segment, part: Int, whole: Int) {
   }
 }
 
-proof fn sameness_carries_over(a: Position, b: Position) {
+pub proof fn sameness_carries_over(a: Position, b: Position) {
   require a.is_same_as(b)
   claim every other: Position { other.is_same_as(a) == other.is_same_as(b) }
 }
@@ -56,4 +56,9 @@ proof fn greatest_factor_leaves_none(numerator: Int, parts: Int, factor: Int, re
   } by {
     prove divides_both(other * factor, numerator, parts)
   }
+}
+
+proof fn product_fits(length: Int, offset: Int) {
+  require -(1 << 31) <= length <= 1 << 31, -(1 << 95) <= offset <= 1 << 95
+  claim -(1 << 126) <= length * offset <= 1 << 126
 }

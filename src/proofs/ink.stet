@@ -15,6 +15,10 @@ proof fn transforming_moves_the_ink(
   prove from_start.y == source.y - stroke.start.y * source.parts
   prove from_end.x == source.x - stroke.end.x * source.parts
   prove from_end.y == source.y - stroke.end.y * source.parts
+  prove moved.end.x - moved.start.x == stroke.run() * transform.scale
+  prove moved.end.y - moved.start.y == stroke.rise() * transform.scale
+  prove source.is_in_line_with(stroke)
+    == (stroke.run() * from_start.y == stroke.rise() * from_start.x)
   geometry.scaling_keeps_direction(stroke.vector(), transform.scale, Vector {
     x: from_start.x,
     y: from_start.y,
