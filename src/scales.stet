@@ -42,6 +42,10 @@ pub spec fn ScaleRange.allows(self, mapping: Mapping) -> Bool {
     and mapping.scale * @small <= mapping.parts * @large
 }
 
+pub spec fn ScaleRange.rescales(self, mapping: Mapping) -> Bool {
+  @allows(mapping) and not mapping.keeps_size()
+}
+
 // Whether scale / parts is in the range, and isn't 1.
 pub fn ScaleRange.has_other_factor(self, scale: Int, parts: Int) -> Bool {
   scale != parts and max(scale, parts) * @small <= min(scale, parts) * @large

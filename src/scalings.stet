@@ -5,27 +5,10 @@
 // the shift. A transform can be moved toward factor 1, losing no cover, until it gets there or
 // three of the equations hold it in place. So the solutions of those are all that we have to try.
 // An end of the range needs no special care, since moving toward 1 never leaves the range.
-import ./marks { GridPoint, Stroke }
+import ./equations { Equation, cross, factor_of, in_lowest_terms, solve }
+import ./marks { Stroke }
 import ./movements { ModestTransform, Transform }
-import ./scales { ScaleRange, scaled_grid_limit }
-
-const widest = 2 * scaled_grid_limit
-
-type Length = Int where -widest <= it <= widest
-type Area = Int where -widest * widest <= it <= widest * widest
-
-// A transform meets it if its scale, x, y and parts, each times the number here, add up to 0.
-data Equation { scale: Area, x: Length, y: Length, parts: Area }
-
-fn Equation.sign_at(self, transform: Transform) -> Int {
-  Transform { scale, x, y, parts } = transform
-  Int((i128(@scale) * scale + @x * x + @y * y + i128(@parts) * parts).sign())
-}
-
-// Says that `moving` ends up level with `fixed`, as measured in the direction x,y.
-fn level(moving: GridPoint, fixed: GridPoint, x: Int, y: Int) -> Equation {
-  Equation { scale: x * moving.x + y * moving.y, x, y, parts: -(x * fixed.x + y * fixed.y) }
-}
+import ./scales { ScaleRange }
 
 // Two parallel strokes, and the equations that line them up and bring their ends together.
 data Pair { moving: Stroke, fixed: Stroke, lines: Equation, starts: Equation, ends: Equation }
@@ -35,15 +18,16 @@ fn Pair.new(moving: Stroke, fixed: Stroke) -> Pair {
   Pair {
     moving,
     fixed,
-    lines: level(moving.start, fixed.start, -fixed.rise(), fixed.run()),
-    starts: level(moving.start, fixed.start, x, y),
-    ends: level(moving.end, fixed.end, x, y),
+    lines: Equation.level(moving.start, fixed.start, -fixed.rise(), fixed.run()),
+    starts: Equation.level(moving.start, fixed.start, x, y),
+    ends: Equation.level(moving.end, fixed.end, x, y),
   }
 }
 
 // For a transform that puts the strokes in line: one is neither ahead at both ends, nor behind.
 fn Pair.has_cover(self, transform: Transform) -> Bool {
-  @starts.sign_at(transform) * @ends.sign_at(transform) <= 0
+  (start, end) = (@starts.total(transform), @ends.total(transform))
+  min(start, end) <= 0 <= max(start, end)
 }
 
 fn Pair.crosses(self, other: Pair) -> Bool { cross(@lines, other.lines) != 0 }
@@ -101,17 +85,6 @@ fn held_by_lines(first: Pair, second: Pair, pairs: [Pair], range: ScaleRange) ->
   found
 }
 
-fn in_lowest_terms(transform: Transform) -> ModestTransform {
-  Transform { scale, x, y, parts } = transform
-  divisor = parts.gcd(scale).gcd(Int(x)).gcd(Int(y))
-  Transform {
-    scale: scale / divisor,
-    x: Int(x) / divisor,
-    y: Int(y) / divisor,
-    parts: parts / divisor,
-  }
-}
-
 fn pairs_between(moving: [Stroke], fixed: [Stroke]) -> List<Pair> {
   var pairs = List<Pair>()
   for stroke in moving {
@@ -122,26 +95,3 @@ fn pairs_between(moving: [Stroke], fixed: [Stroke]) -> List<Pair> {
 
   pairs
 }
-
-// The one transform that meets all three, if its factor is in the range and isn't 1.
-fn solve(a: Equation, b: Equation, c: Equation, range: ScaleRange) -> Transform? {
-  claim never panics
-
-  (scale, parts) = factor_of(a, b, c)
-  sign = parts.sign()
-  if not range.has_other_factor(sign * scale, sign * parts) { return none }
-
-  x = -(a.y * minor(b, c) + b.y * minor(c, a) + c.y * minor(a, b))
-  y = a.x * minor(b, c) + b.x * minor(c, a) + c.x * minor(a, b)
-  Transform { scale: sign * scale, x: sign * x, y: sign * y, parts: sign * parts }
-}
-
-// By Cramer's rule, the scale and the parts at which all three can be met. Both may be negative.
-inline fn factor_of(a: Equation, b: Equation, c: Equation) -> (Int, Int) {
-  scale = -(a.parts * cross(b, c) + b.parts * cross(c, a) + c.parts * cross(a, b))
-  parts = a.scale * cross(b, c) + b.scale * cross(c, a) + c.scale * cross(a, b)
-  (scale, parts)
-}
-
-fn cross(a: Equation, b: Equation) -> Int { a.x * b.y - a.y * b.x }
-fn minor(a: Equation, b: Equation) -> Int { a.scale * b.parts - a.parts * b.scale }
