@@ -82,3 +82,16 @@ pub proof fn better_factors_carry_over(a: Mapping, b: Mapping, c: Mapping) {
   factors_go_by_ratio(a, c)
   fractions_are_ordered(ratio(a), ratio(b), ratio(c))
 }
+
+pub proof fn same_factor_is_in_range(a: Mapping, b: Mapping, range: ScaleRange) {
+  require have_same_factor(a, b), range.allows(b)
+  claim range.allows(a), a.keeps_size() == b.keeps_size(), is_toward_one(a, b)
+
+  one_factor_is_better(a, b)
+  toward_one_stays_in_range(a, b, range)
+}
+
+pub proof fn one_is_toward_one(a: Mapping, b: Mapping) {
+  require a.keeps_size()
+  claim is_toward_one(a, b)
+}
