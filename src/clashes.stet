@@ -4,8 +4,8 @@ part proofs/clashes
 
 import ./fractions { FineSegment }
 import ./marks { Mark, Stroke }
-import ./movements { ModestTransform, Movement, Orientation, Placement, Transform }
-import ./plane { Mapping, lands_on }
+import ./movements { ModestTransform, Movement, Orientation, Placement, Shift, Transform }
+import ./plane { Mapping, Position, lands_on }
 import ./scales { ScaleRange, has_better_factor, have_same_factor, is_factor_better }
 import ./scalings
 import ./shifts
@@ -246,8 +246,12 @@ fn worth_trying(moving: [Stroke], fixed: [Stroke], range: ScaleRange) -> List<Mo
   claim every tried in result { range.allows(tried.mapping()) }
   claim are_enough(result, moving, fixed, range)
 
-  shifts.worth_trying(moving, fixed).map(shift => Transform.shifting(shift))
-    + scalings.worth_trying(moving, fixed, range)
+  own_shifts = shifts.worth_trying(moving, fixed).keys()
+  unscaled = own_shifts.map(shift => Transform.shifting(shift))
+  scaled = scalings.worth_trying(moving, fixed, range)
+  proof shifts_are_enough(unscaled, own_shifts, moving, fixed)
+  proof both_are_enough(unscaled, scaled, moving, fixed, range)
+  unscaled + scaled
 }
 
 // The clash under just this movement, if there is one.

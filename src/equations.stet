@@ -87,7 +87,17 @@ pub fn solve(a: Equation, b: Equation, c: Equation, range: ScaleRange) -> Transf
 }
 
 pub fn in_lowest_terms(solution: Transform) -> ModestTransform {
-  claim are_alike(result.mapping(), solution.mapping())
+  claim every mapping: Mapping {
+    if are_alike(solution.mapping(), mapping) { are_alike(result.mapping(), mapping) }
+  } by {
+    likeness_carries_over(result.mapping(), solution.mapping(), mapping)
+  }
+
+  claim every range: ScaleRange {
+    if range.allows(solution.mapping()) { range.allows(result.mapping()) }
+  } by {
+    scales.same_factor_is_in_range(result.mapping(), solution.mapping(), range)
+  }
 
   Transform { scale, x, y, parts } = solution
   divisor = parts.gcd(scale).gcd(Int(x)).gcd(Int(y))

@@ -8,6 +8,7 @@ import ./marks { Mark }
 import ./movements { Placement }
 import ./notation { Brand, are_in_line_order }
 import ./scales { ScaleRange, own_size }
+import ./plane
 
 pub data Finding { brand: Brand, clash: Clash, clashes_at_own_size: Bool }
 
@@ -114,4 +115,27 @@ fn compare(design: Mark, brand: Brand, near_limit: Size, range: ScaleRange) -> F
   clashes_at_own_size = not clash.movement.is_scaled()
     or clashes.find(design, brand.mark, near_limit, own_size) is not none
   Finding { brand, clash, clashes_at_own_size }
+}
+
+// Widening the range never drops a brand, or makes its clash less serious.
+pub proof fn widening_loses_nothing(
+  design: Mark,
+  register: List<Brand>,
+  near_limit: Size,
+  narrow: ScaleRange,
+  wide: ScaleRange,
+) {
+  require are_in_line_order(register), narrow.large * wide.small <= wide.large * narrow.small
+
+  claim if search(design, register, near_limit, narrow) returns before {
+    if search(design, register, near_limit, wide) returns after {
+      every was in before {
+        any now in after {
+          now.brand == was.brand and now.clash.difference().rank() <= was.clash.difference().rank()
+        }
+      }
+    }
+  }
+
+  prove every mapping: plane.Mapping { wide.allows(mapping) or not narrow.allows(mapping) }
 }

@@ -3,6 +3,7 @@
 part proofs/plane
 
 import ./geometry { Point, Segment, Vector, are_parallel }
+import ./wording { Fraction, scaled_by }
 
 // The point, or the shift, whose coordinates are x / parts and y / parts.
 pub spec data Position { x: Int, y: Int, parts: Int } where parts > 0
@@ -81,6 +82,23 @@ pub spec fn Position.under(self, mapping: Mapping) -> Position {
     x: @x * mapping.scale + mapping.x * @parts,
     y: @y * mapping.scale + mapping.y * @parts,
     parts: @parts * mapping.parts,
+  }
+}
+
+// The claims about every movement only range over mappings, so those mustn't leave out any factor
+// or shift.
+pub proof fn no_mapping_is_missing(factor: Fraction, shift: Position) {
+  require factor.numerator > 0
+
+  spec mapping = Mapping {
+    scale: factor.numerator * shift.parts,
+    x: shift.x * factor.denominator,
+    y: shift.y * factor.denominator,
+    parts: factor.denominator * shift.parts,
+  }
+
+  claim every position: Position {
+    position.under(mapping) == scaled_by(factor, position).shifted_by(shift)
   }
 }
 

@@ -27,7 +27,19 @@ pub ScaleRange is FromText {
   fn read(text: Str) -> ScaleRange? { parse_range(text) }
 }
 
+// The two numbers of a fraction such as 6/4. A whole number is over 1.
+spec fn terms_in(text: [u8]) -> (Int, Int)? {
+  (top, bottom) = text.cut('/')
+  numerator = try top.parse_digits(10)
+  digits = bottom else return (numerator, 1)
+  (numerator, try digits.parse_digits(10))
+}
+
 fn parse_range(text: Str) -> ScaleRange? {
+  claim (result is not none)
+    == (terms_in(text) is some((a, b)) and 1 <= a <= 100 and 1 <= b <= 100 and b <= a <= 10 * b)
+  claim if result is some(range) { terms_in(text) == (range.large, range.small) }
+
   (top, bottom) = text.cut('/')
   large = try parse_term(top)
   small = try parse_term(bottom else "1")

@@ -1,6 +1,7 @@
 part of clashes
 
 spec fn is_as_good(moving: [Stroke], fixed: [Stroke], mapping: Mapping, better: Mapping) -> Bool {
+  opaque
   shifts.keeps_every_cover(moving, fixed, mapping, better)
     and is_as_simple(
       Placement { orientation: :upright, mapping: better },
@@ -18,6 +19,90 @@ spec fn are_enough(
   every mapping: Mapping {
     if range.allows(mapping) {
       any better in tried { is_as_good(moving, fixed, mapping, better.mapping()) }
+    }
+  }
+}
+
+proof fn shifts_are_enough(
+  tried: [ModestTransform],
+  own_shifts: [Shift],
+  moving: [Stroke],
+  fixed: [Stroke],
+) {
+  require tried == own_shifts.map(shift => Transform.shifting(shift))
+  require every shift: Position {
+    any better in own_shifts { shifts.is_as_good(moving, fixed, shift, better.position()) }
+  }
+
+  claim every mapping: Mapping {
+    if mapping.keeps_size() {
+      any better in tried { is_as_good(moving, fixed, mapping, better.mapping()) }
+    }
+  } by {
+    prove plane.shifting(mapping.shift()) == mapping
+    if own_shifts.first_where(
+      each => shifts.is_as_good(moving, fixed, mapping.shift(), each.position())
+    ) is some(shift) {
+      better = Transform.shifting(shift)
+      scales.one_factor_is_better(better.mapping(), mapping)
+      prove better.mapping() == plane.shifting(shift.position())
+      prove tried.has(better) and is_as_good(moving, fixed, mapping, better.mapping())
+    }
+  }
+}
+
+// A mapping that's nearer factor 1 passes on all that it does to one that's as good.
+proof fn nearer_is_as_good(
+  moving: [Stroke],
+  fixed: [Stroke],
+  mapping: Mapping,
+  nearer: Mapping,
+  better: Mapping,
+) {
+  require not mapping.keeps_size(), scales.is_toward_one(nearer, mapping)
+  require shifts.keeps_every_cover(moving, fixed, mapping, nearer)
+  require better == nearer or is_as_good(moving, fixed, nearer, better)
+  claim is_as_good(moving, fixed, mapping, better)
+
+  scales.toward_one_is_no_worse(nearer, mapping)
+  scales.one_factor_is_better(better, mapping)
+  if better != nearer { scales.better_factors_carry_over(better, nearer, mapping) }
+}
+
+proof fn both_are_enough(
+  unscaled: [ModestTransform],
+  scaled: [ModestTransform],
+  moving: [Stroke],
+  fixed: [Stroke],
+  range: ScaleRange,
+) {
+  require every mapping: Mapping {
+    if mapping.keeps_size() {
+      any better in unscaled { is_as_good(moving, fixed, mapping, better.mapping()) }
+    }
+  }
+
+  require every mapping: Mapping {
+    if range.rescales(mapping) { scalings.is_matched(mapping, scaled, moving, fixed) }
+  }
+
+  claim are_enough(unscaled + scaled, moving, fixed, range)
+
+  prove every mapping: Mapping {
+    every nearer: Mapping {
+      if not mapping.keeps_size()
+          and scales.is_toward_one(nearer, mapping)
+          and shifts.keeps_every_cover(moving, fixed, mapping, nearer) {
+        is_as_good(moving, fixed, mapping, nearer)
+          and (not nearer.keeps_size()
+            or any better in unscaled { is_as_good(moving, fixed, mapping, better.mapping()) })
+      }
+    }
+  } by {
+    nearer_is_as_good(moving, fixed, mapping, nearer, nearer)
+    if unscaled.first_where(each => is_as_good(moving, fixed, nearer, each.mapping()))
+        is some(better) {
+      nearer_is_as_good(moving, fixed, mapping, nearer, better.mapping())
     }
   }
 }

@@ -21,7 +21,7 @@ proof fn multiples_are_alike(a: Mapping, a_count: Int, b: Mapping, b_count: Int)
   }
 }
 
-pub proof fn likeness_carries_over(a: Mapping, b: Mapping, c: Mapping) {
+proof fn likeness_carries_over(a: Mapping, b: Mapping, c: Mapping) {
   require are_alike(a, b), are_alike(b, c)
   claim are_alike(a, c)
 
