@@ -2,7 +2,7 @@
 
 Checks a proposed cattle brand against a register, to see whether either mark could be turned into
 the other by adding strokes. It covers every quarter turn, mirroring and shifts of any amount, even
-part of a square.
+part of a square. With `--scale` it covers other sizes too.
 
 Build it with `stet build`, which writes `tmp/main`, and run `tmp/main REGISTER DESIGN`. DESIGN is a
 file, or `-` for standard input.
@@ -43,6 +43,10 @@ Plain F: 0,0 0,4 3,4; 0,2 2,2
 Diamond: 2,0 4,2 2,4 0,2 2,0
 ```
 
+**A line that starts with `#` and a space is always a comment, even if it reads as a brand.** That's
+how a lapsed brand is set aside. So `# 12: 0,0 4,0` is skipped without a word, and protects nothing.
+To register that name, leave out the space: `#12: 0,0 4,0`.
+
 ## Reading the report
 
 Strokes that overlap or meet end to end on one line are joined first. Each brand is then reported
@@ -61,29 +65,55 @@ the design. If `o` would hide the whole of a part for the brand, `*` stands for 
 In a movement or a stroke to add, a number that isn't whole is an exact fraction in lowest terms, as
 in `shift by 2/3,5/3`. Only the drawing is rounded.
 
+## Other sizes
+
+`--scale R` also tries each brand enlarged or shrunk, equally across and up, by every factor from
+1/R to R, ends included, however fine the fraction. The design stays as you drew it.
+
+- R is a whole number or a fraction such as `3/2`, written with numbers from 1 to 100. Its value is
+  from 1 to 10, and `--scale 1` is the same as no option.
+- With R above 1, a coordinate more than 1,000 from 0 in either file is refused.
+
+Each brand is still reported once, with its most serious clash at any factor, and then the fewest
+strokes. A tie goes to the factor nearest 1 as a ratio, and then the larger: 1, 3/2, 2/3, 2. An entry
+at another size gives its factor, and says whether a run without the option would list the brand.
+With `--scale 2`, a box that's drawn twice as large gets these lines, around its drawing:
+
+```
+The design is identical to Box (line 1) scaled by 2
+  At its own size: no clash
+  Movement of the brand: scale by 2 about 0,0
+
+NOT CLEAR: 1 clash among 1 registered brand, at scales 1/2 to 2
+```
+
 ## What's proved
 
-These hold for any two files, in any run that finishes.
+These hold for any two files, in any run that finishes. A movement may scale by any fraction that
+`--scale` allows, which is only 1 without the option.
 
 - **Reading.** Each line of the register that isn't blank or a comment becomes one brand, with that
   line's name, number and strokes. The design has every stroke of every line. Nothing is dropped or
-  made up. A file is refused exactly when it can't be read, isn't UTF-8 or breaks the notation, and
-  then there's no verdict.
+  made up. A file is refused exactly when it can't be read, isn't UTF-8, breaks the notation or has
+  a coordinate past the limit, and then there's no verdict. R is accepted exactly when it's as above.
 - **Joining** loses no ink and adds none, and strokes that draw the same thing make the same mark,
   whatever pieces they come in.
 - **The verdict.** A design that has all of a registered brand's ink is never judged clear. It's
   judged clear exactly when no movement makes any brand clash with it. That covers all eight ways to
-  turn and mirror it, and a shift by any whole number or fraction, however large or fine. Once the
-  arguments are accepted, the exit codes 0 to 3 are as above.
+  turn and mirror it, every factor in the range, and a shift by any whole number or fraction, however
+  large or fine. Once the arguments are accepted, the exit codes 0 to 3 are as above.
 - **Each clash** holds exactly under its movement. No other movement gives a more serious clash, or
-  the same kind with fewer strokes. A tie goes to a whole shift, then no mirroring, then the least
-  turn.
+  the same kind with fewer strokes. A tie goes to the factor nearest 1, then the larger, then a whole
+  shift if the factor is 1, then no mirroring, then the least turn. "At its own size" says "also
+  clashes" exactly when some movement at factor 1 gives a clash.
+- **Widening the range** never drops a brand, or makes its clash less serious.
 - **The strokes to add** make the two marks the same at every position, and each has some ink that
   its mark lacks.
 - **The report** has each brand that clashes once, and no others. They're ordered by seriousness,
-  then strokes apart, then line. Each heading names the brand and the kind of clash that's below it,
-  and the last line has the right verdict and counts. Following a printed movement makes the one
-  that was proved. The printed strokes read back exactly, with fractions in lowest terms.
+  then strokes apart, then line. Each heading names the brand, the factor and the kind of clash
+  that's below it, and the last line has the right verdict, counts and range. Following a printed
+  movement makes the one that was proved. The printed factors and strokes read back exactly, with
+  fractions in lowest terms.
 - **A drawing** paints "add to the brand" on just the parts that only the design has, "add to the
   design" on just those that only the moved brand has, and "in both" on the rest. Painting a part
   marks both of its rounded ends and the line between them, in steps of at most a row and two
@@ -99,15 +129,24 @@ files' bytes, and to deliver the output. The limits in package.stet let the prog
 - In a drawing: the frame, the scale and so where an end is rounded to, which symbol shows where two
   meet, turning the cells into text, and the caption with its key. A test checks each `#`, `+`, `o`
   and `*` against a slow model, to within one character.
-- The wording of errors, the exit codes for a wrong argument and a closed pipe, and the default for
-  `--near`.
+- The wording of errors, the exit codes for a wrong argument and a closed pipe, and the defaults for
+  `--near` and `--scale`.
+- That an entry at factor 1 picks the same one of several equally good shifts as a run without the
+  option.
 - That a run finishes. Arithmetic and indexes that aren't proved safe are checked at run time, and
   would stop it before the verdict.
 
 The tests also read whole reports as a user would, and compare them with the slow model, which tries
-shifts one at a time, down to fifths of a square.
+shifts one at a time, down to fifths of a square. Reports at other sizes are compared with a second
+model, in test/scales_hold.py.
 
-A design of eight strokes takes about 3 seconds against 100,000 brands of six, and a lattice of 20
-takes about 45. The time rises very steeply with the number of joined strokes, most of all where one
-mark is a lattice of long strokes and the other has short ones. One such pair can take a second with
-40 strokes each, and a minute and a half and 350 MB with 100.
+Brands are compared on all cores, and these times are for one. A design of eight strokes takes about
+3 seconds against 100,000 brands of six, and a lattice of 20 takes about 45. The time rises very
+steeply with the number of joined strokes, most of all where one mark is a lattice of long strokes
+and the other has short ones. One such pair can take a second with 40 strokes each, and a minute and
+a half and 350 MB with 100.
+
+With `--scale 2`, a design of two square letters takes under 20 seconds against 5,000 brands of up to
+three letters, or 5 on four cores. It's about four times that if every brand is three square letters
+of five strokes each. With `--scale 10`, a lattice of 20 strokes takes a second against one brand of
+20, and ten if `--near` is so large that everything clashes.

@@ -20,8 +20,8 @@ data Options {
   near: Size = 2,          // also report marks that are up to N strokes apart
 
   // also try each brand enlarged or shrunk by every factor from 1/R to R.
-  // R is from 1 to 10, such as 2 or 3/2, written with numbers from 1 to 100.
-  // Above 1, every coordinate must be within 1,000 of 0
+  // With R above 1, every coordinate must be within 1,000 of 0. R is from 1 to 10,
+  // such as 2 or 3/2, and is written with numbers from 1 to 100
   scale: ScaleRange = own_size,
 }
 
