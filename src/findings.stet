@@ -18,15 +18,8 @@ pub spec fn clashes_within(design: Mark, brand: Mark, near_limit: Int, range: Sc
   }
 }
 
-pub spec fn Finding.is_true(
-  self,
-  design: Mark,
-  register: [Brand],
-  near_limit: Int,
-  range: ScaleRange,
-) -> Bool {
-  register.has(@brand)
-    and clashes_under(design, @brand.mark, @clash.movement.placement(), near_limit)
+pub spec fn Finding.is_true(self, design: Mark, near_limit: Int, range: ScaleRange) -> Bool {
+  clashes_under(design, @brand.mark, @clash.movement.placement(), near_limit)
     and @clash.is_accurate(design, @brand.mark)
     and range.allows(@clash.movement.transform.mapping())
     and @clashes_at_own_size == clashes_within(design, @brand.mark, near_limit, own_size)
@@ -80,7 +73,10 @@ pub fn search(
   range: ScaleRange,
 ) -> List<Finding> {
   proved require are_in_line_order(register)
-  claim every finding in result { finding.is_true(design, register, near_limit, range) }
+  claim every finding in result {
+    register.has(finding.brand) and finding.is_true(design, near_limit, range)
+  }
+
   claim every brand in register { is_reported(brand, result, design, near_limit, range) }
   claim has_no_brand_twice(result), are_in_order(result)
   claim every finding in result {
@@ -111,6 +107,18 @@ pub fn search(
 }
 
 fn compare(design: Mark, brand: Brand, near_limit: Size, range: ScaleRange) -> Finding? {
+  claim if result is some(finding) {
+    finding.brand == brand and finding.is_true(design, near_limit, range)
+  }
+
+  claim every placement: Placement {
+    if range.allows(placement.mapping)
+        and clashes_under(design, brand.mark, placement, near_limit) {
+      result is some(finding)
+        and accounts_for(finding.clash, design, brand.mark, placement, near_limit)
+    }
+  }
+
   clash = try clashes.find(design, brand.mark, near_limit, range)
   clashes_at_own_size = not clash.movement.is_scaled()
     or clashes.find(design, brand.mark, near_limit, own_size) is not none
