@@ -63,10 +63,6 @@ fn Clash.beats(self, other: Clash) -> Bool {
     other.is_no_worse_than(self)
   }
 
-  proof scales.one_factor_is_better(
-    @movement.transform.mapping(),
-    other.movement.transform.mapping(),
-  )
   (rank, other_rank) = (@difference().rank(), other.difference().rank())
   if rank != other_rank { return rank < other_rank }
   if @movement.is_scaled() or other.movement.is_scaled() {

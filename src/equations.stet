@@ -109,7 +109,6 @@ pub fn in_lowest_terms(solution: Transform) -> ModestTransform {
   }
 
   proof divisor_of_a_divisor(x, parts.gcd(scale).gcd(Int(x)), divisor)
-  prove times(reduced.mapping(), divisor) == solution.mapping()
   proof multiples_are_alike(reduced.mapping(), divisor, solution.mapping(), 1)
   reduced
 }

@@ -79,7 +79,6 @@ pub spec fn has_better_factor(a: Mapping, b: Mapping) -> Bool {
 pub fn is_factor_better(a: Transform, b: Transform) -> Bool {
   claim result == has_better_factor(a.mapping(), b.mapping())
 
-  proof factors_go_by_ratio(a.mapping(), b.mapping())
   key = (i128(max(a.scale, a.parts)) * min(b.scale, b.parts), a.scale < a.parts)
   key < (i128(max(b.scale, b.parts)) * min(a.scale, a.parts), b.scale < b.parts)
 }

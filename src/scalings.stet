@@ -33,7 +33,6 @@ fn Pair.new(moving: Stroke, fixed: Stroke) -> Pair {
     ends: Equation.level(moving.end, fixed.end, x, y),
   }
 
-  prove every mapping: Mapping { pair.measures(moving, fixed, mapping) }
   proof measures_are_enough(pair, moving, fixed)
   pair
 }

@@ -44,8 +44,6 @@ proof fn shifts_are_enough(
       each => shifts.is_as_good(moving, fixed, mapping.shift(), each.position())
     ) is some(shift) {
       better = Transform.shifting(shift)
-      scales.one_factor_is_better(better.mapping(), mapping)
-      prove better.mapping() == plane.shifting(shift.position())
       prove tried.has(better) and is_as_good(moving, fixed, mapping, better.mapping())
     }
   }
@@ -64,6 +62,7 @@ proof fn nearer_is_as_good(
   require better == nearer or is_as_good(moving, fixed, nearer, better)
   claim is_as_good(moving, fixed, mapping, better)
 
+  // On the way to 1, a factor only gets better.
   scales.toward_one_is_no_worse(nearer, mapping)
   scales.one_factor_is_better(better, mapping)
   if better != nearer { scales.better_factors_carry_over(better, nearer, mapping) }
@@ -100,10 +99,6 @@ proof fn both_are_enough(
     }
   } by {
     nearer_is_as_good(moving, fixed, mapping, nearer, nearer)
-    if unscaled.first_where(each => is_as_good(moving, fixed, nearer, each.mapping()))
-        is some(better) {
-      nearer_is_as_good(moving, fixed, mapping, nearer, better.mapping())
-    }
   }
 }
 
@@ -155,7 +150,6 @@ proof fn keeping_covers_is_no_worse(
     simplicity_carries_over(clash.movement.placement(), better, placement)
   }
 
-  prove is_as_simple(better, placement)
   prove every stroke in brand.strokes {
     if design_has(design, stroke, placement) { design_has(design, stroke, better) }
   }

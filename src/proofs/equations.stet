@@ -12,7 +12,6 @@ proof fn multiples_are_alike(a: Mapping, a_count: Int, b: Mapping, b_count: Int)
   claim are_alike(a, b)
 
   prove a.scale * b.parts * a_count == b.scale * a.parts * a_count
-  prove have_same_factor(a, b)
   prove every equation: Equation {
     (equation.at(a) < 0) == (equation.at(b) < 0) and (equation.at(a) > 0) == (equation.at(b) > 0)
   } by {
@@ -24,8 +23,6 @@ proof fn multiples_are_alike(a: Mapping, a_count: Int, b: Mapping, b_count: Int)
 proof fn likeness_carries_over(a: Mapping, b: Mapping, c: Mapping) {
   require are_alike(a, b), are_alike(b, c)
   claim are_alike(a, c)
-
-  scales.better_factors_carry_over(a, b, c)
 }
 
 // Adding up the three with these weights leaves out the shift.
@@ -109,17 +106,6 @@ pub proof fn dependence_leaves_no_factor(a: Equation, b: Equation, c: Equation, 
 pub proof fn sliding_keeps_parallels(a: Equation, b: Equation, parallel: Equation, from: Mapping) {
   require cross(a, b) != 0, cross(a, parallel) == 0, a.at(from) == 0, parallel.at(from) == 0
   claim parallel.at(meeting(a, b, from)) == 0
-
-  to = meeting(a, b, from)
-  (scale, parts) = factor_of(a, b, parallel)
-  shift_cancels(a, b, parallel, from)
-  shift_cancels(a, b, parallel, to)
-  same_factor_is_same_ratio(to, from, scale, parts)
-}
-
-proof fn same_factor_is_same_ratio(a: Mapping, b: Mapping, scale: Int, parts: Int) {
-  require have_same_factor(a, b), parts * b.scale == scale * b.parts
-  claim parts * a.scale == scale * a.parts
 }
 
 // Two parallel lines fix the same factor with any equation that crosses them.

@@ -122,8 +122,6 @@ proof fn stopping_short(stroke: Stroke, mapping: Mapping, own: Stroke) {
     not lands_on(stroke, mapping, own)
   claim runs_on_from(stroke, unmapped(counted_in(own.end, mapping.parts), mapping))
 
-  end = unmapped(counted_in(own.end, mapping.parts), mapping)
-  geometry.parallels_carry_over(stroke.vector(), own.vector(), plane.offset(stroke.start, end))
   plane.ends_are_in_line(stroke, mapping, own)
   plane.ends_stay_in_order(stroke, mapping, own.start)
 }

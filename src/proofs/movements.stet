@@ -75,9 +75,6 @@ proof fn scaling_and_shifting_is_mapping(
 
   claim to.is_same_as(from.under(mapping))
 
-  prove by_steps.x == from.under(mapping).x * factor.denominator
-  prove by_steps.y == from.under(mapping).y * factor.denominator
-  prove by_steps.parts == from.under(mapping).parts * factor.denominator
   fractions.sameness_carries_over(by_steps, from.under(mapping))
 }
 

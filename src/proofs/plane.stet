@@ -71,8 +71,6 @@ pub proof fn landing_goes_by_the_ends(moving: Segment, mapping: Mapping, fixed: 
       and not mapping.image(moving.start).is_before(fixed.start)
       and not mapping.image(moving.end).is_after(fixed.end))
 
-  ends_stay_in_order(moving, mapping, fixed.start)
-  ends_stay_in_order(moving, mapping, fixed.end)
   ends_are_in_line(moving, mapping, fixed)
 }
 

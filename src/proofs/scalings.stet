@@ -53,14 +53,12 @@ proof fn measures_are_enough(pair: Pair, moving: Stroke, fixed: Stroke) {
 
   prove (moving.run() == 0) == (fixed.run() == 0)
   prove every mapping: Mapping { pair.is_inside(mapping) == lands_on(moving, mapping, fixed) } by {
-    prove pair.measures(moving, fixed, mapping)
     landing_goes_by_one_coordinate(moving, mapping, fixed)
   }
 
   prove every mapping: Mapping {
     pair.is_around(mapping) == lands_on(fixed, mapping.inverse(), moving)
   } by {
-    prove pair.measures(moving, fixed, mapping)
     landing_goes_by_one_coordinate(fixed, mapping.inverse(), moving)
     parallels_agree(moving, fixed, plane.offset(fixed.start, mapping.image(moving.start)))
   }
@@ -133,7 +131,6 @@ proof fn three_lines_hold(mapping: Mapping, a: Pair, b: Pair, c: Pair, pairs: [P
   equations.independence_ignores_order(b.lines, c.lines, a.lines)
   equations.independence_ignores_order(c.lines, a.lines, b.lines)
   prove c.crosses(a) or c.crosses(b)
-  prove b.crosses(a) and a.crosses(c) == c.crosses(a) and b.crosses(c) == c.crosses(b)
 
   // One of the six orders is the one that's tried.
   one_order_holds(mapping, a, b, c, pairs)
@@ -164,6 +161,7 @@ proof fn no_worse_carries_over(a: Mapping, b: Mapping, c: Mapping, pairs: [Pair]
   require is_no_worse(a, b, pairs), is_no_worse(b, c, pairs)
   claim is_no_worse(a, c, pairs)
 
+  // Neither step passes 1, so the two can't turn back.
   scales.toward_one_carries_over(a, b, c)
 }
 
@@ -357,7 +355,6 @@ proof fn held_are_enough(
     if found.first_where(each => are_alike(each.mapping(), settled)) is some(tried) {
       alike_is_no_worse(tried.mapping(), settled, pairs)
       no_worse_carries_over(tried.mapping(), settled, mapping, pairs)
-      no_worse_keeps_covers(tried.mapping(), mapping, pairs, moving, fixed)
     }
   }
 }

@@ -35,9 +35,7 @@ pub proof fn scaling_reads_back(word: [u8], factor: Fraction, rest: [u8], from: 
   tail = word + " about 0,0" + rest
   prove (", then scale by " + word + " about 0,0" + rest).strip_prefix(", then ")
     == "scale by " + tail
-  prove ("scale by " + tail).strip_prefix("scale by ") == tail
   prove tail.cut(' ') == (word, "about 0,0" + rest)
-  prove first_step("scale by " + tail, from) == (scaled_by(factor, from), rest)
 }
 
 pub proof fn mirroring_reads_back(rest: [u8], from: Position) {
