@@ -17,9 +17,11 @@ None.
 7. Widening `--scale` never drops a brand from the report, or makes its clash less serious.
 
 ## Other rules
-- An empty register is allowed. Every design is clear of it, and the verdict says "0 registered brands".
+- An empty register is allowed. Every design is clear of it, and the verdict says "0 registered
+  brands".
 - A mark with no strokes, a lone point and a stroke that ends where it starts are refused.
-- A name ends at the first colon. Two brands may share a name, and their line numbers tell them apart.
+- A name ends at the first colon. Two brands may share a name, and their line numbers tell them
+  apart.
 - `#12: …` is a brand and not a comment.
 - Files are UTF-8, with LF or CR LF line ends. A control character other than a tab is refused, even
   in a comment or on a line that's otherwise blank. So is an invisible mark that sets the direction
@@ -33,11 +35,12 @@ None.
 - A brand that shares no stroke with the design stays where it is, at its own size.
 - No mark is refused for having too many strokes.
 - Registered brands aren't compared with each other, and the register is never written.
-- Clashes of one kind are listed by how many strokes apart they are, and then in the register's order.
+- Clashes of one kind are listed by how many strokes apart they are, and then in the register's
+  order.
 - Of equally good movements, the factor nearest 1 as a ratio comes first, and then the larger. At
   factor 1 alone, a whole shift comes next. Then comes no mirroring, and then the least turn.
-- A drawing's frame widens to whole grid points, and the ends of strokes go to the nearest character.
-  One that's halfway between two goes right or up.
+- A drawing's frame widens to whole grid points, and the ends of strokes go to the nearest
+  character. One that's halfway between two goes right or up.
 - Where parts of a drawing share a character, `o` hides `+`, and both hide `#`. `*` is only used
   where a part would have no `+` left.
 - A drawing of more than 32 squares across or up is reduced to fit, and says so. The listed strokes

@@ -75,9 +75,9 @@ in `shift by 2/3,5/3`. Only the drawing is rounded.
 - With R above 1, a coordinate more than 1,000 from 0 in either file is refused.
 
 Each brand is still reported once, with its most serious clash at any factor, and then the fewest
-strokes. A tie goes to the factor nearest 1 as a ratio, and then the larger: 1, 3/2, 2/3, 2. An entry
-at another size gives its factor, and says whether a run without the option would list the brand.
-With `--scale 2`, a box that's drawn twice as large gets these lines, around its drawing:
+strokes. A tie goes to the factor nearest 1 as a ratio, and then the larger: 1, 3/2, 2/3, 2. An
+entry at another size gives its factor, and says whether a run without the option would list the
+brand. With `--scale 2`, a box that's drawn twice as large gets these lines, around its drawing:
 
 ```
 The design is identical to Box (line 1) scaled by 2
@@ -95,17 +95,18 @@ These hold for any two files, in any run that finishes. A movement may scale by 
 - **Reading.** Each line of the register that isn't blank or a comment becomes one brand, with that
   line's name, number and strokes. The design has every stroke of every line. Nothing is dropped or
   made up. A file is refused exactly when it can't be read, isn't UTF-8, breaks the notation or has
-  a coordinate past the limit, and then there's no verdict. R is accepted exactly when it's as above.
+  a coordinate past the limit, and then there's no verdict. R is accepted exactly when it's as
+  above.
 - **Joining** loses no ink and adds none, and strokes that draw the same thing make the same mark,
   whatever pieces they come in.
 - **The verdict.** A design that has all of a registered brand's ink is never judged clear. It's
   judged clear exactly when no movement makes any brand clash with it. That covers all eight ways to
-  turn and mirror it, every factor in the range, and a shift by any whole number or fraction, however
-  large or fine. Once the arguments are accepted, the exit codes 0 to 3 are as above.
+  turn and mirror it, every factor in the range, and a shift by any whole number or fraction,
+  however large or fine. Once the arguments are accepted, the exit codes 0 to 3 are as above.
 - **Each clash** holds exactly under its movement. No other movement gives a more serious clash, or
-  the same kind with fewer strokes. A tie goes to the factor nearest 1, then the larger, then a whole
-  shift if the factor is 1, then no mirroring, then the least turn. "At its own size" says "also
-  clashes" exactly when some movement at factor 1 gives a clash.
+  the same kind with fewer strokes. A tie goes to the factor nearest 1, then the larger, then a
+  whole shift if the factor is 1, then no mirroring, then the least turn. "At its own size" says
+  "also clashes" exactly when some movement at factor 1 gives a clash.
 - **Widening the range** never drops a brand, or makes its clash less serious.
 - **The strokes to add** make the two marks the same at every position, and each has some ink that
   its mark lacks.
@@ -146,7 +147,7 @@ steeply with the number of joined strokes, most of all where one mark is a latti
 and the other has short ones. One such pair can take a second with 40 strokes each, and a minute and
 a half and 350 MB with 100.
 
-With `--scale 2`, a design of two square letters takes under 20 seconds against 5,000 brands of up to
-three letters, or 5 on four cores. It's about four times that if every brand is three square letters
-of five strokes each. With `--scale 10`, a lattice of 20 strokes takes a second against one brand of
-20, and ten if `--near` is so large that everything clashes.
+With `--scale 2`, a design of two square letters takes under 20 seconds against 5,000 brands of up
+to three letters, or 5 on four cores. It's about four times that if every brand is three square
+letters of five strokes each. With `--scale 10`, a lattice of 20 strokes takes a second against one
+brand of 20, and ten if `--near` is so large that everything clashes.

@@ -7,14 +7,14 @@ import ./ink
 import ./marks { Mark }
 import ./movements { Placement }
 import ./notation { Brand, are_in_line_order }
+import ./plane { Mapping }
 import ./scales { ScaleRange, own_size }
-import ./plane
 
 pub data Finding { brand: Brand, clash: Clash, clashes_at_own_size: Bool }
 
-pub spec fn clashes_within(design: Mark, brand: Mark, near_limit: Int, range: ScaleRange) -> Bool {
+pub spec fn clashes_unscaled(design: Mark, brand: Mark, near_limit: Int) -> Bool {
   any placement: Placement {
-    range.allows(placement.mapping) and clashes_under(design, brand, placement, near_limit)
+    placement.mapping.keeps_size() and clashes_under(design, brand, placement, near_limit)
   }
 }
 
@@ -22,7 +22,7 @@ pub spec fn Finding.is_true(self, design: Mark, near_limit: Int, range: ScaleRan
   clashes_under(design, @brand.mark, @clash.movement.placement(), near_limit)
     and @clash.is_accurate(design, @brand.mark)
     and range.allows(@clash.movement.transform.mapping())
-    and @clashes_at_own_size == clashes_within(design, @brand.mark, near_limit, own_size)
+    and @clashes_at_own_size == clashes_unscaled(design, @brand.mark, near_limit)
 }
 
 // If the brand clashes under any movement in the range, it's among the findings, with a clash
@@ -145,5 +145,5 @@ pub proof fn widening_loses_nothing(
     }
   }
 
-  prove every mapping: plane.Mapping { wide.allows(mapping) or not narrow.allows(mapping) }
+  prove every mapping: Mapping { wide.allows(mapping) or not narrow.allows(mapping) }
 }

@@ -73,7 +73,8 @@ pub fn describe(design: Mark, finding: Finding) -> Text {
   Finding { brand, clash, .. } = finding
   var text = headline(finding)
   if clash.movement.is_scaled() {
-    text += "\n  At its own size: {if finding.clashes_at_own_size { "also clashes" } else { "no clash" }}"
+    verdict = if finding.clashes_at_own_size { "also clashes" } else { "no clash" }
+    text += "\n  At its own size: {verdict}"
   }
 
   text += "\n  Movement of the brand: {clash.movement.describe()}\n"

@@ -54,6 +54,12 @@ pub spec fn ScaleRange.allows(self, mapping: Mapping) -> Bool {
     and mapping.scale * @small <= mapping.parts * @large
 }
 
+// The claims about the search only cover what a range allows, so none may leave out factor 1.
+pub proof fn own_size_is_always_allowed(range: ScaleRange, mapping: Mapping) {
+  claim if mapping.keeps_size() { range.allows(mapping) }
+  claim if range.large == range.small { range.allows(mapping) == mapping.keeps_size() }
+}
+
 pub spec fn ScaleRange.rescales(self, mapping: Mapping) -> Bool {
   @allows(mapping) and not mapping.keeps_size()
 }
