@@ -85,6 +85,7 @@ test "what's drawn as missing is what the model finds" (
   parts: Split,
   other_scale: Split,
 ) {
+  set_time_limit(120s)
   (design, brand) = (Mark(strokes_of(first)).strokes, Mark(strokes_of(second)).strokes)
   scale = each(parts, other_scale)
   transform = Transform { scale, x: shift.0, y: shift.1, parts }

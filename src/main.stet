@@ -161,13 +161,20 @@ spec fn is_design_at(path: Path?, design: Mark, limit: Int) -> Bool {
   }
 }
 
+spec fn limit_for(range: ScaleRange) -> Int {
+  if range.large > range.small { 1_000 } else { 100_000_000 }
+}
+
+spec fn is_right_limit(limit: Int) -> Bool {
+  any cli.read<Options>(_, _, _, _, _) returned options { limit == limit_for(options.scale) }
+}
+
 fn main() -> u8 {
   // What's judged is all that the two named files say, and every line of them could be read.
   claim before judge(design, register, near_limit, range) {
     any cli.read<Options>(_, _, _, _, _) returned options {
-      limit = if range.large > range.small { 1_000 } else { 100_000_000 }
-      is_register_at(options.register.path(), register, limit)
-        and is_design_at(options.design.path(), design, limit)
+      is_register_at(options.register.path(), register, limit_for(range))
+        and is_design_at(options.design.path(), design, limit_for(range))
         and near_limit == options.near
         and range == options.scale
     }
@@ -179,6 +186,10 @@ fn main() -> u8 {
     or read_input failed _
     or notation.parse_register failed _
     or notation.parse_design failed _
+
+  // No file is refused by a lower limit than README.md gives.
+  claim before notation.parse_register(_, limit) { is_right_limit(limit) }
+  claim before notation.parse_design(_, limit) { is_right_limit(limit) }
 
   // The exit code is the verdict's, and nothing else gives 0 but a request such as --help.
   claim every judge(_, _, _) returned outcome { result == outcome.exit_code }

@@ -24,7 +24,11 @@ pub ScaleRange is Shown {
 pub ScaleRange is FromText {
   misfit = "must be from 1 to 10, such as 2 or 3/2, written with numbers from 1 to 100"
 
-  fn read(text: Str) -> ScaleRange? { parse_range(text) }
+  fn read(text: Str) -> ScaleRange? {
+    claim result == parse_range(text)
+
+    parse_range(text)
+  }
 }
 
 // The two numbers of a fraction such as 6/4. A whole number is over 1.
