@@ -1,7 +1,11 @@
 # Notes
 
 ## Open questions
-None.
+- **What should `--brief` print for a number such as 2/3 or 1/8?** Its ticket asks for decimals of
+  at most two places, but a brand that's scaled by 0.67 doesn't fit where one scaled by 2/3 does,
+  and SPEC.md says that the printed movement must hold exactly (rule 3). So for now, just those
+  numbers stay fractions. If applicants need a decimal there too, may a rounded one stand beside the
+  fraction, as in `2/3 (about 0.67)`?
 
 ## Rules that must always hold
 1. A design that contains a registered brand is never passed as clear, however the brand has been
@@ -9,12 +13,14 @@ None.
    grid points.
 2. Nor is a design that's inside a registered brand, or only a few strokes from one.
 3. Every reported clash holds exactly under the printed movement, factor included, with nothing
-   rounded.
+   rounded. That goes for the short list of `--brief` too.
 4. A long stroke and the same stroke entered in several pieces count as the same mark.
 5. The strokes shown with a clash are those that need adding: with them, the two marks are the same.
    No missing part vanishes from the drawing.
 6. No registered brand is skipped. If a line can't be read, there is no verdict.
 7. Widening `--scale` never drops a brand from the report, or makes its clash less serious.
+8. The short list has the same brands in the same order as the full report, with the same last line
+   and exit code.
 
 ## Other rules
 - An empty register is allowed. Every design is clear of it, and the verdict says "0 registered
@@ -39,6 +45,8 @@ None.
   order.
 - Of equally good movements, the factor nearest 1 as a ratio comes first, and then the larger. At
   factor 1 alone, a whole shift comes next. Then comes no mirroring, and then the least turn.
+- Under `--brief`, each factor and each coordinate of a shift is a decimal if two places give it
+  exactly, and otherwise a fraction in lowest terms. One line may have both: `shift by 0.5,1/3`.
 - A drawing's frame widens to whole grid points, and the ends of strokes go to the nearest
   character. One that's halfway between two goes right or up.
 - Where parts of a drawing share a character, `o` hides `+`, and both hide `#`. `*` is only used
