@@ -115,6 +115,28 @@ pub FineSegment is Shown {
   }
 }
 
+// Neither style rounds. With `decimals`, a number that needs more than two places stays a fraction.
+pub type NumberStyle = fractions | decimals
+
+pub fn format_number(numerator: i128, parts: Parts, style: NumberStyle) -> Text {
+  require is_within(fine_limit, numerator, parts)
+
+  if style is :decimals and numerator * 100 % parts == 0 {
+    format_hundredths(Int(numerator * 100 / parts))
+  } else {
+    format_fraction(numerator, parts)
+  }
+}
+
+fn format_hundredths(count: Int) -> Text {
+  if count % 100 == 0 { return "{count / 100}" }
+
+  sign = if count < 0 { "-" } else { "" }
+  (whole, rest) = (count.abs() / 100, count.abs() % 100)
+  places = if rest % 10 == 0 { "{rest / 10}" } else { "{rest / 10}{rest % 10}" }
+  "{sign}{whole}.{places}"
+}
+
 pub fn format_fraction(numerator: i128, parts: Parts) -> Text {
   claim wording.names_fraction(result, numerator, parts)
   claim is_word(result) and not result.has(',')
