@@ -85,11 +85,15 @@ pub fn crossing(a: Segment, b: Segment) -> FinePoint? {
   reduced
 }
 
+pub fn FinePoint.format(self, style: NumberStyle) -> Text {
+  "{format_number(@x, @parts, style)},{format_number(@y, @parts, style)}"
+}
+
 pub FinePoint is Shown {
   fn text(self) -> Text {
     claim names_position(result, @position()) and is_word(result)
 
-    "{format_fraction(@x, @parts)},{format_fraction(@y, @parts)}"
+    @format(:fractions)
   }
 }
 

@@ -1,7 +1,7 @@
 // The ways to move a mark: scale it, mirror it or not, turn it about 0,0, and then shift it.
 part proofs/movements
 
-import ./fractions { FinePoint, FineSegment, Parts, format_fraction, is_within }
+import ./fractions { FinePoint, FineSegment, NumberStyle, Parts, format_number, is_within }
 import ./geometry { Point, Segment }
 import ./marks { GridPoint, Stroke, grid_limit }
 import ./plane { Mapping, Position, position_of }
@@ -126,11 +126,11 @@ pub spec fn Movement.placement(self) -> Placement {
 
 pub fn Movement.is_scaled(self) -> Bool { @transform.scale != @transform.parts }
 
-pub fn Movement.factor_text(self) -> Text {
+pub fn Movement.factor_text(self, style: NumberStyle) -> Text {
   claim wording.names_fraction(result, @transform.scale, @transform.parts)
     and wording.is_word(result)
 
-  format_fraction(@transform.scale, @transform.parts)
+  format_number(@transform.scale, @transform.parts, style)
 }
 
 pub fn Movement.shift(self) -> Shift {
@@ -177,10 +177,10 @@ pub spec fn Movement.is_described_by(self, text: [u8]) -> Bool {
 }
 
 // Says how to make the movement by hand, one step after another.
-pub fn Movement.describe(self) -> Text {
+pub fn Movement.describe(self, style: NumberStyle = :fractions) -> Text {
   claim @is_described_by(result)
 
-  (factor, shift) = (@factor_text(), @shift().text())
+  (factor, shift) = (@factor_text(style), @shift().format(style))
   steps = @steps(factor, shift)
   text: Text = if steps.is_empty() { "none" } else { steps.join(", then ") }
   proof joining_chains(steps)

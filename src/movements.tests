@@ -14,6 +14,16 @@ test "scaling is the first step, and is in lowest terms" {
     == "scale by 3/2 about 0,0, then mirror x to -x, then shift by 1/2,-1"
 }
 
+test "with decimals, each number that two places can give is one, and the others stay fractions" {
+  halves = Transform { scale: 6, x: 2, y: -4, parts: 4 }
+  expect Movement { orientation: :mirrored, transform: halves }.describe(:decimals)
+    == "scale by 1.5 about 0,0, then mirror x to -x, then shift by 0.5,-1"
+
+  sixths = Transform { scale: 4, x: -3, y: 2, parts: 6 }
+  expect Movement { orientation: :upright, transform: sixths }.describe(:decimals)
+    == "scale by 2/3 about 0,0, then shift by -0.5,1/3"
+}
+
 test "there are eight different orientations" {
   stroke = stroke_of(((0, 0), (2, 1)))
   expect Set.of(Orientation.all.map(orientation => orientation.turn(stroke))).size == 8

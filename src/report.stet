@@ -115,7 +115,7 @@ fn scaled_by(movement: Movement) -> Text {
       and wording.names_fraction(factor, mapping.scale, mapping.parts)
   }
 
-  if movement.is_scaled() { " scaled by {movement.factor_text()}" } else { "" }
+  if movement.is_scaled() { " scaled by {movement.factor_text(:fractions)}" } else { "" }
 }
 
 fn indent(lines: [Text]) -> Text {
