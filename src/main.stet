@@ -1,4 +1,4 @@
-// brand-clash REGISTER DESIGN [--near N] [--scale R]
+// brand-clash REGISTER DESIGN [--near N] [--scale R] [--brief]
 import cli
 import io
 import system
@@ -23,6 +23,10 @@ data Options {
   // With R above 1, every coordinate must be within 1,000 of 0. R is from 1 to 10,
   // such as 2 or 3/2, and is written with numbers from 1 to 100
   scale: ScaleRange = own_size,
+
+  // print just one line for each clash, and then the verdict. Factors and shifts
+  // are decimals, but one that needs more than two places stays a fraction
+  brief: Bool,
 }
 
 Options is cli.Cli {
@@ -74,21 +78,37 @@ fn Input.parsed<T: Owned>(
   parse(@text, limit) catch e { fail BadInput { message: "{@name}: {e.message()}" } }
 }
 
-fn print_report(design: Mark, found: [Finding], brand_count: Size, range: ScaleRange) {
+fn entry(design: Mark, finding: Finding, is_brief: Bool) -> Text {
+  if is_brief { report.describe_briefly(finding) } else { report.describe(design, finding) }
+}
+
+fn print_report(
+  design: Mark,
+  found: [Finding],
+  brand_count: Size,
+  range: ScaleRange,
+  is_brief: Bool,
+) {
   // Every finding is printed, once and in order, and then the verdict.
   claim if succeeds {
     io.printed()
-      == found.flat_map(finding => "{report.describe(design, finding)}\n".bytes)
+      == found.flat_map(finding => "{entry(design, finding, is_brief)}\n".bytes)
         + "{report.summary(found.size, brand_count, range)}\n"
   }
 
   io.with_stdout(add => {
-    for finding in found { add("{report.describe(design, finding)}\n") }
+    for finding in found { add("{entry(design, finding, is_brief)}\n") }
     add("{report.summary(found.size, brand_count, range)}\n")
   })
 }
 
-fn judge(design: Mark, register: [Brand], near_limit: Size, range: ScaleRange) -> Outcome {
+fn judge(
+  design: Mark,
+  register: [Brand],
+  near_limit: Size,
+  range: ScaleRange,
+  is_brief: Bool,
+) -> Outcome {
   proved require notation.are_in_line_order(register)
 
   // There's always a verdict, unless the report couldn't be written.
@@ -129,15 +149,16 @@ fn judge(design: Mark, register: [Brand], near_limit: Size, range: ScaleRange) -
 
   // There's one report, and it's of all that the search found.
   claim if succeeds { print_report.calls.size == 1 and print_report never failed }
-  claim before print_report(drawn, listed, brand_count, shown_range) {
+  claim before print_report(drawn, listed, brand_count, shown_range, shown_briefly) {
     drawn == design
       and brand_count == register.size
       and shown_range == range
+      and shown_briefly == is_brief
       and findings.search(design, register, near_limit, range) returned listed
   }
 
   found = findings.search(design, register, near_limit, range)
-  print_report(design, found, register.size, range)
+  print_report(design, found, register.size, range, is_brief)
   if found.is_empty() { :clear } else { :clash }
 }
 
@@ -171,12 +192,13 @@ spec fn is_right_limit(limit: Int) -> Bool {
 
 fn main() -> u8 {
   // What's judged is all that the two named files say, and every line of them could be read.
-  claim before judge(design, register, near_limit, range) {
+  claim before judge(design, register, near_limit, range, is_brief) {
     any cli.read<Options>(_, _, _, _, _) returned options {
       is_register_at(options.register.path(), register, limit_for(range))
         and is_design_at(options.design.path(), design, limit_for(range))
         and near_limit == options.near
         and range == options.scale
+        and is_brief == options.brief
     }
   }
 
@@ -216,7 +238,7 @@ fn main() -> u8 {
     return stop(:bad_input, e.message)
   }
 
-  outcome = judge(design, register, options.near, options.scale) catch e {
+  outcome = judge(design, register, options.near, options.scale, options.brief) catch e {
     return stop(:lost_output, "the report is incomplete: {e.unquoted()}")
   }
 

@@ -616,3 +616,168 @@ test "any other --scale is a wrong argument" with scenarios {
     expect run_command("register u --scale={value}") == refusal("--scale {rule} (see --help)")
   })
 }
+
+test "--brief prints a line for a clash, and then the last line" with scenarios {
+  stdout = """
+    The design contains Plain F (line 1), 1 stroke apart. Movement: none
+    NOT CLEAR: 1 clash among 1 registered brand
+
+    """
+
+  with_tool(() => {
+    design = "0,0 0,4 3,4; 0,2 2,2 2,0"
+    brands = "Plain F: 0,0 0,4 3,4; 0,2 2,2"
+    expect compared_with("--brief", design, brands) == CommandResult { exit_code: 1, stdout }
+  })
+}
+
+test "the short list has the most serious clash first, and no blank lines" with scenarios {
+  brands = """
+    Flag Box: 0,0 2,0 2,2 0,2 0,0; 2,2 3,3
+    Window: 0,0 2,0 2,2 0,2 0,0; 0,1 4,1; 1,0 1,1
+    # Lapsed: 0,0 2,0
+    Big X: 0,0 9,9; 0,9 9,0
+    Box: 5,5 7,5 7,7 5,7 5,5
+    Pot: 0,0 2,0 2,2 0,2 0,0; 0,1 4,1
+    """
+
+  stdout = """
+    The design is identical to Pot (line 6). Movement: none
+    The design contains Box (line 5), 1 stroke apart. Movement: shift by -5,-5
+    The design is contained in Window (line 2), 1 stroke apart. Movement: none
+    The design is close to Flag Box (line 1), 2 strokes apart. Movement: none
+    NOT CLEAR: 4 clashes among 5 registered brands
+
+    """
+
+  with_tool(() => {
+    design = "0,0 2,0 2,2 0,2 0,0; 0,1 4,1"
+    expect compared_with("--brief", design, brands) == CommandResult { exit_code: 1, stdout }
+  })
+}
+
+test "the short list's shifts are decimals" with scenarios {
+  stdout = """
+    The design contains Small X (line 1), 2 strokes apart. Movement: shift by -0.5,0.5
+    NOT CLEAR: 1 clash among 1 registered brand
+
+    """
+
+  with_tool(() => {
+    design = "0,0 4,4; 0,4 4,0"
+    brands = "Small X: 1,0 4,3; 1,3 4,0"
+    expect compared_with("--brief", design, brands) == CommandResult { exit_code: 1, stdout }
+  })
+}
+
+test "the short list's factors are decimals, and its last line keeps its fractions" with scenarios {
+  stdout = """
+    The design contains Wedge (line 1) scaled by 0.75, 3 strokes apart. Movement: scale by 0.75 about 0,0, then mirror x to -x, then turn 270 degrees anticlockwise about 0,0, then shift by 1,1
+    NOT CLEAR: 1 clash among 1 registered brand, at scales 1/2 to 2
+
+    """
+
+  with_tool(() => {
+    design = "0,1 7,1; 1,0 1,4; 0,3 6,0"
+    brands = "Wedge: 0,0 2,0 0,4 0,0"
+    expect compared_with("--scale 2 --brief", design, brands)
+      == CommandResult { exit_code: 1, stdout }
+  })
+}
+
+test "a decimal keeps a zero after its point, but not at its end" with scenarios {
+  stdout = """
+    The design is identical to Box (line 1) scaled by 1.05. Movement: scale by 1.05 about 0,0, then shift by -1.05,-2.1
+    NOT CLEAR: 1 clash among 1 registered brand, at scales 2/3 to 3/2
+
+    """
+
+  with_tool(() => {
+    design = "0,0 21,0 21,21 0,21 0,0"
+    brands = "Box: 1,2 21,2 21,22 1,22 1,2"
+    expect compared_with("--scale 3/2 --brief", design, brands)
+      == CommandResult { exit_code: 1, stdout }
+  })
+}
+
+test "a whole factor has no point in the short list" with scenarios {
+  stdout = """
+    The design is identical to Box (line 1) scaled by 10. Movement: scale by 10 about 0,0
+    NOT CLEAR: 1 clash among 1 registered brand, at scales 1/10 to 10
+
+    """
+
+  with_tool(() => {
+    design = "0,0 20,0 20,20 0,20 0,0"
+    brands = "Box: 0,0 2,0 2,2 0,2 0,0"
+    expect compared_with("--scale 10 --brief", design, brands)
+      == CommandResult { exit_code: 1, stdout }
+  })
+}
+
+test "a clear design's short list is just the last line" with scenarios {
+  stdout = """
+    CLEAR: no clashes among 1 registered brand, at scales 2/3 to 3/2
+
+    """
+
+  with_tool(() => {
+    design = "0,0 4,0 4,4 0,4 0,0"
+    brands = "Box: 0,0 2,0 2,2 0,2 0,0"
+    expect compared_with("--scale 3/2 --brief", design, brands)
+      == CommandResult { exit_code: 0, stdout }
+  })
+}
+
+test "the short list doesn't round a factor, since the clash wouldn't hold" with scenarios {
+  stdout = """
+    The design is identical to Box (line 1) scaled by 2/3. Movement: scale by 2/3 about 0,0, then shift by -2/3,-2
+    NOT CLEAR: 1 clash among 1 registered brand, at scales 1/2 to 2
+
+    """
+
+  with_tool(() => {
+    design = "0,0 2,0 2,2 0,2 0,0"
+    brands = "Box: 1,3 4,3 4,6 1,6 1,3"
+    expect compared_with("--scale 2 --brief", design, brands)
+      == CommandResult { exit_code: 1, stdout }
+  })
+}
+
+test "nor does the short list round a shift" with scenarios {
+  stdout = """
+    The design contains Tick (line 1), 2 strokes apart. Movement: shift by 2/3,5/3
+    NOT CLEAR: 1 clash among 1 registered brand
+
+    """
+
+  with_tool(() => {
+    design = "0,0 4,4; 0,5 2,1"
+    brands = "Tick: 0,2 1,0 2,1"
+    expect compared_with("--brief", design, brands) == CommandResult { exit_code: 1, stdout }
+  })
+}
+
+test "--brief goes with --near" with scenarios {
+  stdout = """
+    The design contains Plain L (line 3), 1 stroke apart. Movement: none
+    The design is contained in Box (line 4), 1 stroke apart. Movement: shift by -5,-5
+    The design is close to Tall T (line 2), 3 strokes apart. Movement: turn 90 degrees anticlockwise about 0,0, then shift by 3,-2
+    NOT CLEAR: 3 clashes among 3 registered brands
+
+    """
+
+  with_tool(() => {
+    expect run_command("register u --brief --near 3") == CommandResult { exit_code: 1, stdout }
+  })
+}
+
+test "--brief doesn't change an error" with scenarios {
+  with_tool(() => {
+    design = "0,0 2,0 2,2 0,2 0,0"
+    brands = "Box: 0,0 2,0 2,2 0,2 0,0\nBar 0,0 4,0"
+    run = compared_with("--brief", design, brands)
+    expect run.exit_code == 2 and run.stdout == "" and run.stderr.contains("line 2")
+    expect run == compared(design, brands)
+  })
+}

@@ -2,7 +2,7 @@
 import ./clashes { Kind, brand_contains, design_contains }
 import ./drawing
 import ./findings { Finding }
-import ./fractions { FineSegment, format_fraction }
+import ./fractions { FineSegment, NumberStyle, format_fraction }
 import ./marks { Mark, Stroke }
 import ./movements { Movement }
 import ./notation { format_strokes }
@@ -61,7 +61,7 @@ pub fn describe(design: Mark, finding: Finding) -> Text {
   // What's under a brand's name is its own clash, with each list for the mark that lacks it.
   claim if shown.is_accurate(design, finding.brand.mark) {
     result
-      == true_headline(design, finding, scaled_by(shown.movement))
+      == true_headline(design, finding, scaled_by(shown.movement, :fractions))
         + own_size_line(finding)
         + "\n  Movement of the brand: {shown.movement.describe()}\n"
         + addition("moved brand", shown.add_to_brand.size, format_strokes(shown.add_to_brand))
@@ -71,7 +71,7 @@ pub fn describe(design: Mark, finding: Finding) -> Text {
   }
 
   Finding { brand, clash, .. } = finding
-  var text = headline(finding)
+  var text = headline(finding, :fractions)
   if clash.movement.is_scaled() {
     verdict = if finding.clashes_at_own_size { "also clashes" } else { "no clash" }
     text += "\n  At its own size: {verdict}"
@@ -89,10 +89,15 @@ pub fn describe(design: Mark, finding: Finding) -> Text {
   text + "\n" + indent(drawing.draw(design.strokes, brand.mark.strokes, clash.movement))
 }
 
-fn headline(finding: Finding) -> Text {
+// The finding's one line in the short list.
+pub fn describe_briefly(finding: Finding) -> Text {
+  "{headline(finding, :decimals)}. Movement: {finding.clash.movement.describe(:decimals)}"
+}
+
+fn headline(finding: Finding, style: NumberStyle) -> Text {
   claim every design: Mark {
     if finding.clash.is_accurate(design, finding.brand.mark) {
-      result == true_headline(design, finding, scaled_by(finding.clash.movement))
+      result == true_headline(design, finding, scaled_by(finding.clash.movement, style))
     }
   }
 
@@ -101,12 +106,12 @@ fn headline(finding: Finding) -> Text {
   apart = difference.strokes_apart()
 
   var text = "{heading(difference.kind())} {brand.name} (line {brand.line_number})"
-  text += scaled_by(clash.movement)
+  text += scaled_by(clash.movement, style)
   if apart > 0 { text += ", {apart.with_noun("stroke", "strokes")} apart" }
   text
 }
 
-fn scaled_by(movement: Movement) -> Text {
+fn scaled_by(movement: Movement, style: NumberStyle) -> Text {
   spec mapping = movement.transform.mapping()
   claim if mapping.keeps_size() {
     result == ""
@@ -115,7 +120,7 @@ fn scaled_by(movement: Movement) -> Text {
       and wording.names_fraction(factor, mapping.scale, mapping.parts)
   }
 
-  if movement.is_scaled() { " scaled by {movement.factor_text(:fractions)}" } else { "" }
+  if movement.is_scaled() { " scaled by {movement.factor_text(style)}" } else { "" }
 }
 
 fn indent(lines: [Text]) -> Text {

@@ -40,3 +40,4 @@ expect_exit 0 "$PROGRAM" --help
 expect_text out usage
 expect_text out '--scale R'
 expect_text out '1,000'
+expect_text out '--brief'
