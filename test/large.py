@@ -37,7 +37,7 @@ def written(strokes):
     return "; ".join(" ".join(f"{x},{y}" for x, y in stroke) for stroke in strokes)
 
 
-def expect_found(title, design, others):
+def expect_found(title, design, others, *options):
     hidden = [[(y, x) for x, y in stroke] for stroke in design[:-1]]
     with open("register", "w") as register:
         for number, mark in enumerate(others):
@@ -45,7 +45,7 @@ def expect_found(title, design, others):
         print(f"Hidden: {written(hidden)}", file=register)
 
     started = time.monotonic()
-    command = [os.environ["PROGRAM"], "register", "-"]
+    command = [os.environ["PROGRAM"], "register", "-", *options]
     run = subprocess.run(command, input=written(design), capture_output=True, text=True, timeout=120)
     print(f"{title}: {time.monotonic() - started:.1f} s")
     count = len(others) + 1
@@ -64,3 +64,6 @@ expect_found("500,000 pieces, every other one first", pieces[::2] + pieces[1::2]
 
 *body, extra = random_mark(9, 400_000)
 expect_found("a mark in shuffled pieces", cut_up(body) + [extra], [])
+
+bars = [[[(x, 0), (x, 1)]] for x in range(100_000)]
+expect_found("a short list of 100,000 clashes", random_mark(8, 8), bars, "--brief")

@@ -3,6 +3,7 @@
 
 The model tries every way to say which stroke lies on which. Each is a set of inequalities in the
 factor and the shift, and eliminating the shift leaves the factors at which it can be done.
+Each short list is compared with the full report that was checked.
 """
 import math
 import os
@@ -11,6 +12,7 @@ import re
 import subprocess
 import sys
 from collections import Counter
+from decimal import Decimal
 from fractions import Fraction
 
 LIMIT = 1000
@@ -105,14 +107,36 @@ def written(strokes):
     return "; ".join(" ".join(f"{x},{y}" for x, y in stroke) for stroke in strokes)
 
 
+def in_decimals(fraction):
+    value = Fraction(fraction[0])
+    if round(value, 2) != value:
+        seen["kept a fraction"] += 1
+        return fraction[0]
+    seen["made a decimal"] += 1
+    return str(Decimal(value.numerator) / value.denominator)
+
+
+def shortened(entry):
+    line = f"{entry.splitlines()[0]}. Movement: {labeled(entry, 'Movement of the brand')}\n"
+    return re.sub(r"-?\d+/\d+", in_decimals, line)
+
+
+def output(design, *options):
+    command = [os.environ["PROGRAM"], "register", "-", *options]
+    return subprocess.run(command, input=written(design), capture_output=True, text=True, timeout=60)
+
+
 def report(design, brands, *options):
     """Returns each brand's entry by its line number, in the report's order."""
     with open("register", "w") as register:
         register.writelines(f"B: {written(brand)}\n" for brand in brands)
-    command = [os.environ["PROGRAM"], "register", "-", *options]
-    run = subprocess.run(command, input=written(design), capture_output=True, text=True, timeout=60)
+    run = output(design, *options)
     entries = re.findall(r"(The design .*?line (\d+).*?)(?=The design|NOT CLEAR)", run.stdout, re.S)
     assert run.returncode == bool(entries), run
+
+    brief = output(design, *options, "--brief")
+    lines = [shortened(entry) for entry, _ in entries] + run.stdout.splitlines(keepends=True)[-1:]
+    assert (brief.returncode, brief.stdout) == (run.returncode, "".join(lines)), (run, brief)
     return {int(line): entry for entry, line in entries}
 
 
@@ -220,4 +244,4 @@ for make_marks in [small_marks, large_marks] * ROUNDS:
     for factor in check(*make_marks(), rng.choice([0, 2, 3, 8]), largest):
         seen["own size" if factor == 1 else "fine" if factor.denominator > 10_000 else "scaled"] += 1
 print(seen)
-assert len(seen) == 3
+assert len(seen) == 5
