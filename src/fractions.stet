@@ -86,12 +86,14 @@ pub fn crossing(a: Segment, b: Segment) -> FinePoint? {
 }
 
 pub fn FinePoint.format(self, style: NumberStyle) -> Text {
+  claim names_position(result, @position(), style) and is_word(result)
+
   "{format_number(@x, @parts, style)},{format_number(@y, @parts, style)}"
 }
 
 pub FinePoint is Shown {
   fn text(self) -> Text {
-    claim names_position(result, @position()) and is_word(result)
+    claim names_position(result, @position(), :fractions) and is_word(result)
 
     @format(:fractions)
   }
@@ -125,6 +127,9 @@ pub type NumberStyle = fractions | decimals
 pub fn format_number(numerator: i128, parts: Parts, style: NumberStyle) -> Text {
   require is_within(fine_limit, numerator, parts)
 
+  claim wording.names_number(result, numerator, parts, style)
+  claim is_word(result) and not result.has(',')
+
   if style is :decimals and numerator * 100 % parts == 0 {
     format_hundredths(Int(numerator * 100 / parts))
   } else {
@@ -133,6 +138,9 @@ pub fn format_number(numerator: i128, parts: Parts, style: NumberStyle) -> Text 
 }
 
 fn format_hundredths(count: Int) -> Text {
+  claim wording.names_number(result, count, 100, :decimals)
+  claim is_word(result) and not result.has(',')
+
   if count % 100 == 0 { return "{count / 100}" }
 
   sign = if count < 0 { "-" } else { "" }
@@ -143,7 +151,7 @@ fn format_hundredths(count: Int) -> Text {
 
 pub fn format_fraction(numerator: i128, parts: Parts) -> Text {
   claim wording.names_fraction(result, numerator, parts)
-  claim is_word(result) and not result.has(',')
+  claim is_word(result) and not result.has(',') and not result.has('.')
 
   factor = common_factor(numerator, parts)
   spec reduced = Fraction { numerator: numerator / factor, denominator: parts / factor }

@@ -79,6 +79,9 @@ fn Input.parsed<T: Owned>(
 }
 
 fn entry(design: Mark, finding: Finding, is_brief: Bool) -> Text {
+  claim if is_brief { result == report.describe_briefly(finding) }
+  claim if not is_brief { result == report.describe(design, finding) }
+
   if is_brief { report.describe_briefly(finding) } else { report.describe(design, finding) }
 }
 

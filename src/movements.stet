@@ -127,7 +127,7 @@ pub spec fn Movement.placement(self) -> Placement {
 pub fn Movement.is_scaled(self) -> Bool { @transform.scale != @transform.parts }
 
 pub fn Movement.factor_text(self, style: NumberStyle) -> Text {
-  claim wording.names_fraction(result, @transform.scale, @transform.parts)
+  claim wording.names_number(result, @transform.scale, @transform.parts, style)
     and wording.is_word(result)
 
   format_number(@transform.scale, @transform.parts, style)
@@ -170,21 +170,22 @@ pub proof fn movement_is_as_described(movement: Movement, stroke: Stroke) {
 }
 
 // Whoever follows the text takes each point to just where the movement does.
-pub spec fn Movement.is_described_by(self, text: [u8]) -> Bool {
+pub spec fn Movement.is_described_by(self, text: [u8], style: NumberStyle) -> Bool {
   every point: Point {
-    wording.follow(text, position_of(point)) is some(moved) and moved.is_same_as(@by_hand(point))
+    wording.follow(text, position_of(point), style) is some(moved)
+      and moved.is_same_as(@by_hand(point))
   }
 }
 
 // Says how to make the movement by hand, one step after another.
 pub fn Movement.describe(self, style: NumberStyle = :fractions) -> Text {
-  claim @is_described_by(result)
+  claim @is_described_by(result, style)
 
   (factor, shift) = (@factor_text(style), @shift().format(style))
   steps = @steps(factor, shift)
   text: Text = if steps.is_empty() { "none" } else { steps.join(", then ") }
   proof joining_chains(steps)
-  proof steps_read_back(self, factor, shift, text)
+  proof steps_read_back(self, factor, shift, text, style)
   text
 }
 

@@ -63,7 +63,7 @@ pub fn describe(design: Mark, finding: Finding) -> Text {
     result
       == true_headline(design, finding, scaled_by(shown.movement, :fractions))
         + own_size_line(finding)
-        + "\n  Movement of the brand: {shown.movement.describe()}\n"
+        + "\n  Movement of the brand: {shown.movement.describe(:fractions)}\n"
         + addition("moved brand", shown.add_to_brand.size, format_strokes(shown.add_to_brand))
         + addition("design", shown.add_to_design.size, format_strokes(shown.add_to_design))
         + "\n"
@@ -91,6 +91,16 @@ pub fn describe(design: Mark, finding: Finding) -> Text {
 
 // The finding's one line in the short list.
 pub fn describe_briefly(finding: Finding) -> Text {
+  spec movement = finding.clash.movement
+
+  claim every design: Mark {
+    if finding.clash.is_accurate(design, finding.brand.mark) {
+      result
+        == true_headline(design, finding, scaled_by(movement, :decimals))
+          + ". Movement: {movement.describe(:decimals)}"
+    }
+  }
+
   "{headline(finding, :decimals)}. Movement: {finding.clash.movement.describe(:decimals)}"
 }
 
@@ -117,7 +127,7 @@ fn scaled_by(movement: Movement, style: NumberStyle) -> Text {
     result == ""
   } else {
     result.strip_prefix(" scaled by ") is some(factor)
-      and wording.names_fraction(factor, mapping.scale, mapping.parts)
+      and wording.names_number(factor, mapping.scale, mapping.parts, style)
   }
 
   if movement.is_scaled() { " scaled by {movement.factor_text(style)}" } else { "" }

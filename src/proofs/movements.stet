@@ -17,7 +17,13 @@ spec fn shifting_step(mapping: Mapping, word: [u8]) -> [u8] {
   if mapping.x != 0 or mapping.y != 0 { ", then shift by " + word } else { "" }
 }
 
-proof fn steps_read_back(movement: Movement, factor: [u8], word: [u8], text: [u8]) {
+proof fn steps_read_back(
+  movement: Movement,
+  factor: [u8],
+  word: [u8],
+  text: [u8],
+  style: NumberStyle,
+) {
   spec degrees = movement.orientation.degrees
   spec is_mirrored = movement.orientation.is_mirrored
   spec mapping = movement.transform.mapping()
@@ -27,26 +33,26 @@ proof fn steps_read_back(movement: Movement, factor: [u8], word: [u8], text: [u8
   spec shift = shifting_step(mapping, word)
   spec steps = scale + (mirror + (turn + shift))
 
-  require wording.names_fraction(factor, mapping.scale, mapping.parts), wording.is_word(factor)
-  require wording.names_position(word, mapping.shift())
+  require wording.names_number(factor, mapping.scale, mapping.parts, style), wording.is_word(factor)
+  require wording.names_position(word, mapping.shift(), style)
   require if steps.size == 0 { text == "none" } else { ", then " + text == steps }
 
-  claim movement.is_described_by(text)
+  claim movement.is_described_by(text, style)
 
   prove every point: Point {
-    wording.follow_steps(steps, position_of(point)) is some(moved)
+    wording.follow_steps(steps, position_of(point), style) is some(moved)
       and moved.is_same_as(movement.by_hand(point))
   } by {
     one = wording.Fraction { numerator: 1, denominator: 1 }
-    named = wording.fraction_in(factor) else one
-    wording.scaling_reads_back(factor, named, mirror + (turn + shift), position_of(point))
+    named = wording.number_in(factor, style) else one
+    wording.scaling_reads_back(factor, named, mirror + (turn + shift), position_of(point), style)
     used = if mapping.keeps_size() { one } else { named }
     start = wording.scaled_by(used, position_of(point))
     mirrored = if is_mirrored { Position { ..start, x: -start.x } } else { start }
     turned = wording.turned_by(degrees, mirrored)
-    wording.mirroring_reads_back(turn + shift, start)
-    if degrees != 0 { wording.turn_reads_back(degrees, shift, mirrored) }
-    wording.shift_reads_back(word, mapping.shift(), turned)
+    wording.mirroring_reads_back(turn + shift, start, style)
+    if degrees != 0 { wording.turn_reads_back(degrees, shift, mirrored, style) }
+    wording.shift_reads_back(word, mapping.shift(), turned, style)
     unscaled = wording.turned_by(degrees, Position {
       x: if is_mirrored { -point.x } else { point.x },
       y: point.y,
@@ -55,9 +61,9 @@ proof fn steps_read_back(movement: Movement, factor: [u8], word: [u8], text: [u8
 
     prove turned == wording.scaled_by(used, unscaled)
     prove movement.by_hand(point) == unscaled.under(mapping)
-    end = wording.follow_steps(shift, turned) else turned
+    end = wording.follow_steps(shift, turned, style) else turned
     prove end.is_same_as(turned.shifted_by(mapping.shift()))
-    prove wording.follow_steps(steps, position_of(point)) == end
+    prove wording.follow_steps(steps, position_of(point), style) == end
     scaling_and_shifting_is_mapping(unscaled, used, mapping, end)
   }
 }
