@@ -2,7 +2,8 @@
 
 Checks a proposed cattle brand against a register, to see whether either mark could be turned into
 the other by adding strokes. It covers every quarter turn, mirroring and shifts of any amount, even
-part of a square. With `--scale` it covers other sizes too.
+part of a square. With `--scale` it covers other sizes too, and with `--brief` it prints just a
+short list.
 
 Build it with `stet build`, which writes `tmp/main`, and run `tmp/main REGISTER DESIGN`. DESIGN is a
 file, or `-` for standard input.
@@ -63,7 +64,7 @@ listed whole, and the drawing shows just the parts that are missing: `+` for the
 the design. If `o` would hide the whole of a part for the brand, `*` stands for the two together.
 
 In a movement or a stroke to add, a number that isn't whole is an exact fraction in lowest terms, as
-in `shift by 2/3,5/3`. Only the drawing is rounded.
+in `shift by 2/3,5/3`. `--brief` uses decimals where it can. Only the drawing is rounded.
 
 ## Other sizes
 
@@ -86,6 +87,21 @@ The design is identical to Box (line 1) scaled by 2
 
 NOT CLEAR: 1 clash among 1 registered brand, at scales 1/2 to 2
 ```
+
+## A short list
+
+`--brief` prints a list to send to the applicant: a line for each clash, with its heading and its
+movement, and then the last line. It has the same brands in the same order as the full report, with
+the same last line and exit code. It works with `--near` and `--scale`.
+
+```
+The design is identical to Box (line 1) scaled by 1.05. Movement: scale by 1.05 about 0,0, then shift by -1.05,-2.1
+NOT CLEAR: 1 clash among 1 registered brand, at scales 2/3 to 3/2
+```
+
+A clash's factor and shift are decimals, with at most two places and no trailing zeros. **A number
+that two places can't give exactly stays a fraction,** as in `shift by 0.5,2/3` or `scale by 9/8`.
+Nothing is rounded, since the brand wouldn't fit under a rounded movement.
 
 ## What's proved
 
@@ -115,6 +131,9 @@ These hold for any two files, in any run that finishes. A movement may scale by 
   that's below it, and the last line has the right verdict, counts and range. Following a printed
   movement makes the one that was proved. The printed factors and strokes read back exactly, with
   fractions in lowest terms.
+- **The short list** has the same findings in the same order, and the same last line. For each it
+  prints just the heading and the movement, and those are exact too. A factor or shift is a decimal
+  with no trailing zeros wherever two places can give it, and otherwise a fraction in lowest terms.
 - **A drawing** paints "add to the brand" on just the parts that only the design has, "add to the
   design" on just those that only the moved brand has, and "in both" on the rest. Painting a part
   marks both of its rounded ends and the line between them, in steps of at most a row and two
@@ -139,7 +158,7 @@ files' bytes, and to deliver the output. The limits in package.stet let the prog
 
 The tests also read whole reports as a user would, and compare them with the slow model, which tries
 shifts one at a time, down to fifths of a square. Reports at other sizes are compared with a second
-model, in test/scales_hold.py.
+model, in test/scales_hold.py, which also checks each short list against its full report.
 
 Brands are compared on all cores, and these times are for one. A design of eight strokes takes about
 3 seconds against 100,000 brands of six, and a lattice of 20 takes about 45. The time rises very
