@@ -46,7 +46,8 @@ Diamond: 2,0 4,2 2,4 0,2 2,0
 
 **A line that starts with `#` and a space is always a comment, even if it reads as a brand.** That's
 how a lapsed brand is set aside. So `# 12: 0,0 4,0` is skipped without a word, and protects nothing.
-To register that name, leave out the space: `#12: 0,0 4,0`.
+The same goes if the `#` is indented, or has a tab after it. To register that name, leave out the
+space: `#12: 0,0 4,0`.
 
 ## Reading the report
 
@@ -105,40 +106,41 @@ Nothing is rounded, since the brand wouldn't fit under a rounded movement.
 
 ## What's proved
 
-These hold for any two files, in any run that finishes. A movement may scale by any fraction that
-`--scale` allows, which is only 1 without the option.
+These hold for any two files, in any run that finishes. A movement is any of the eight ways to turn
+and mirror a brand, with any factor that `--scale` allows and any shift, however large or fine.
+Without `--scale` the only factor is 1. A brand on a comment line isn't registered, so nothing here
+protects it.
 
 - **Reading.** Each line of the register that isn't blank or a comment becomes one brand, with that
-  line's name, number and strokes. The design has every stroke of every line. Nothing is dropped or
-  made up. A file is refused exactly when it can't be read, isn't UTF-8, breaks the notation or has
-  a coordinate past the limit, and then there's no verdict. R is accepted exactly when it's as
-  above.
-- **Joining** loses no ink and adds none, and strokes that draw the same thing make the same mark,
-  whatever pieces they come in.
-- **The verdict.** A design that has all of a registered brand's ink is never judged clear. It's
-  judged clear exactly when no movement makes any brand clash with it. That covers all eight ways to
-  turn and mirror it, every factor in the range, and a shift by any whole number or fraction,
-  however large or fine. Once the arguments are accepted, the exit codes 0 to 3 are as above.
+  line's name, number and strokes. The design has every stroke of every line but its comments.
+  Nothing is dropped or made up.
+- **Refusing.** A file is refused exactly when it can't be read, isn't UTF-8, is wrongly written or
+  has a coordinate past the limit, and then there's no verdict. `--scale` accepts just the values
+  that "Other sizes" gives.
+- **Joining** strokes doesn't change what they draw. Strokes that draw the same thing make the same
+  mark, whatever pieces they come in.
+- **The verdict.** A design that contains a registered brand is never judged clear. It's judged
+  clear exactly when no movement makes any brand clash with it. Once the arguments are accepted, the
+  exit code is 0 for clear, 1 for a clash, 2 for a refused file and 3 for a report that couldn't be
+  written.
 - **Each clash** holds exactly under its movement. No other movement gives a more serious clash, or
   the same kind with fewer strokes. A tie goes to the factor nearest 1, then the larger, then a
   whole shift if the factor is 1, then no mirroring, then the least turn. "At its own size" says
-  "also clashes" exactly when some movement at factor 1 gives a clash.
-- **Widening the range** never drops a brand, or makes its clash less serious.
-- **The strokes to add** make the two marks the same at every position, and each has some ink that
-  its mark lacks.
+  "also clashes" exactly when a run without `--scale` would list the brand.
+- **A larger `--scale`** never drops a brand, or makes its clash less serious.
+- **The strokes to add** make the two marks the same, and each adds something that its mark lacks.
 - **The report** has each brand that clashes once, and no others. They're ordered by seriousness,
-  then strokes apart, then line. Each heading names the brand, the factor and the kind of clash
-  that's below it, and the last line has the right verdict, counts and range. Following a printed
-  movement makes the one that was proved. The printed factors and strokes read back exactly, with
-  fractions in lowest terms.
-- **The short list** has the same findings in the same order, and the same last line. For each it
-  prints just the heading and the movement, and those are exact too. A factor or shift is a decimal
-  with no trailing zeros wherever two places can give it, and otherwise a fraction in lowest terms.
-- **A drawing** paints "add to the brand" on just the parts that only the design has, "add to the
-  design" on just those that only the moved brand has, and "in both" on the rest. Painting a part
-  marks both of its rounded ends and the line between them, in steps of at most a row and two
-  columns, and nothing else. In the finished cells, every missing part still has its symbol or a
-  `*` somewhere along it.
+  then strokes apart, then line. Each heading has the right brand, kind of clash, factor and strokes
+  apart, and the last line has the right verdict, counts and range. The printed movements and
+  strokes are exact, with fractions in lowest terms.
+- **The short list** has the same clashes in the same order, with the same last line and exit code.
+  Each line has just the heading and the movement, and those are exact too. A factor or shift is a
+  decimal with no trailing zeros wherever two places can give it, and otherwise a fraction in lowest
+  terms.
+- **A drawing** uses `+` for just the parts that only the design has, `o` for those that only the
+  moved brand has, and `#` for the rest. Each part is drawn from end to end, though another may then
+  cover it. Every missing part still has its symbol or a `*` somewhere along it. Where the parts
+  fall on the page, and printing the picture, are only tested.
 
 What the claims take a file to say is in src/grammar.stet, and what they take a printed movement or
 stroke to mean is in src/wording.stet. They rely on Stet's library to read the arguments and the
