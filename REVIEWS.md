@@ -35,3 +35,41 @@ Each was tried, and is as NOTES.md and README.md describe it.
 - Marks of more than about 20 strokes may be slow, and `--scale` makes that much worse. A circle of
   radius 20 that's traced from grid point to grid point has 92 strokes. Against itself it takes 0.1
   seconds, but five minutes with `--scale 2`. At 68 strokes that's 27 seconds, and at 44 it's 3.
+
+## 2027-01-08, a second look (a8f6fed)
+
+**No bug found.** This review tried what the one above didn't.
+
+### What was tried
+- **The same marks, put another way.** 1,600 random designs against 10 brands each, under five
+  ranges of scales. Turning, mirroring, shifting or enlarging both marks changed no heading. Cutting
+  the strokes into shuffled, overlapping pieces changed no byte. Swapping the design and the brand
+  changed no verdict.
+- **Older answers.** Without `--scale`, those 1,600 reports were byte for byte what they were before
+  that option (7b6e354). With it, so were all 6,087 entries at factor 1, and "At its own size" was
+  always right.
+- **Very fine fractions.** 40,000 clashes between slanted strokes, with denominators of up to 17
+  digits. None panicked. Every drawing fitted in 80 columns, and its key matched its symbols.
+- **Speed, on four cores.** With `--scale 2`, two rounded letters took at most 10 seconds against
+  5,000 brands of three letters. The slowest of 12 pairs of 20-stroke marks took 2 seconds with
+  `--scale 10`, and 18 with `--near 40` as well. A million slanted brands took 2 seconds and 500 MB,
+  and two marks of 20 strokes, each in a million pieces, took 1 second.
+- **Interruptions.** Five signals, each while reading, searching and writing, gave no verdict and no
+  exit code of 0. Closed streams and a limit on the report's size gave 2 or 3. Pipes that stalled
+  for 70 seconds lost nothing, a design could be typed at a terminal, and one to four cores gave the
+  same report.
+- **Odd text.** Every control, space and format character up to U+FFFF, in comments, names and paths.
+  Also odd ways to write a number, repeated and misspelled options, and folders in place of files.
+
+### For the owner to decide
+Both follow README.md's rules, so neither is counted as a bug. But each can give CLEAR without a
+warning. `Box` is `Box: 0,0 2,0 2,2 0,2 0,0`.
+1. **A design loses a stroke where its line is wrapped,** as mail may do to a long one. The design
+   `0,2 1,4 2,2 0,2 0,0 2,0 2,2` contains Box. With a line break in place of the space before `2,0`,
+   it's two paths, and it's clear. A wrapped line in a register is refused. Should a path that isn't
+   the design's last have to end with `;`, or should README.md warn of this?
+2. **Joining two registers can hide a brand.** If the first ends with the comment `# end` and no line
+   end, and the second starts with Box, then `cat` puts Box inside that comment. A design that's
+   identical to Box is then clear, and only the count of brands is one short. This is the accepted
+   gap about comments, but nobody chose to set the brand aside. Should the report say how many
+   comments read as brands?
