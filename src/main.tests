@@ -781,3 +781,38 @@ test "--brief doesn't change an error" with scenarios {
     expect run == compared(design, brands)
   })
 }
+
+const box = "0,0 2,0 2,2 0,2 0,0"
+
+fn line_break_refusal(line_number: Int) -> CommandResult {
+  cures = "join the lines if they're one path, or add ';' if they're two"
+  refusal("standard input: line {line_number}: there's no ';' since the last point: {cures}")
+}
+
+test "a design whose line was wrapped gets no verdict" with scenarios {
+  with_tool(() => {
+    expect compared("0,2 1,4 2,2 0,2 0,0 2,0 2,2\n", "Box: {box}\n").exit_code == 1
+    expect compared("0,2 1,4 2,2 0,2 0,0\n2,0 2,2\n", "Box: {box}\n") == line_break_refusal(2)
+  })
+}
+
+test "a blank line doesn't end a path, and nor does a semicolon in a comment" with scenarios {
+  with_tool(() => {
+    design = "0,0 2,0 2,2\n\n# top; then left\n2,2 0,2 0,0\n"
+    expect compared_with("--brief", design, "Box: {box}\n") == line_break_refusal(4)
+  })
+}
+
+test "a semicolon may end a line, start one or have its own" with scenarios {
+  stdout = """
+    The design is identical to Box (line 1). Movement: none
+    NOT CLEAR: 1 clash among 1 registered brand
+
+    """
+
+  with_tool(() => {
+    design = "# a box: 0,0 2,0\n0,0 2,0;\n\n2,0 2,2\n# top\n; 2,2 0,2\n;\n0,2 0,0\n"
+    expect compared_with("--brief", design, "Box: {box}\n")
+      == CommandResult { exit_code: 1, stdout }
+  })
+}
