@@ -95,6 +95,11 @@ pub spec fn design_strokes(lines: [Str]) -> List<Stroke> {
   lines.flat_map(line => if is_ignored(line) { [] } else { strokes_in(line) })
 }
 
+// The design without its comments, and with a space in place of each line break.
+pub spec fn unwrapped(lines: [Str]) -> [u8] {
+  lines.flat_map(line => if is_ignored(line) { [] } else { " " + line })
+}
+
 pub spec fn is_design(lines: [Str], limit: Int) -> Bool {
   design_strokes(lines).size > 0
     and every line in lines { is_ignored(line) or are_paths(line, limit) }

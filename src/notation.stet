@@ -68,6 +68,11 @@ pub fn parse_design(text: Str, limit: Limit = grid_limit) -> Mark {
   claim succeeds == grammar.is_design(lines, limit)
   claim if succeeds { result.is_drawn_by(grammar.design_strokes(lines)) }
 
+  // Its line breaks neither lose a stroke nor add one.
+  claim if succeeds {
+    result.is_drawn_by(grammar.strokes_in(grammar.unwrapped(lines)))
+  }
+
   var strokes = List<Stroke>()
   for index, line in lines_of(text) {
     invariant strokes == grammar.design_strokes(lines[..index])

@@ -15,6 +15,28 @@ test "a design's paths are split by semicolons or lines, and then joined" {
   expect design_as_read("# A bar\n\n-1,0\t1,0; 1,0 2,0;\r\n4,0 2,0") == "-1,0 4,0"
 }
 
+test "however a design is wrapped, it's the same mark, or else a path was broken and it's refused" {
+  line_break = each("\n", "\r\n", " \n\n\t", "\n# top; 5,5 6,6;\n")
+  words = "; 0,2 1,4 2,2 0,0 ; 2,0 4,0 ; ; 3,3 4,5 ;".words().list()
+  whole = parse_design(words.join(" "))
+
+  // Each bit of `breaks` says whether one of the spaces becomes a line break.
+  for breaks in 0..1 << (words.size - 1) {
+    var text = "{words[0]}", is_path_broken = false
+    for at in 1..words.size {
+      is_break = ((breaks >> (at - 1)) & 1) == 1
+      text += if is_break { "{line_break}{words[at]}" } else { " {words[at]}" }
+      if is_break and words[at - 1] != ";" and words[at] != ";" { is_path_broken = true }
+    }
+
+    if is_path_broken {
+      expect parse_design(text) fails Invalid { .. }
+    } else {
+      expect parse_design(text) == whole
+    }
+  }
+}
+
 test "a design that can't be read is refused" {
   expect design_as_read(each("", "# nothing\n", ";")) == "there are no strokes"
   expect design_as_read("0,0 1,1\n2,2") == "line 2: the stroke from 2,2 needs a second point"
