@@ -21,6 +21,8 @@
 7. Widening `--scale` never drops a brand from the report, or makes its clash less serious.
 8. The short list has the same brands in the same order as the full report, with the same last line
    and exit code.
+9. Putting line breaks in place of spaces in a design's paths never changes the answer. The run
+   gives the same report, or it's refused.
 
 ## Other rules
 - An empty register is allowed. Every design is clear of it, and the verdict says "0 registered

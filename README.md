@@ -36,7 +36,15 @@ if the report couldn't be written. A closed pipe, as with `| head`, ends it with
 
 A point is `x,y`, with x running right and y up, in whole numbers within 100,000,000 of 0. A path
 such as `0,4 0,0 3,0` draws a straight stroke, at any slope, from each point to the next. Paths are
-separated by `;`, and in a design by new lines too. A register has one line for each brand:
+separated by `;`.
+
+**A design may take several lines, but needs a `;` between one line's last point and the next point
+on a later line.** It may end the earlier line, start the later one, or have a line of its own.
+Blank lines and comments make no difference, and a `;` in a comment doesn't count. Without one the
+design is refused, since the text can't show whether the line break ends a path or was put there by
+mail. Join the lines if they're one path, or add `;` if they're two. The last path needs no `;`.
+
+A register has one line for each brand:
 
 ```
 # A comment is a line that starts with # and a space.
@@ -114,6 +122,8 @@ protects it.
 - **Reading.** Each line of the register that isn't blank or a comment becomes one brand, with that
   line's name, number and strokes. The design has every stroke of every line but its comments.
   Nothing is dropped or made up.
+- **Line breaks.** A design that's accepted has just the strokes that it would have on one line,
+  with its comments left out and a space in place of each line break.
 - **Refusing.** A file is refused exactly when it can't be read, isn't UTF-8, is wrongly written or
   has a coordinate past the limit, and then there's no verdict. `--scale` accepts just the values
   that "Other sizes" gives.

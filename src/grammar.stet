@@ -1,5 +1,7 @@
 // What the claims take a file to say, as README.md describes it. It calls none of the code that
 // reads files.
+part proofs/grammar
+
 import unicode
 import ./geometry { Point, Segment }
 import ./marks { GridPoint, Mark, Stroke }
@@ -100,7 +102,28 @@ pub spec fn unwrapped(lines: [Str]) -> [u8] {
   lines.flat_map(line => if is_ignored(line) { [] } else { " " + line })
 }
 
+pub spec fn starts_with_point(paths: [u8]) -> Bool { paths.parts(';')[0].word_list().size > 0 }
+
+pub spec fn ends_with_point(paths: [u8]) -> Bool {
+  parts = paths.parts(';')
+  parts[parts.size - 1].word_list().size > 0
+}
+
+// There's no semicolon after their last point, except perhaps in a comment.
+pub spec fn leave_a_path_open(lines: [Str]) -> Bool {
+  last = lines.last() else return false
+  if is_ignored(last) { leave_a_path_open(lines[..lines.size - 1]) } else { ends_with_point(last) }
+}
+
+// There's a semicolon between each line's last point and the next point on a later line.
+pub spec fn break_no_path(lines: [Str]) -> Bool {
+  every at, line in lines {
+    is_ignored(line) or not (leave_a_path_open(lines[..at]) and starts_with_point(line))
+  }
+}
+
 pub spec fn is_design(lines: [Str], limit: Int) -> Bool {
   design_strokes(lines).size > 0
+    and break_no_path(lines)
     and every line in lines { is_ignored(line) or are_paths(line, limit) }
 }

@@ -102,7 +102,7 @@ test "--near says how many strokes are a few" with scenarios {
 
 test "a design entered in pieces gets the same report" with scenarios {
   with_tool(() => {
-    expect run_command("register -", input: "2,2 2,1; 1,0 2,0 2,2\n0,1 0,2; 1,0 0,0 0,1")
+    expect run_command("register -", input: "2,2 2,1; 1,0 2,0 2,2;\n0,1 0,2; 1,0 0,0 0,1")
       == run_command("register u")
   })
 }

@@ -1,6 +1,6 @@
 // Reads designs and registers. A path such as "0,4 0,0 3,0" draws a stroke from each point to the
-// next, and paths are separated by semicolons. A design may take several lines, and a register has
-// one line for each brand, as in "Lazy T: 0,0 0,4; 0,2 4,2".
+// next, and paths are separated by semicolons. A design may take several lines, but a path can't.
+// A register has one line for each brand, as in "Lazy T: 0,0 0,4; 0,2 4,2".
 import unicode
 import ./geometry { Point, Segment }
 import ./grammar
@@ -43,6 +43,7 @@ pub type Problem =
   | off_grid(Text, Limit)
   | lone_point(Text)
   | repeated_point(Text)
+  | no_semicolon
 
 // There's no line number if the whole text is at fault.
 pub data Invalid { line_number: Int?, problem: Problem }
@@ -56,6 +57,8 @@ pub fn Invalid.message(self) -> Text {
     :off_grid(word, limit) => "{word} has a coordinate more than {limit.with_commas()} from 0"
     :lone_point(word) => "the stroke from {word} needs a second point"
     :repeated_point(word) => "the stroke from {word} ends where it starts"
+    :no_semicolon => "there's no ';' since the last point: "
+      + "join the lines if they're one path, or add ';' if they're two"
   }
 
   if @line_number is some(number) { "line {number}: {reason}" } else { reason }
@@ -73,19 +76,29 @@ pub fn parse_design(text: Str, limit: Limit = grid_limit) -> Mark {
     result.is_drawn_by(grammar.strokes_in(grammar.unwrapped(lines)))
   }
 
-  var strokes = List<Stroke>()
+  var strokes = List<Stroke>(), is_path_open = false
   for index, line in lines_of(text) {
     invariant strokes == grammar.design_strokes(lines[..index])
+    invariant is_path_open == grammar.leave_a_path_open(lines[..index])
+    invariant grammar.break_no_path(lines[..index])
 
+    prove lines[..index + 1][..index] == lines[..index]
     if is_blank_or_comment(line) { continue }
     more = parse_paths(line, limit) catch problem {
       fail Invalid { line_number: index + 1, problem }
     }
 
+    // A line break may end a path, or mail may have put it in the middle of one. We don't guess.
+    if is_path_open and starts_with_point(line) {
+      fail Invalid { line_number: index + 1, problem: :no_semicolon }
+    }
+
+    is_path_open = ends_with_point(line)
     strokes.append(more)
   }
 
   if strokes.is_empty() { fail Invalid { line_number: none, problem: :no_strokes } }
+  proof grammar.line_breaks_do_not_matter(lines)
   Mark(strokes)
 }
 
@@ -126,6 +139,18 @@ fn has_control_character(text: Str) -> Bool {
   claim result == not grammar.is_printable(text)
 
   text.char_list().any(char => char != '\t' and char.is_unsafe_to_print())
+}
+
+fn starts_with_point(paths: Str) -> Bool {
+  claim result == grammar.starts_with_point(paths)
+
+  paths.split(';').first() is some(path) and path.words().first() is not none
+}
+
+fn ends_with_point(paths: Str) -> Bool {
+  claim result == grammar.ends_with_point(paths)
+
+  paths.split(';').list().last() is some(path) and path.words().first() is not none
 }
 
 fn parse_brand(line: Str, line_number: Int, limit: Limit) -> Brand {

@@ -10,7 +10,7 @@ fn register_as_read(text: Str, limit: Limit = grid_limit) -> Text {
   brands.map(brand => "{brand.line_number}={brand.name}").join(", ")
 }
 
-test "a design's paths are split by semicolons or lines, and then joined" {
+test "a design's paths are split by semicolons, and then joined" {
   expect design_as_read("0,4 0,0 3,0") == "0,0 0,4; 0,0 3,0"
   expect design_as_read("# A bar\n\n-1,0\t1,0; 1,0 2,0;\r\n4,0 2,0") == "-1,0 4,0"
 }
@@ -42,6 +42,12 @@ test "a design that can't be read is refused" {
   expect design_as_read("0,0 1,1\n2,2") == "line 2: the stroke from 2,2 needs a second point"
   expect design_as_read("0,0 1,1 1,1") == "line 1: the stroke from 1,1 ends where it starts"
   expect design_as_read("0,0 1,1\r2,2 3,0") == "line 1: there's a control character"
+}
+
+test "a missing semicolon is reported on the line that has the next point" {
+  design =
+    each("0,0 1,1\n\n \n2,2 3,0", "0,0 1,1;\n1,1 2,0\n# ;\n 2,2 3,0;", ";\n;\n;0,0 1,1\n2,2 3,0")
+  expect design_as_read(design).starts_with("line 4: there's no ';' since the last point")
 }
 
 test "a point is two whole numbers" {

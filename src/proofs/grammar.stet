@@ -1,0 +1,85 @@
+part of grammar
+
+proof fn words_join(a: [u8], b: [u8]) {
+  claim (a + " " + b).word_list() == a.word_list() + b.word_list()
+
+  whole = a + " " + b
+  start = a.word_start(0)
+  if start == a.size {
+    leading_spaces(a + " ", b)
+  } else {
+    end = a.word_end(start + 1)
+    prove whole.word_start(0) == start
+    prove whole.word_end(start + 1) == end
+    prove whole[start..end] == a[start..end] and whole[end..] == a[end..] + " " + b
+    words_join(a[end..], b)
+  }
+}
+
+proof fn leading_spaces(spaces: [u8], text: [u8]) {
+  require spaces.word_start(0) == spaces.size
+  claim (spaces + text).word_list() == text.word_list()
+
+  whole = spaces + text
+  start = text.word_start(0)
+  prove whole.word_start(0) == spaces.size + start
+  if start < text.size {
+    end = text.word_end(start + 1)
+    prove whole.word_end(spaces.size + start + 1) == spaces.size + end
+    prove whole[spaces.size + start..spaces.size + end] == text[start..end]
+    prove whole[spaces.size + end..] == text[end..]
+  }
+}
+
+proof fn strokes_join(a: [u8], b: [u8]) {
+  claim strokes_in(a + ";" + b) == strokes_in(a) + strokes_in(b)
+  claim starts_with_point(a + ";" + b) == starts_with_point(a)
+  claim ends_with_point(a + ";" + b) == ends_with_point(b)
+
+  parts_join(a, ';', b)
+  flat_map_join(a.parts(';'), b.parts(';'), path => strokes_along(path.word_list()))
+}
+
+// A space adds no stroke, unless it has a point on each side.
+proof fn texts_join(a: [u8], b: [u8]) {
+  decreases a.size + b.size
+  require not (ends_with_point(a) and starts_with_point(b))
+  claim strokes_in(a + " " + b) == strokes_in(a) + strokes_in(b)
+  claim if ends_with_point(a + " " + b) { ends_with_point(b) or b.word_list().size == 0 }
+
+  if a.cut(';') is (first, some(rest)) {
+    cut_is(a, ';')
+    prove a + " " + b == first + ";" + (rest + " " + b)
+    strokes_join(first, rest)
+    strokes_join(first, rest + " " + b)
+    texts_join(rest, b)
+  } else if b.cut(';') is (first, some(rest)) {
+    cut_is(b, ';')
+    prove a + " " + b == (a + " " + first) + ";" + rest
+    strokes_join(first, rest)
+    strokes_join(a + " " + first, rest)
+    texts_join(a, first)
+  } else {
+    parts_one(a, ';')
+    parts_one(b, ';')
+    parts_one(a + " " + b, ';')
+    words_join(a, b)
+  }
+}
+
+pub proof fn line_breaks_do_not_matter(lines: [Str]) {
+  require break_no_path(lines), every line in lines { is_ignored(line) or is_printable(line) }
+  claim design_strokes(lines) == strokes_in(unwrapped(lines))
+  claim if ends_with_point(unwrapped(lines)) { leave_a_path_open(lines) }
+
+  last = lines.last() else return
+  earlier = lines[..lines.size - 1]
+  prove every at in 0..earlier.size { earlier[..at] == lines[..at] }
+  line_breaks_do_not_matter(earlier)
+  if is_ignored(last) {
+    prove unwrapped(lines) == unwrapped(earlier)
+  } else {
+    prove unwrapped(lines) == unwrapped(earlier) + " " + last
+    texts_join(unwrapped(earlier), last)
+  }
+}
