@@ -816,3 +816,50 @@ test "a semicolon may end a line, start one or have its own" with scenarios {
       == CommandResult { exit_code: 1, stdout }
   })
 }
+
+fn warning(message: Str) -> Text { "brand-clash: register: {message}\n" }
+
+test "a brand that was joined to the end of a comment gets a warning" with scenarios {
+  with_tool(() => {
+    expect compared("{box}\n", "Bar: 0,0 9,1\n# endBox: {box}\n") == CommandResult {
+      stdout: "CLEAR: no clashes among 1 registered brand\n",
+      stderr: warning("1 comment reads as a brand and wasn't checked: line 2"),
+    }
+  })
+}
+
+test "so does one after a tab, or in an indented comment" with scenarios {
+  with_tool(() => {
+    expect compared("0,0 4,0\n", "#\t12: 0,0 4,0\n# Fee: 1,000\n  # 13: 0,0 4,0\n")
+      == CommandResult {
+        stdout: "CLEAR: no clashes among 0 registered brands\n",
+        stderr: warning("2 comments read as brands and weren't checked: lines 1, 3"),
+      }
+  })
+}
+
+test "the warning is the same under every option, so --scale's limit doesn't hide a comment"
+    with scenarios {
+  brands = """
+    # Date: MayBar: 0,0 2,0
+    # Far: 0,0 5000,0
+    # Old: 0,0 4,0 lapsed
+    Box: 0,0 3,0 3,3 0,3 0,0
+
+    """
+
+  stdout = """
+    The design is identical to Box (line 4) scaled by 2/3. Movement: scale by 2/3 about 0,0
+    NOT CLEAR: 1 clash among 1 registered brand, at scales 1/2 to 2
+
+    """
+
+  stderr = warning("2 comments read as brands and weren't checked: lines 1, 2")
+  with_tool(() => {
+    expect compared_with("--scale 2 --brief", "{box}\n", brands)
+      == CommandResult { exit_code: 1, stdout, stderr }
+    for options in ["--scale 1", "--scale 2", "--brief", "--near 9"] {
+      expect compared_with(options, box, brands).stderr == stderr
+    }
+  })
+}
