@@ -93,6 +93,19 @@ pub spec fn is_register(lines: [Str], limit: Int) -> Bool {
   every line in lines { is_ignored(line) or is_brand(line, limit) }
 }
 
+// All that follows its last colon would be accepted as a brand's strokes, without --scale.
+pub spec fn reads_as_brand(comment: Str) -> Bool {
+  (_, some(paths)) = comment.cut_last(':') else return false
+  are_paths(paths, 100_000_000) and strokes_in(paths).size > 0
+}
+
+// The line numbers of the comments that read as brands, in order.
+pub spec fn commented_brands(lines: [Str]) -> List<Int> {
+  last = lines.last() else return []
+  earlier = commented_brands(lines[..lines.size - 1])
+  if is_ignored(last) and reads_as_brand(last) { earlier + [lines.size] } else { earlier }
+}
+
 pub spec fn design_strokes(lines: [Str]) -> List<Stroke> {
   lines.flat_map(line => if is_ignored(line) { [] } else { strokes_in(line) })
 }

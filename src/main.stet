@@ -11,6 +11,7 @@ import ./movements { Placement }
 import ./notation { Brand, Limit }
 import ./report
 import ./scales { ScaleRange, own_size, scaled_grid_limit }
+import ./wording
 
 // Checks whether a proposed cattle brand could be turned into a registered one, or the other way
 // round, by adding strokes. Exits with 0 if the design is clear, and 1 if it clashes.
@@ -193,6 +194,16 @@ spec fn is_right_limit(limit: Int) -> Bool {
   any cli.read<Options>(_, _, _, _, _) returned options { limit == limit_for(options.scale) }
 }
 
+// Standard error has named each of the file's comments that reads as a brand, if there are any.
+spec fn has_warned_of(path: Path?) -> Bool {
+  any read_input(opened) returned input {
+    skipped = grammar.commented_brands(grammar.lines_in(input.text))
+    opened == path
+      and (skipped.size == 0
+        or any io.print_error(text) returned _ { text.ends_with(wording.comment_warning(skipped)) })
+  }
+}
+
 fn main() -> u8 {
   // What's judged is all that the two named files say, and every line of them could be read.
   claim before judge(design, register, near_limit, range, is_brief) {
@@ -225,6 +236,11 @@ fn main() -> u8 {
   claim if judge returned :clash { result == 1 }
   claim if cli.read<Options> returned _ and judge never called { result == 2 }
   claim if judge failed _ { result == 3 }
+
+  // No verdict is given without naming every comment that reads as a brand.
+  claim not judge returned _ or any cli.read<Options>(_, _, _, _, _) returned options {
+    has_warned_of(options.register.path())
+  }
 
   // Nothing is printed beside the one report.
   claim judge.calls.size <= 1

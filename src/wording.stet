@@ -129,3 +129,15 @@ spec fn first_step(text: [u8], position: Position, style: NumberStyle) -> (Posit
     none
   }
 }
+
+// How the warning about comments that read as brands has to end, given their line numbers.
+pub spec fn comment_warning(line_numbers: [Int]) -> [u8] {
+  listed = line_numbers.map(number => signed_decimal(number)).join(", ")
+  if line_numbers.size == 1 {
+    "1 comment reads as a brand and wasn't checked: line " + listed
+  } else {
+    decimal_with_commas(line_numbers.size)
+      + " comments read as brands and weren't checked: lines "
+      + listed
+  }
+}
