@@ -23,6 +23,7 @@
    and exit code.
 9. Putting line breaks in place of spaces in a design's paths never changes the answer. The run
    gives the same report, or it's refused.
+10. No verdict is given without naming every comment in the register that reads as a brand.
 
 ## Other rules
 - An empty register is allowed. Every design is clear of it, and the verdict says "0 registered
@@ -31,6 +32,8 @@
 - A name ends at the first colon. Two brands may share a name, and their line numbers tell them
   apart.
 - `#12: …` is a brand and not a comment.
+- In the warning about comments, the count has commas as the report's counts do, though the line
+  numbers don't: `1,200 comments`, but `lines 999, 1000`.
 - Files are UTF-8, with LF or CR LF line ends. A control character other than a tab is refused, even
   in a comment or on a line that's otherwise blank. So is an invisible mark that sets the direction
   of text.

@@ -53,9 +53,22 @@ Diamond: 2,0 4,2 2,4 0,2 2,0
 ```
 
 **A line that starts with `#` and a space is always a comment, even if it reads as a brand.** That's
-how a lapsed brand is set aside. So `# 12: 0,0 4,0` is skipped without a word, and protects nothing.
-The same goes if the `#` is indented, or has a tab after it. To register that name, leave out the
-space: `#12: 0,0 4,0`.
+how a lapsed brand is set aside. So `# 12: 0,0 4,0` is skipped, and protects nothing. The same goes
+if the `#` is indented, or has a tab after it. To register that name, leave out the space:
+`#12: 0,0 4,0`.
+
+A brand can also end up in a comment by accident, as when two registers are joined and the first has
+no last line end. So a run that gives a verdict then lists every such line on standard error:
+
+```
+brand-clash: register.txt: 2 comments read as brands and weren't checked: lines 1, 3
+```
+
+A register's comment reads as a brand if it has a colon, and all that follows its last colon would
+be accepted as a brand's strokes without `--scale`. So `# Date: MayBox: 0,0 2,0` does, and
+`# Fee: 1,000` doesn't. **A comment with other words after the strokes gets no warning,** as in
+`# Old: 0,0 4,0 lapsed`, and nor does a comment in a design. The warning is the same under every
+option. It doesn't change the report or the exit code, even if it can't be written.
 
 ## Reading the report
 
@@ -133,6 +146,9 @@ protects it.
   clear exactly when no movement makes any brand clash with it. Once the arguments are accepted, the
   exit code is 0 for clear, 1 for a clash, 2 for a refused file and 3 for a report that couldn't be
   written.
+- **The warning.** A verdict is followed by one warning exactly when the register has comments that
+  read as brands. It gives their count and all their line numbers, in order. There's none without a
+  verdict.
 - **Each clash** holds exactly under its movement. No other movement gives a more serious clash, or
   the same kind with fewer strokes. A tie goes to the factor nearest 1, then the larger, then a
   whole shift if the factor is 1, then no mirroring, then the least turn. "At its own size" says
@@ -152,8 +168,8 @@ protects it.
   cover it. Every missing part still has its symbol or a `*` somewhere along it. Where the parts
   fall on the page, and printing the picture, are only tested.
 
-What the claims take a file to say is in src/grammar.stet, and what they take a printed movement or
-stroke to mean is in src/wording.stet. They rely on Stet's library to read the arguments and the
+What the claims take a file to say is in src/grammar.stet, and what they take a printed movement, stroke
+or warning to mean is in src/wording.stet. They rely on Stet's library to read the arguments and the
 files' bytes, and to deliver the output. The limits in package.stet let the program write no file.
 
 ## What's only tested

@@ -8,7 +8,7 @@ import ./grammar
 import ./ink
 import ./marks { Mark, grid_limit }
 import ./movements { Placement }
-import ./notation { Brand, Limit }
+import ./notation { Brand, Limit, Register }
 import ./report
 import ./scales { ScaleRange, own_size, scaled_grid_limit }
 import ./wording
@@ -77,6 +77,12 @@ fn Input.parsed<T: Owned>(
   limit: Limit,
 ) -> T {
   parse(@text, limit) catch e { fail BadInput { message: "{@name}: {e.message()}" } }
+}
+
+// Also returns the name that messages give the file.
+fn read_register(path: Path, limit: Limit) -> (Register, Text) {
+  input = read_input(path)
+  (input.parsed(notation.parse_register, limit), input.name)
 }
 
 fn entry(design: Mark, finding: Finding, is_brief: Bool) -> Text {
@@ -170,6 +176,13 @@ fn stop(outcome: Outcome, message: Str) -> u8 {
   io.report(outcome.exit_code, "brand-clash: {system.unquoted_line(message)}")
 }
 
+// A write that fails is ignored, so that the exit code is still the verdict's.
+fn warn_of_comments(file_name: Str, line_numbers: [Int]) {
+  if line_numbers.is_empty() { return }
+  name = system.unquoted_line(file_name)
+  io.print_error("brand-clash: {name}: {report.comment_warning(line_numbers)}")
+}
+
 spec fn is_register_at(path: Path?, register: [Brand], limit: Int) -> Bool {
   any read_input(opened) returned input {
     lines = grammar.lines_in(input.text)
@@ -194,13 +207,18 @@ spec fn is_right_limit(limit: Int) -> Bool {
   any cli.read<Options>(_, _, _, _, _) returned options { limit == limit_for(options.scale) }
 }
 
-// Standard error has named each of the file's comments that reads as a brand, if there are any.
+// A warning has named the file's comments that read as brands, or there are none and no warning.
 spec fn has_warned_of(path: Path?) -> Bool {
   any read_input(opened) returned input {
     skipped = grammar.commented_brands(grammar.lines_in(input.text))
     opened == path
-      and (skipped.size == 0
-        or any io.print_error(text) returned _ { text.ends_with(wording.comment_warning(skipped)) })
+      and if skipped.size == 0 {
+        io.print_error never called
+      } else {
+        any io.print_error(text) returned _ {
+          text.ends_with(": " + wording.comment_warning(skipped))
+        }
+      }
   }
 }
 
@@ -242,14 +260,18 @@ fn main() -> u8 {
     has_warned_of(options.register.path())
   }
 
-  // Nothing is printed beside the one report.
+  // There's at most one warning, and it comes after the whole report.
+  claim io.print_error.calls.size <= 1
+  claim before io.print_error(_) { judge returned _ }
+
+  // Standard output has nothing beside the one report.
   claim judge.calls.size <= 1
   claim never uses print_report except [judge]
   claim never uses Stdout except [print_report, cli.read, cli.report]
 
   options = cli.read<Options>("brand-clash") catch e { return cli.report(e) }
   limit = if options.scale.has_other_sizes() { scaled_grid_limit } else { grid_limit }
-  register = read_input(options.register.path()).parsed(notation.parse_register, limit) catch e {
+  (register, register_name) = read_register(options.register.path(), limit) catch e {
     return stop(:bad_input, e.message)
   }
 
@@ -257,9 +279,10 @@ fn main() -> u8 {
     return stop(:bad_input, e.message)
   }
 
-  outcome = judge(design, register, options.near, options.scale, options.brief) catch e {
+  outcome = judge(design, register.brands, options.near, options.scale, options.brief) catch e {
     return stop(:lost_output, "the report is incomplete: {e.unquoted()}")
   }
 
+  warn_of_comments(register_name, register.commented_brands)
   outcome.exit_code
 }

@@ -652,7 +652,9 @@ test "the short list has the most serious clash first, and no blank lines" with 
 
   with_tool(() => {
     design = "0,0 2,0 2,2 0,2 0,0; 0,1 4,1"
-    expect compared_with("--brief", design, brands) == CommandResult { exit_code: 1, stdout }
+    stderr = warning("1 comment reads as a brand and wasn't checked: line 3")
+    expect compared_with("--brief", design, brands)
+      == CommandResult { exit_code: 1, stdout, stderr }
   })
 }
 
@@ -861,5 +863,21 @@ test "the warning is the same under every option, so --scale's limit doesn't hid
     for options in ["--scale 1", "--scale 2", "--brief", "--near 9"] {
       expect compared_with(options, box, brands).stderr == stderr
     }
+  })
+}
+
+test "the warning lists every line in plain digits, however many there are" with scenarios {
+  listed = List.filled_by(1_200, at => "{at + 1}").join(", ")
+  with_tool(() => {
+    expect compared(box, "# Box: {box}\n".repeat(1_200)).stderr
+      == warning("1,200 comments read as brands and weren't checked: lines {listed}")
+  })
+}
+
+test "there's no warning without a verdict, or for a design's comments" with scenarios {
+  with_tool(() => {
+    expect compared(box, "# Box: {box}\nBar:") == refusal("register: line 2: there are no strokes")
+    expect compared("0,0 2,0\n2,2 0,2", "# Box: {box}") == line_break_refusal(2)
+    expect compared("# Box: {box}\n{box}", "").stderr == ""
   })
 }

@@ -8,6 +8,11 @@ import ./marks { GridPoint, Mark, Stroke, grid_limit }
 
 pub data Brand { name: Text, line_number: Int, mark: Mark }
 
+pub data Register {
+  brands: List<Brand>,
+  commented_brands: List<Int>,  // the line numbers of the comments that read as brands
+}
+
 // It has the name that's before the line's first colon, and the mark that's after it.
 pub spec fn Brand.is_written_as(self, line: Str) -> Bool {
   (label, some(paths)) = line.cut(':') else return false
@@ -102,17 +107,28 @@ pub fn parse_design(text: Str, limit: Limit = grid_limit) -> Mark {
   Mark(strokes)
 }
 
-pub fn parse_register(text: Str, limit: Limit = grid_limit) -> List<Brand> {
+pub fn parse_register(text: Str, limit: Limit = grid_limit) -> Register {
   spec lines = grammar.lines_in(text)
 
   // One line that can't be read refuses the register, and otherwise it has every line's brand.
   claim succeeds == grammar.is_register(lines, limit)
-  claim if succeeds { are_read_from(result, lines) and are_in_line_order(result) }
+  claim if succeeds {
+    are_read_from(result.brands, lines) and are_in_line_order(result.brands)
+  }
 
-  var brands = List<Brand>()
+  claim if succeeds { result.commented_brands == grammar.commented_brands(lines) }
+
+  var brands = List<Brand>(), commented_brands = List<Int>()
   for index, line in lines_of(text) {
-    if is_blank_or_comment(line) { continue }
+    invariant commented_brands == grammar.commented_brands(lines[..index])
+
+    prove lines[..index + 1][..index] == lines[..index]
     line_number = index + 1
+    if is_blank_or_comment(line) {
+      if reads_as_brand(line) { commented_brands.push(line_number) }
+      continue
+    }
+
     brand = parse_brand(line, line_number, limit) catch problem {
       fail Invalid { line_number, problem }
     }
@@ -120,7 +136,7 @@ pub fn parse_register(text: Str, limit: Limit = grid_limit) -> List<Brand> {
     brands.push(brand)
   }
 
-  brands
+  Register { brands, commented_brands }
 }
 
 // Some editors begin a file with a byte-order mark.
@@ -133,6 +149,15 @@ fn is_blank_or_comment(line: Str) -> Bool {
 
   first_word = line.words().first()
   (first_word is none or first_word == "#") and not has_control_character(line)
+}
+
+// The answer is the same under every option, so it doesn't go by the lower limit of --scale.
+fn reads_as_brand(comment: Str) -> Bool {
+  claim result == grammar.reads_as_brand(comment)
+
+  (_, some(paths)) = comment.cut_last(':') else return false
+  strokes = parse_paths(paths, grid_limit) catch _ { return false }
+  not strokes.is_empty()
 }
 
 fn has_control_character(text: Str) -> Bool {

@@ -6,8 +6,8 @@ fn design_as_read(text: Str, limit: Limit = grid_limit) -> Text {
 }
 
 fn register_as_read(text: Str, limit: Limit = grid_limit) -> Text {
-  brands = parse_register(text, limit) catch invalid { return invalid.message() }
-  brands.map(brand => "{brand.line_number}={brand.name}").join(", ")
+  register = parse_register(text, limit) catch invalid { return invalid.message() }
+  register.brands.map(brand => "{brand.line_number}={brand.name}").join(", ")
 }
 
 test "a design's paths are split by semicolons, and then joined" {
@@ -88,6 +88,42 @@ test "a brand is never taken for a comment or for part of a name" {
     == "line 1: expected a point such as 3,-1, but found 'Post:'"
 }
 
+test "a comment reads as a brand if strokes are all that follow its last colon" {
+  comment = each("# Date: MayBox: 0,0 2,0", "\t#\t:;0,0 1,0; 1,1 -100000000,1; ", "# A:0,0 1,0\r\n")
+  expect parse_register("\u{feff}{comment}", 1_000)
+    == Register { brands: [], commented_brands: [1] }
+}
+
+test "no other comment does" {
+  rest = each(
+    "",
+    "0,0 2,0",
+    "Fee: 1,000",
+    "A:",
+    "A: ;",
+    "A: 0,0 0,0",
+    "A: 0,0 2,0; 3,3",
+    "A: 0,0 100000001,0",
+    "A: 0,0 2,0 lapsed",
+    "A: 0,0 2,0:",
+  )
+
+  expect parse_register("# {rest}") == Register { brands: [], commented_brands: [] }
+}
+
+test "a brand that's joined to any comment is named" (
+  note: Text,
+  first: Sketch,
+  rest: List<Sketch>,
+) {
+  line = "# {note.replace("\n", " ")}A: {format_strokes(strokes_of([first] + rest))}"
+  if has_control_character(line) {
+    expect register_as_read(line) == "line 1: there's a control character"
+  } else {
+    expect parse_register("B: 0,0 1,0\n\n{line}").commented_brands == [3]
+  }
+}
+
 test "a line of nothing but control characters isn't blank" {
   line = each("\u{c}", " \r ", "\r\r")
   expect register_as_read("Bar: 0,0 4,0\n{line}\n") == "line 2: there's a control character"
@@ -103,14 +139,14 @@ test "one bad line refuses the whole register" {
 test "printed strokes read back as the same mark" (first: Sketch, rest: List<Sketch>) {
   strokes = strokes_of([first] + rest)
   expect parse_design(format_strokes(strokes)) == Mark(strokes)
-  expect parse_register("A: {format_strokes(strokes)}")
+  expect parse_register("A: {format_strokes(strokes)}").brands
     == [Brand { name: "A", line_number: 1, mark: Mark(strokes) }]
 }
 
 test "a brand has every stroke of every path, however its line is spaced or ended" {
   (gap, ending) = (each(" ", "\t", "  "), each("", ";", "\n", " \r\n"))
   line = "A:0,0 0,4 3,4 3,2; ;0,2 2,2 ; +5,-0 06,1{ending}".replace(" ", gap)
-  expect parse_register(line).map(brand => format_strokes(brand.mark.strokes))
+  expect parse_register(line).brands.map(brand => format_strokes(brand.mark.strokes))
     == ["0,0 0,4; 0,2 2,2; 0,4 3,4; 3,2 3,4; 5,0 6,1"]
 }
 
@@ -120,8 +156,8 @@ test "changing any one byte loses no brand without an error" {
     for byte in 0..128 {
       var damaged = copy intact.bytes
       damaged[at] = u8(byte)
-      brands = parse_register(damaged.utf8_lossy()) catch _ { continue }
-      expect brands.size == 2
+      register = parse_register(damaged.utf8_lossy()) catch _ { continue }
+      expect register.brands.size == 2
     }
   }
 }

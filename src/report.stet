@@ -172,6 +172,17 @@ pub fn summary(clash_count: Size, brand_count: Size, range: ScaleRange) -> Text 
   "NOT CLEAR: {clash_count.with_noun("clash", "clashes")} among {scope}"
 }
 
+pub fn comment_warning(line_numbers: [Int]) -> Text {
+  claim result == wording.comment_warning(line_numbers)
+
+  listed = line_numbers.map(number => "{number}").join(", ")
+  if line_numbers.size == 1 {
+    return "1 comment reads as a brand and wasn't checked: line {listed}"
+  }
+
+  "{line_numbers.size.with_commas()} comments read as brands and weren't checked: lines {listed}"
+}
+
 // The printed lists name just the strokes that were found to be missing.
 pub proof fn strokes_for_brand_read_back(strokes: [Stroke]) {
   require strokes.size > 0
