@@ -179,6 +179,7 @@ files' bytes, and to deliver the output. The limits in package.stet let the prog
   and `*` against a slow model, to within one character.
 - The wording of errors, the exit codes for a wrong argument and a closed pipe, and the defaults for
   `--near` and `--scale`.
+- The file's name in the warning, and that a warning that can't be written changes nothing.
 - That an entry at factor 1 picks the same one of several equally good shifts as a run without the
   option.
 - That a run finishes. Arithmetic and indexes that aren't proved safe are checked at run time, and
