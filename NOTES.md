@@ -1,12 +1,5 @@
 # Notes
 
-## Open questions
-- **What should `--brief` print for a number such as 2/3 or 1/8?** Its ticket asks for decimals of
-  at most two places, but a brand that's scaled by 0.67 doesn't fit where one scaled by 2/3 does,
-  and SPEC.md says that the printed movement must hold exactly (rule 3). So for now, just those
-  numbers stay fractions. If applicants need a decimal there too, may a rounded one stand beside the
-  fraction, as in `2/3 (about 0.67)`?
-
 ## Rules that must always hold
 1. A design that contains a registered brand is never passed as clear, however the brand has been
    shifted, turned or mirrored, at any factor that `--scale` allows, and even where it sits between
@@ -51,7 +44,8 @@
 - Of equally good movements, the factor nearest 1 as a ratio comes first, and then the larger. At
   factor 1 alone, a whole shift comes next. Then comes no mirroring, and then the least turn.
 - Under `--brief`, each factor and each coordinate of a shift is a decimal if two places give it
-  exactly, and otherwise a fraction in lowest terms. One line may have both: `shift by 0.5,1/3`.
+  exactly, and otherwise a fraction in lowest terms, with no rounded decimal beside it. One line may
+  have both: `shift by 0.5,1/3`.
 - A drawing's frame widens to whole grid points, and the ends of strokes go to the nearest
   character. One that's halfway between two goes right or up.
 - Where parts of a drawing share a character, `o` hides `+`, and both hide `#`. `*` is only used

@@ -15,21 +15,16 @@
   report lines. Also swapped files, links, pipes, and a report fed back in.
 - The edges of `--near` and `--scale`, a full disk, a closed pipe, and marks of many strokes.
 
-### For the owner to decide
-1. **The short list still has fractions, though its ticket asks for decimals.** With the register
-   `Box: 0,0 3,0 3,3 0,3 0,0`, the design `0,0 2,0 2,2 0,2 0,0` and `--scale 2 --brief`, it prints
-   `scaled by 2/3`. Against the 272 brands at `--scale 2`, 191 of 1,291 lines had a fraction, which
-   the clerk would still retype. It's deliberate, since SPEC.md says that a printed movement holds
-   exactly, and it's the open question in NOTES.md.
-2. **More lines are comments than README.md said.** It gave a comment as a line that starts with `#`
-   and a space. But `#`, a tab and `12: 0,0 4,0` is skipped without a word too, and so is an
-   indented `# 13: 0,0 4,0`. Against those two lines, the design `0,0 4,0` is clear "among 0
-   registered brands". A register that's pasted from a spreadsheet could have such a tab. Should
-   these stay comments?
+### Questions that the owner has settled
+1. **The short list still has fractions, though its first ticket asked for decimals.** A number such
+   as 2/3 stays an exact fraction, with no rounded decimal beside it.
+2. **A `#` that's indented, or has a tab after it, starts a comment too.** Such lines stay comments,
+   and those that read as brands now get a warning.
 
 ### Gaps that the owner has already accepted
 Each was tried, and is as NOTES.md and README.md describe it.
-- An empty register clears every design, and a brand that's written as `# 12: …` is skipped.
+- An empty register clears every design, and a brand that's written as `# 12: …` is skipped, now
+  with a warning.
 - `1,0 4,0; 0,1 0,4 5,4 5,1` is clear of `Gate: 0,0 2,0; 3,0 5,0; 0,1 0,4 5,4 5,1`, at 3 strokes
   apart, though adding `0,0 5,0` to each would make them the same.
 - Marks of more than about 20 strokes may be slow, and `--scale` makes that much worse. A circle of
@@ -61,15 +56,8 @@ Each was tried, and is as NOTES.md and README.md describe it.
 - **Odd text.** Every control, space and format character up to U+FFFF, in comments, names and paths.
   Also odd ways to write a number, repeated and misspelled options, and folders in place of files.
 
-### For the owner to decide
-Both follow README.md's rules, so neither is counted as a bug. But each can give CLEAR without a
-warning. `Box` is `Box: 0,0 2,0 2,2 0,2 0,0`.
-1. **A design loses a stroke where its line is wrapped,** as mail may do to a long one. The design
-   `0,2 1,4 2,2 0,2 0,0 2,0 2,2` contains Box. With a line break in place of the space before `2,0`,
-   it's two paths, and it's clear. A wrapped line in a register is refused. Should a path that isn't
-   the design's last have to end with `;`, or should README.md warn of this?
-2. **Joining two registers can hide a brand.** If the first ends with the comment `# end` and no line
-   end, and the second starts with Box, then `cat` puts Box inside that comment. A design that's
-   identical to Box is then clear, and only the count of brands is one short. This is the accepted
-   gap about comments, but nobody chose to set the brand aside. Should the report say how many
-   comments read as brands?
+### Questions that the owner has settled
+1. **A design lost a stroke where its line was wrapped,** and could then be clear. It's now refused
+   unless there's a `;` between one line's last point and the next point on a later line.
+2. **Joining two registers can put a brand inside a comment,** if the first ends with a comment and
+   no line end. A run that gives a verdict now lists the comments that read as brands.
