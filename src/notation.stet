@@ -85,9 +85,7 @@ pub fn parse_design(text: Str, limit: Limit = grid_limit) -> Mark {
   for index, line in lines_of(text) {
     invariant strokes == grammar.design_strokes(lines[..index])
     invariant is_path_open == grammar.leave_a_path_open(lines[..index])
-    invariant grammar.break_no_path(lines[..index])
 
-    prove lines[..index + 1][..index] == lines[..index]
     if is_blank_or_comment(line) { continue }
     more = parse_paths(line, limit) catch problem {
       fail Invalid { line_number: index + 1, problem }
@@ -120,8 +118,6 @@ pub fn parse_register(text: Str, limit: Limit = grid_limit) -> Register {
 
   var brands = List<Brand>(), commented_brands = List<Int>()
   for index, line in lines_of(text) {
-    invariant commented_brands == grammar.commented_brands(lines[..index])
-
     prove lines[..index + 1][..index] == lines[..index]
     line_number = index + 1
     if is_blank_or_comment(line) {

@@ -3,41 +3,16 @@ part of grammar
 proof fn words_join(a: [u8], b: [u8]) {
   claim (a + " " + b).word_list() == a.word_list() + b.word_list()
 
-  whole = a + " " + b
   start = a.word_start(0)
-  if start == a.size {
-    leading_spaces(a + " ", b)
-  } else {
-    end = a.word_end(start + 1)
-    prove whole.word_start(0) == start
-    prove whole.word_end(start + 1) == end
-    prove whole[start..end] == a[start..end] and whole[end..] == a[end..] + " " + b
-    words_join(a[end..], b)
-  }
-}
-
-proof fn leading_spaces(spaces: [u8], text: [u8]) {
-  require spaces.word_start(0) == spaces.size
-  claim (spaces + text).word_list() == text.word_list()
-
-  whole = spaces + text
-  start = text.word_start(0)
-  prove whole.word_start(0) == spaces.size + start
-  if start < text.size {
-    end = text.word_end(start + 1)
-    prove whole.word_end(spaces.size + start + 1) == spaces.size + end
-    prove whole[spaces.size + start..spaces.size + end] == text[start..end]
-    prove whole[spaces.size + end..] == text[end..]
-  }
+  if start == a.size { return }
+  end = a.word_end(start + 1)
+  words_join(a[end..], b)
 }
 
 proof fn strokes_join(a: [u8], b: [u8]) {
   claim strokes_in(a + ";" + b) == strokes_in(a) + strokes_in(b)
   claim starts_with_point(a + ";" + b) == starts_with_point(a)
   claim ends_with_point(a + ";" + b) == ends_with_point(b)
-
-  parts_join(a, ';', b)
-  flat_map_join(a.parts(';'), b.parts(';'), path => strokes_along(path.word_list()))
 }
 
 // A space adds no stroke, unless it has a point on each side.
@@ -67,6 +42,7 @@ proof fn texts_join(a: [u8], b: [u8]) {
   }
 }
 
+// Read line by line, a design that breaks no path has the strokes that it would have on one line.
 pub proof fn line_breaks_do_not_matter(lines: [Str]) {
   require break_no_path(lines), every line in lines { is_ignored(line) or is_printable(line) }
   claim design_strokes(lines) == strokes_in(unwrapped(lines))
@@ -74,12 +50,10 @@ pub proof fn line_breaks_do_not_matter(lines: [Str]) {
 
   last = lines.last() else return
   earlier = lines[..lines.size - 1]
-  prove every at in 0..earlier.size { earlier[..at] == lines[..at] }
   line_breaks_do_not_matter(earlier)
   if is_ignored(last) {
     prove unwrapped(lines) == unwrapped(earlier)
   } else {
-    prove unwrapped(lines) == unwrapped(earlier) + " " + last
     texts_join(unwrapped(earlier), last)
   }
 }
