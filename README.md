@@ -58,7 +58,8 @@ if the `#` is indented, or has a tab after it. To register that name, leave out 
 `#12: 0,0 4,0`.
 
 A brand can also end up in a comment by accident, as when two registers are joined and the first has
-no last line end. So a run that gives a verdict then lists every such line on standard error:
+no last line end. So after its verdict, a run lists on standard error every comment that reads as a
+brand:
 
 ```
 brand-clash: register.txt: 2 comments read as brands and weren't checked: lines 1, 3
@@ -168,9 +169,10 @@ protects it.
   cover it. Every missing part still has its symbol or a `*` somewhere along it. Where the parts
   fall on the page, and printing the picture, are only tested.
 
-What the claims take a file to say is in src/grammar.stet, and what they take a printed movement, stroke
-or warning to mean is in src/wording.stet. They rely on Stet's library to read the arguments and the
-files' bytes, and to deliver the output. The limits in package.stet let the program write no file.
+What the claims take a file to say is in src/grammar.stet, and what they take a printed movement,
+stroke or warning to mean is in src/wording.stet. They rely on Stet's library to read the arguments
+and the files' bytes, and to deliver the output. The limits in package.stet let the program write no
+file.
 
 ## What's only tested
 
