@@ -2,25 +2,70 @@
 import server/scenarios { CommandResult, run_command, start_command, write_file }
 import ./model { Sketch, closest, follow, magnified, standing, strokes_of, traced }
 
-const register = """
+with scenarios
+
+const box = "0,0 2,0 2,2 0,2 0,0"
+const letter_u = "0,2 0,0 2,0 2,2"
+
+const three_brands = """
   # Three brands
   Tall T: 2,0 2,3; 0,3 4,3
   Plain L: 0,2 0,0 2,0
   Box: 5,5 7,5 7,7 5,7 5,5
   """
 
-const letter_u = "0,2 0,0 2,0 2,2"
+const sample_register: Str = embed "../examples/register.txt"
 
+// Starts a new machine, with `three_brands` in the file "register" and `letter_u` in the file "u".
 fn with_tool(scene: fn()) {
-  scenarios.run(main, autostart: false, files: [("register", register), ("u", letter_u)], scene)
+  scenarios.run(main, autostart: false, files: [("register", three_brands), ("u", letter_u)], scene)
+}
+
+// Runs the tool once on such a machine, after writing any other files.
+fn run_tool(arguments: Str, input: Str = "", files: [(Str, [u8])] = []) -> CommandResult {
+  var run = CommandResult {}
+  with_tool(() => {
+    for (name, contents) in files { write_file(name, contents) }
+    run = run_command(arguments, input: input)
+  })
+
+  run
+}
+
+// Runs the tool with the design on standard input, and just these brands in the register.
+fn compared(design: Str, brands: Str, options: Str = "") -> CommandResult {
+  run_tool("register - {options}", input: design, files: [("register", brands)])
+}
+
+fn clear(stdout: Str, stderr: Str = "") -> CommandResult {
+  CommandResult { exit_code: 0, stdout, stderr }
+}
+
+fn not_clear(stdout: Str, stderr: Str = "") -> CommandResult {
+  CommandResult { exit_code: 1, stdout, stderr }
 }
 
 fn refusal(message: Str) -> CommandResult {
   CommandResult { exit_code: 2, stderr: "brand-clash: {message}\n" }
 }
 
-test "clashes are listed with the most serious first" with scenarios {
-  stdout = """
+fn line_break_refusal(line_number: Int) -> CommandResult {
+  cures = "join the lines if they're one path, or add ';' if they're two"
+  refusal("standard input: line {line_number}: there's no ';' since the last point: {cures}")
+}
+
+fn warning(message: Str) -> Text { "brand-clash: register: {message}\n" }
+
+type FewStrokes = List<Sketch> where 1 <= it.size <= 3
+type FewBrands = List<FewStrokes> where 2 <= it.size <= 4
+
+// What follows the label, on the line that has it.
+fn labeled(entry: Str, label: Str) -> Text {
+  entry.lines().filter_map(line => line.strip_prefix("  {label}: ")).join("")
+}
+
+test "clashes are listed with the most serious first" {
+  expect run_tool("register u") == not_clear("""
     The design contains Plain L (line 3), 1 stroke apart
       Movement of the brand: none
       Add to the moved brand: 2,0 2,2
@@ -47,17 +92,12 @@ test "clashes are listed with the most serious first" with scenarios {
 
     NOT CLEAR: 2 clashes among 3 registered brands
 
-    """
-
-  with_tool(() => {
-    expect run_command("register u") == CommandResult { exit_code: 1, stdout }
-  })
+    """)
 }
 
-const sample_register: [u8] = embed "../examples/register.txt"
-
-test "the example in README.md" with scenarios {
-  stdout = """
+test "the example in README.md" {
+  run = compared("0,0 0,4 3,4; 0,2 2,2 2,0\n", sample_register, "--near 1")
+  expect run == not_clear("""
     The design contains Plain F (line 3), 1 stroke apart
       Movement of the brand: none
       Add to the moved brand: 2,0 2,2
@@ -76,60 +116,43 @@ test "the example in README.md" with scenarios {
 
     NOT CLEAR: 1 clash among 7 registered brands
 
-    """
-
-  with_tool(() => {
-    write_file("register", sample_register)
-    expect run_command("register - --near 1", input: "0,0 0,4 3,4; 0,2 2,2 2,0\n")
-      == CommandResult { exit_code: 1, stdout }
-  })
+    """)
 }
 
-test "a design that's unlike any brand is clear" with scenarios {
-  with_tool(() => {
-    expect run_command("register -", input: "0,4 2,0 4,4")
-      == CommandResult { stdout: "CLEAR: no clashes among 3 registered brands\n" }
-  })
+test "a design that's unlike any brand is clear" {
+  expect run_tool("register -", input: "0,4 2,0 4,4")
+    == clear("CLEAR: no clashes among 3 registered brands\n")
 }
 
-test "--near says how many strokes are a few" with scenarios {
-  with_tool(() => {
-    expect run_command("register u --near 3").stdout
-      .contains("The design is close to Tall T (line 2), 3 strokes apart\n")
-    expect run_command("register u --near 0") == run_command("register u")
-  })
+test "--near says how many strokes are a few" {
+  expect run_tool("register u --near 3").stdout
+    .contains("The design is close to Tall T (line 2), 3 strokes apart\n")
+  expect run_tool("register u --near 0") == run_tool("register u")
 }
 
-test "a design entered in pieces gets the same report" with scenarios {
-  with_tool(() => {
-    expect run_command("register -", input: "2,2 2,1; 1,0 2,0 2,2;\n0,1 0,2; 1,0 0,0 0,1")
-      == run_command("register u")
-  })
+test "a design entered in pieces gets the same report" {
+  expect run_tool("register -", input: "2,2 2,1; 1,0 2,0 2,2;\n0,1 0,2; 1,0 0,0 0,1")
+    == run_tool("register u")
 }
 
-test "equally serious clashes keep the register's order" with scenarios {
-  with_tool(() => {
-    write_file("register", "Z: {letter_u}\nA: 0,0 0,2 2,2 2,0")
-    expect run_command("register u").stdout.lines().filter(line => line.starts_with("The"))
-      == ["The design is identical to Z (line 1)", "The design is identical to A (line 2)"]
-  })
+test "equally serious clashes keep the register's order" {
+  run = compared(letter_u, "Z: {letter_u}\nA: 0,0 0,2 2,2 2,0")
+  expect run.stdout.lines().filter(line => line.starts_with("The"))
+    == ["The design is identical to Z (line 1)", "The design is identical to A (line 2)"]
 }
 
-test "input that can't be read gets no verdict" with scenarios {
-  with_tool(() => {
-    write_file("torn", "{register}\nBar: 0,0")
-    write_file("binary", [u8(255)])
-    expect run_command("torn u")
-      == refusal("torn: line 5: the stroke from 0,0 needs a second point")
-    expect run_command("missing u") == refusal("missing: no such file or folder")
-    expect run_command("register binary") == refusal("binary: it isn't UTF-8")
-    expect run_command("register -", input: "") == refusal("standard input: there are no strokes")
-    expect run_command("register u --near=-1").exit_code == 2
-    expect run_command("register").exit_code == 2
-  })
+test "input that can't be read gets no verdict" {
+  expect run_tool("torn u", files: [("torn", "{three_brands}\nBar: 0,0")])
+    == refusal("torn: line 5: the stroke from 0,0 needs a second point")
+  expect run_tool("missing u") == refusal("missing: no such file or folder")
+  expect run_tool("register binary", files: [("binary", [u8(255)])])
+    == refusal("binary: it isn't UTF-8")
+  expect run_tool("register -", input: "") == refusal("standard input: there are no strokes")
+  expect run_tool("register u --near=-1").exit_code == 2
+  expect run_tool("register").exit_code == 2
 }
 
-test "a reader that goes away ends the tool with 141" with scenarios {
+test "a reader that goes away ends the tool with 141" {
   with_tool(() => {
     process = start_command("register u")
     process.close_output()
@@ -137,14 +160,9 @@ test "a reader that goes away ends the tool with 141" with scenarios {
   })
 }
 
-// Runs the tool on a register of one brand.
-fn compared(design: Str, brand: Str) -> CommandResult {
-  write_file("register", brand)
-  run_command("register -", input: design)
-}
-
-test "an X contains one with shorter arms, half a square along" with scenarios {
-  stdout = """
+test "an X contains one with shorter arms, half a square along" {
+  run = compared("0,0 4,4; 0,4 4,0", "Small X: 0,0 3,3; 0,3 3,0")
+  expect run == not_clear("""
     The design contains Small X (line 1), 2 strokes apart
       Movement of the brand: shift by 1/2,1/2
       Add to the moved brand: 0,0 4,4; 0,4 4,0
@@ -163,16 +181,12 @@ test "an X contains one with shorter arms, half a square along" with scenarios {
 
     NOT CLEAR: 1 clash among 1 registered brand
 
-    """
-
-  with_tool(() => {
-    expect compared("0,0 4,4; 0,4 4,0", "Small X: 0,0 3,3; 0,3 3,0")
-      == CommandResult { exit_code: 1, stdout }
-  })
+    """)
 }
 
-test "a V is found where two strokes cross between grid points" with scenarios {
-  stdout = """
+test "a V is found where two strokes cross between grid points" {
+  run = compared("0,0 3,3; 0,3 3,0", "Small V: 0,1 1,0 2,1")
+  expect run == not_clear("""
     The design contains Small V (line 1), 2 strokes apart
       Movement of the brand: shift by 1/2,3/2
       Add to the moved brand: 0,0 3,3; 0,3 3,0
@@ -189,17 +203,12 @@ test "a V is found where two strokes cross between grid points" with scenarios {
 
     NOT CLEAR: 1 clash among 1 registered brand
 
-    """
-
-  with_tool(() => {
-    expect compared("0,0 3,3; 0,3 3,0", "Small V: 0,1 1,0 2,1")
-      == CommandResult { exit_code: 1, stdout }
-  })
+    """)
 }
 
-test "strokes to add may end between grid points, and the frame widens to hold them"
-    with scenarios {
-  stdout = """
+test "strokes to add may end between grid points, and the frame widens to hold them" {
+  run = compared("0,0 2,2; 0,2 2,0", "Small X: 0,0 3,3; 0,3 3,0")
+  expect run == not_clear("""
     The design is contained in Small X (line 1), 2 strokes apart
       Movement of the brand: shift by -1/2,-1/2
       Add to the design: -1/2,-1/2 5/2,5/2; -1/2,5/2 5/2,-1/2
@@ -218,16 +227,12 @@ test "strokes to add may end between grid points, and the frame widens to hold t
 
     NOT CLEAR: 1 clash among 1 registered brand
 
-    """
-
-  with_tool(() => {
-    expect compared("0,0 2,2; 0,2 2,0", "Small X: 0,0 3,3; 0,3 3,0")
-      == CommandResult { exit_code: 1, stdout }
-  })
+    """)
 }
 
-test "a brand is turned and then shifted by part of a square" with scenarios {
-  stdout = """
+test "a brand is turned and then shifted by part of a square" {
+  run = compared("0,0 3,6; 0,6 3,0", "Lazy V: 0,0 2,1 0,2")
+  expect run == not_clear("""
     The design contains Lazy V (line 1), 2 strokes apart
       Movement of the brand: turn 90 degrees anticlockwise about 0,0, then shift by 5/2,1
       Add to the moved brand: 0,0 3,6; 0,6 3,0
@@ -250,16 +255,12 @@ test "a brand is turned and then shifted by part of a square" with scenarios {
 
     NOT CLEAR: 1 clash among 1 registered brand
 
-    """
-
-  with_tool(() => {
-    expect compared("0,0 3,6; 0,6 3,0", "Lazy V: 0,0 2,1 0,2")
-      == CommandResult { exit_code: 1, stdout }
-  })
+    """)
 }
 
-test "a near miss is found between grid points" with scenarios {
-  stdout = """
+test "a near miss is found between grid points" {
+  run = compared("0,0 4,4; 1,3 3,1", "Small X: 0,0 3,3; 0,3 3,0")
+  expect run == not_clear("""
     The design is close to Small X (line 1), 2 strokes apart
       Movement of the brand: shift by 1/2,1/2
       Add to the moved brand: 0,0 4,4
@@ -279,16 +280,12 @@ test "a near miss is found between grid points" with scenarios {
 
     NOT CLEAR: 1 clash among 1 registered brand
 
-    """
-
-  with_tool(() => {
-    expect compared("0,0 4,4; 1,3 3,1", "Small X: 0,0 3,3; 0,3 3,0")
-      == CommandResult { exit_code: 1, stdout }
-  })
+    """)
 }
 
-test "a whole shift comes before an equally good one with less of a turn" with scenarios {
-  stdout = """
+test "a whole shift comes before an equally good one with less of a turn" {
+  run = compared("0,0 3,3; 0,3 3,0; 0,4 2,6 4,4", "Small V: 0,1 1,0 2,1")
+  expect run == not_clear("""
     The design contains Small V (line 1), 4 strokes apart
       Movement of the brand: turn 180 degrees anticlockwise about 0,0, then shift by 3,6
       Add to the moved brand: 0,0 3,3; 0,3 3,0; 0,4 2,6; 2,6 4,4
@@ -311,39 +308,22 @@ test "a whole shift comes before an equally good one with less of a turn" with s
 
     NOT CLEAR: 1 clash among 1 registered brand
 
-    """
-
-  with_tool(() => {
-    expect compared("0,0 3,3; 0,3 3,0; 0,4 2,6 4,4", "Small V: 0,1 1,0 2,1")
-      == CommandResult { exit_code: 1, stdout }
-  })
+    """)
 }
 
-test "a V that's too wide for an X is clear of it" with scenarios {
-  with_tool(() => {
-    expect compared("0,0 3,3; 0,3 3,0", "Wide V: 0,2 2,0 4,2")
-      == CommandResult { stdout: "CLEAR: no clashes among 1 registered brand\n" }
-  })
+test "a V that's too wide for an X is clear of it" {
+  expect compared("0,0 3,3; 0,3 3,0", "Wide V: 0,2 2,0 4,2")
+    == clear("CLEAR: no clashes among 1 registered brand\n")
 }
 
-test "a shift may be in thirds" with scenarios {
-  with_tool(() => {
-    run = compared("0,0 4,4; 0,5 2,1", "Tick: 0,2 1,0 2,1")
-    expect run.exit_code == 1
-    expect run.stdout.starts_with("The design contains Tick (line 1), 2 strokes apart\n")
-    expect run.stdout.contains("  Movement of the brand: shift by 2/3,5/3\n")
-  })
+test "a shift may be in thirds" {
+  run = compared("0,0 4,4; 0,5 2,1", "Tick: 0,2 1,0 2,1")
+  expect run.exit_code == 1
+  expect run.stdout.starts_with("The design contains Tick (line 1), 2 strokes apart\n")
+  expect run.stdout.contains("  Movement of the brand: shift by 2/3,5/3\n")
 }
 
-type FewStrokes = List<Sketch> where 1 <= it.size <= 3
-type FewBrands = List<FewStrokes> where 2 <= it.size <= 4
-
-// What follows the label, on the line that has it.
-fn labeled(entry: Str, label: Str) -> Text {
-  entry.lines().filter_map(line => line.strip_prefix("  {label}: ")).join("")
-}
-
-test "a whole report reads as the model says" (own: FewStrokes, brands: FewBrands) with scenarios {
+test "a whole report reads as the model says" (own: FewStrokes, brands: FewBrands) {
   set_time_limit(120s)
   strokes = strokes_of(own + brands[1])
   design = model.ink(strokes)
@@ -355,36 +335,29 @@ test "a whole report reads as the model says" (own: FewStrokes, brands: FewBrand
     if kind < 3 or apart <= 4 { clashing.push(((kind, apart), at)) }
   }
 
-  with_tool(() => {
-    write_file("register", lines.join("\n# A comment\n"))
-    run = run_command("register - --near 4", input: notation.format_strokes(strokes))
-    entries = run.stdout.split_text("The design ")
-    expect run.exit_code == 1 and entries.size == clashing.size + 1
+  run = compared(notation.format_strokes(strokes), lines.join("\n# A comment\n"), "--near 4")
+  entries = run.stdout.split_text("The design ")
+  expect run.exit_code == 1 and entries.size == clashing.size + 1
 
-    for place, (best, at) in clashing.sorted() {
-      entry = entries[place + 1]
-      relation = ["is identical to", "contains", "is contained in", "is close to"][best.0]
-      expect entry.starts_with("{relation} Brand {at} (line {2 * at + 1})")
+  for place, (best, at) in clashing.sorted() {
+    entry = entries[place + 1]
+    relation = ["is identical to", "contains", "is contained in", "is close to"][best.0]
+    expect entry.starts_with("{relation} Brand {at} (line {2 * at + 1})")
 
-      // Sixtieths can measure any of the model's shifts.
-      parts = if entry.contains("/") { 60 } else { 1 }
-      fixed = magnified(design, parts)
-      brand = model.ink(strokes_of(brands[at]))
-      moved = follow(labeled(entry, "Movement of the brand"), brand, parts)
-      expect standing(fixed, moved) == best
-      expect fixed.union(traced(labeled(entry, "Add to the design"), parts))
-        == moved.union(traced(labeled(entry, "Add to the moved brand"), parts))
-    }
-  })
+    // Sixtieths can measure any of the model's shifts.
+    parts = if entry.contains("/") { 60 } else { 1 }
+    fixed = magnified(design, parts)
+    brand = model.ink(strokes_of(brands[at]))
+    moved = follow(labeled(entry, "Movement of the brand"), brand, parts)
+    expect standing(fixed, moved) == best
+    expect fixed.union(traced(labeled(entry, "Add to the design"), parts))
+      == moved.union(traced(labeled(entry, "Add to the moved brand"), parts))
+  }
 }
 
-fn compared_with(options: Str, design: Str, brands: Str) -> CommandResult {
-  write_file("register", brands)
-  run_command("register - {options}", input: design)
-}
-
-test "a box that's drawn twice as large is identical" with scenarios {
-  stdout = """
+test "a box that's drawn twice as large is identical" {
+  run = compared("0,0 4,0 4,4 0,4 0,0", "Box: {box}", "--scale 2")
+  expect run == not_clear("""
     The design is identical to Box (line 1) scaled by 2
       At its own size: no clash
       Movement of the brand: scale by 2 about 0,0
@@ -403,32 +376,18 @@ test "a box that's drawn twice as large is identical" with scenarios {
 
     NOT CLEAR: 1 clash among 1 registered brand, at scales 1/2 to 2
 
-    """
-
-  with_tool(() => {
-    design = "0,0 4,0 4,4 0,4 0,0"
-    brands = "Box: 0,0 2,0 2,2 0,2 0,0"
-    expect compared_with("--scale 2", design, brands) == CommandResult { exit_code: 1, stdout }
-  })
+    """)
 }
 
-test "a factor outside the range isn't tried, and the range is printed in lowest terms"
-    with scenarios {
-  stdout = """
-    CLEAR: no clashes among 1 registered brand, at scales 2/3 to 3/2
-
-    """
-
-  with_tool(() => {
-    design = "0,0 4,0 4,4 0,4 0,0"
-    brands = "Box: 0,0 2,0 2,2 0,2 0,0"
-    expect compared_with("--scale 6/4", design, brands) == CommandResult { exit_code: 0, stdout }
-  })
+test "a factor outside the range isn't tried, and the range is printed in lowest terms" {
+  expect compared("0,0 4,0 4,4 0,4 0,0", "Box: {box}", "--scale 6/4")
+    == clear("CLEAR: no clashes among 1 registered brand, at scales 2/3 to 3/2\n")
 }
 
-test "a scaled clash replaces a less serious one, and a tie stays at the brand's own size"
-    with scenarios {
-  stdout = """
+test "a scaled clash replaces a less serious one, and a tie stays at the brand's own size" {
+  brands = "Small V: 0,1 1,0 2,1\nSmall X: 0,0 3,3; 0,3 3,0"
+  run = compared("0,0 4,4; 0,4 4,0", brands, "--scale 3/2")
+  expect run == not_clear("""
     The design is identical to Small X (line 2) scaled by 4/3
       At its own size: also clashes
       Movement of the brand: scale by 4/3 about 0,0
@@ -463,17 +422,12 @@ test "a scaled clash replaces a less serious one, and a tie stays at the brand's
 
     NOT CLEAR: 2 clashes among 2 registered brands, at scales 2/3 to 3/2
 
-    """
-
-  with_tool(() => {
-    design = "0,0 4,4; 0,4 4,0"
-    brands = "Small V: 0,1 1,0 2,1\nSmall X: 0,0 3,3; 0,3 3,0"
-    expect compared_with("--scale 3/2", design, brands) == CommandResult { exit_code: 1, stdout }
-  })
+    """)
 }
 
-test "a wedge is scaled to fit where three strokes cross" with scenarios {
-  stdout = """
+test "a wedge is scaled to fit where three strokes cross" {
+  run = compared("0,1 7,1; 1,0 1,4; 0,3 6,0", "Wedge: 0,0 2,0 0,4 0,0", "--scale 2")
+  expect run == not_clear("""
     The design contains Wedge (line 1) scaled by 3/4, 3 strokes apart
       At its own size: no clash
       Movement of the brand: scale by 3/4 about 0,0, then mirror x to -x, then turn 270 degrees anticlockwise about 0,0, then shift by 1,1
@@ -493,17 +447,12 @@ test "a wedge is scaled to fit where three strokes cross" with scenarios {
 
     NOT CLEAR: 1 clash among 1 registered brand, at scales 1/2 to 2
 
-    """
-
-  with_tool(() => {
-    design = "0,1 7,1; 1,0 1,4; 0,3 6,0"
-    brands = "Wedge: 0,0 2,0 0,4 0,0"
-    expect compared_with("--scale 2", design, brands) == CommandResult { exit_code: 1, stdout }
-  })
+    """)
 }
 
-test "a shrunken brand's strokes to add are fractions" with scenarios {
-  stdout = """
+test "a shrunken brand's strokes to add are fractions" {
+  run = compared(box, "Box Tail: 0,0 3,0 3,3 0,3 0,0; 3,1 5,1", "--scale 2 --near 0")
+  expect run == not_clear("""
     The design is contained in Box Tail (line 1) scaled by 2/3, 1 stroke apart
       At its own size: no clash
       Movement of the brand: scale by 2/3 about 0,0
@@ -519,18 +468,12 @@ test "a shrunken brand's strokes to add are fractions" with scenarios {
 
     NOT CLEAR: 1 clash among 1 registered brand, at scales 1/2 to 2
 
-    """
-
-  with_tool(() => {
-    design = "0,0 2,0 2,2 0,2 0,0"
-    brands = "Box Tail: 0,0 3,0 3,3 0,3 0,0; 3,1 5,1"
-    expect compared_with("--scale 2 --near 0", design, brands)
-      == CommandResult { exit_code: 1, stdout }
-  })
+    """)
 }
 
-test "a near miss is found at another size" with scenarios {
-  stdout = """
+test "a near miss is found at another size" {
+  run = compared("0,0 3,0 3,3 0,3 0,0; 0,1 3,1", "Flag Box: {box}; 2,2 3,3", "--scale 2")
+  expect run == not_clear("""
     The design is close to Flag Box (line 1) scaled by 3/2, 2 strokes apart
       At its own size: no clash
       Movement of the brand: scale by 3/2 about 0,0
@@ -553,17 +496,12 @@ test "a near miss is found at another size" with scenarios {
 
     NOT CLEAR: 1 clash among 1 registered brand, at scales 1/2 to 2
 
-    """
-
-  with_tool(() => {
-    design = "0,0 3,0 3,3 0,3 0,0; 0,1 3,1"
-    brands = "Flag Box: 0,0 2,0 2,2 0,2 0,0; 2,2 3,3"
-    expect compared_with("--scale 2", design, brands) == CommandResult { exit_code: 1, stdout }
-  })
+    """)
 }
 
-test "of two factors that are as near 1, the larger is reported" with scenarios {
-  stdout = """
+test "of two factors that are as near 1, the larger is reported" {
+  run = compared("0,0 1,0 1,1 0,1 0,0; 2,0 6,0 6,4 2,4 2,0", "Box: {box}", "--scale 2")
+  expect run == not_clear("""
     The design contains Box (line 1) scaled by 2, 4 strokes apart
       At its own size: no clash
       Movement of the brand: scale by 2 about 0,0, then shift by 2,0
@@ -583,62 +521,45 @@ test "of two factors that are as near 1, the larger is reported" with scenarios 
 
     NOT CLEAR: 1 clash among 1 registered brand, at scales 1/2 to 2
 
-    """
-
-  with_tool(() => {
-    design = "0,0 1,0 1,1 0,1 0,0; 2,0 6,0 6,4 2,4 2,0"
-    brands = "Box: 0,0 2,0 2,2 0,2 0,0"
-    expect compared_with("--scale 2", design, brands) == CommandResult { exit_code: 1, stdout }
-  })
+    """)
 }
 
-test "with other sizes, a coordinate past 1,000 in either file gets no verdict" with scenarios {
-  with_tool(() => {
-    expect compared_with("--scale 2", letter_u, "Box: 0,0 2,0 2,2 0,2 0,0\nFar: 0,0 1001,0")
-      == refusal("register: line 2: 1001,0 has a coordinate more than 1,000 from 0")
-    expect compared_with("--scale 100/99", "0,0 0,-1001", "")
-      == refusal("standard input: line 1: 0,-1001 has a coordinate more than 1,000 from 0")
-  })
+test "with other sizes, a coordinate past 1,000 in either file gets no verdict" {
+  expect compared(letter_u, "Box: {box}\nFar: 0,0 1001,0", "--scale 2")
+    == refusal("register: line 2: 1001,0 has a coordinate more than 1,000 from 0")
+  expect compared("0,0 0,-1001", "", "--scale 100/99")
+    == refusal("standard input: line 1: 0,-1001 has a coordinate more than 1,000 from 0")
 }
 
-test "--scale 1 is the same as no option" with scenarios {
+test "--scale 1 is the same as no option" {
   option = each("--scale 1", "--scale 7/7")
-  with_tool(() => {
-    brands = "{register}\nFar: 5000,0 5002,0\nLarge U: 0,4 0,0 4,0 4,4"
-    expect compared_with(option, letter_u, brands) == compared(letter_u, brands)
-  })
+  brands = "{three_brands}\nFar: 5000,0 5002,0\nLarge U: 0,4 0,0 4,0 4,4"
+  expect compared(letter_u, brands, option) == compared(letter_u, brands)
 }
 
-test "any other --scale is a wrong argument" with scenarios {
+test "any other --scale is a wrong argument" {
   value = each("0", "11", "2/3", "1.5", "101/100", "")
   rule = "must be from 1 to 10, such as 2 or 3/2, written with numbers from 1 to 100"
-  with_tool(() => {
-    expect run_command("register u --scale={value}") == refusal("--scale {rule} (see --help)")
-  })
+  expect run_tool("register u --scale={value}") == refusal("--scale {rule} (see --help)")
 }
 
-test "--brief prints a line for a clash, and then the last line" with scenarios {
-  stdout = """
+test "--brief prints a line for a clash, and then the last line" {
+  run = compared("0,0 0,4 3,4; 0,2 2,2 2,0", "Plain F: 0,0 0,4 3,4; 0,2 2,2", "--brief")
+  expect run == not_clear("""
     The design contains Plain F (line 1), 1 stroke apart. Movement: none
     NOT CLEAR: 1 clash among 1 registered brand
 
-    """
-
-  with_tool(() => {
-    design = "0,0 0,4 3,4; 0,2 2,2 2,0"
-    brands = "Plain F: 0,0 0,4 3,4; 0,2 2,2"
-    expect compared_with("--brief", design, brands) == CommandResult { exit_code: 1, stdout }
-  })
+    """)
 }
 
-test "the short list has the most serious clash first, and no blank lines" with scenarios {
+test "the short list has the most serious clash first, and no blank lines" {
   brands = """
-    Flag Box: 0,0 2,0 2,2 0,2 0,0; 2,2 3,3
-    Window: 0,0 2,0 2,2 0,2 0,0; 0,1 4,1; 1,0 1,1
+    Flag Box: {box}; 2,2 3,3
+    Window: {box}; 0,1 4,1; 1,0 1,1
     # Lapsed: 0,0 2,0
     Big X: 0,0 9,9; 0,9 9,0
     Box: 5,5 7,5 7,7 5,7 5,5
-    Pot: 0,0 2,0 2,2 0,2 0,0; 0,1 4,1
+    Pot: {box}; 0,1 4,1
     """
 
   stdout = """
@@ -650,198 +571,121 @@ test "the short list has the most serious clash first, and no blank lines" with 
 
     """
 
-  with_tool(() => {
-    design = "0,0 2,0 2,2 0,2 0,0; 0,1 4,1"
-    stderr = warning("1 comment reads as a brand and wasn't checked: line 3")
-    expect compared_with("--brief", design, brands)
-      == CommandResult { exit_code: 1, stdout, stderr }
-  })
+  stderr = warning("1 comment reads as a brand and wasn't checked: line 3")
+  expect compared("{box}; 0,1 4,1", brands, "--brief") == not_clear(stdout, stderr)
 }
 
-test "the short list's shifts are decimals" with scenarios {
-  stdout = """
+test "the short list's shifts are decimals" {
+  run = compared("0,0 4,4; 0,4 4,0", "Small X: 1,0 4,3; 1,3 4,0", "--brief")
+  expect run == not_clear("""
     The design contains Small X (line 1), 2 strokes apart. Movement: shift by -0.5,0.5
     NOT CLEAR: 1 clash among 1 registered brand
 
-    """
-
-  with_tool(() => {
-    design = "0,0 4,4; 0,4 4,0"
-    brands = "Small X: 1,0 4,3; 1,3 4,0"
-    expect compared_with("--brief", design, brands) == CommandResult { exit_code: 1, stdout }
-  })
+    """)
 }
 
-test "the short list's factors are decimals, and its last line keeps its fractions" with scenarios {
-  stdout = """
+test "the short list's factors are decimals, and its last line keeps its fractions" {
+  run = compared("0,1 7,1; 1,0 1,4; 0,3 6,0", "Wedge: 0,0 2,0 0,4 0,0", "--scale 2 --brief")
+  expect run == not_clear("""
     The design contains Wedge (line 1) scaled by 0.75, 3 strokes apart. Movement: scale by 0.75 about 0,0, then mirror x to -x, then turn 270 degrees anticlockwise about 0,0, then shift by 1,1
     NOT CLEAR: 1 clash among 1 registered brand, at scales 1/2 to 2
 
-    """
-
-  with_tool(() => {
-    design = "0,1 7,1; 1,0 1,4; 0,3 6,0"
-    brands = "Wedge: 0,0 2,0 0,4 0,0"
-    expect compared_with("--scale 2 --brief", design, brands)
-      == CommandResult { exit_code: 1, stdout }
-  })
+    """)
 }
 
-test "a decimal keeps a zero after its point, but not at its end" with scenarios {
-  stdout = """
+test "a decimal keeps a zero after its point, but not at its end" {
+  run = compared("0,0 21,0 21,21 0,21 0,0", "Box: 1,2 21,2 21,22 1,22 1,2", "--scale 3/2 --brief")
+  expect run == not_clear("""
     The design is identical to Box (line 1) scaled by 1.05. Movement: scale by 1.05 about 0,0, then shift by -1.05,-2.1
     NOT CLEAR: 1 clash among 1 registered brand, at scales 2/3 to 3/2
 
-    """
-
-  with_tool(() => {
-    design = "0,0 21,0 21,21 0,21 0,0"
-    brands = "Box: 1,2 21,2 21,22 1,22 1,2"
-    expect compared_with("--scale 3/2 --brief", design, brands)
-      == CommandResult { exit_code: 1, stdout }
-  })
+    """)
 }
 
-test "a whole factor has no point in the short list" with scenarios {
-  stdout = """
+test "a whole factor has no point in the short list" {
+  run = compared("0,0 20,0 20,20 0,20 0,0", "Box: {box}", "--scale 10 --brief")
+  expect run == not_clear("""
     The design is identical to Box (line 1) scaled by 10. Movement: scale by 10 about 0,0
     NOT CLEAR: 1 clash among 1 registered brand, at scales 1/10 to 10
 
-    """
-
-  with_tool(() => {
-    design = "0,0 20,0 20,20 0,20 0,0"
-    brands = "Box: 0,0 2,0 2,2 0,2 0,0"
-    expect compared_with("--scale 10 --brief", design, brands)
-      == CommandResult { exit_code: 1, stdout }
-  })
+    """)
 }
 
-test "a clear design's short list is just the last line" with scenarios {
-  stdout = """
-    CLEAR: no clashes among 1 registered brand, at scales 2/3 to 3/2
-
-    """
-
-  with_tool(() => {
-    design = "0,0 4,0 4,4 0,4 0,0"
-    brands = "Box: 0,0 2,0 2,2 0,2 0,0"
-    expect compared_with("--scale 3/2 --brief", design, brands)
-      == CommandResult { exit_code: 0, stdout }
-  })
+test "a clear design's short list is just the last line" {
+  expect compared("0,0 4,0 4,4 0,4 0,0", "Box: {box}", "--scale 3/2 --brief")
+    == clear("CLEAR: no clashes among 1 registered brand, at scales 2/3 to 3/2\n")
 }
 
-test "the short list doesn't round a factor, since the clash wouldn't hold" with scenarios {
-  stdout = """
+test "the short list doesn't round a factor, since the clash wouldn't hold" {
+  run = compared(box, "Box: 1,3 4,3 4,6 1,6 1,3", "--scale 2 --brief")
+  expect run == not_clear("""
     The design is identical to Box (line 1) scaled by 2/3. Movement: scale by 2/3 about 0,0, then shift by -2/3,-2
     NOT CLEAR: 1 clash among 1 registered brand, at scales 1/2 to 2
 
-    """
-
-  with_tool(() => {
-    design = "0,0 2,0 2,2 0,2 0,0"
-    brands = "Box: 1,3 4,3 4,6 1,6 1,3"
-    expect compared_with("--scale 2 --brief", design, brands)
-      == CommandResult { exit_code: 1, stdout }
-  })
+    """)
 }
 
-test "nor does the short list round a shift" with scenarios {
-  stdout = """
+test "nor does the short list round a shift" {
+  run = compared("0,0 4,4; 0,5 2,1", "Tick: 0,2 1,0 2,1", "--brief")
+  expect run == not_clear("""
     The design contains Tick (line 1), 2 strokes apart. Movement: shift by 2/3,5/3
     NOT CLEAR: 1 clash among 1 registered brand
 
-    """
-
-  with_tool(() => {
-    design = "0,0 4,4; 0,5 2,1"
-    brands = "Tick: 0,2 1,0 2,1"
-    expect compared_with("--brief", design, brands) == CommandResult { exit_code: 1, stdout }
-  })
+    """)
 }
 
-test "--brief goes with --near" with scenarios {
-  stdout = """
+test "--brief goes with --near" {
+  expect run_tool("register u --brief --near 3") == not_clear("""
     The design contains Plain L (line 3), 1 stroke apart. Movement: none
     The design is contained in Box (line 4), 1 stroke apart. Movement: shift by -5,-5
     The design is close to Tall T (line 2), 3 strokes apart. Movement: turn 90 degrees anticlockwise about 0,0, then shift by 3,-2
     NOT CLEAR: 3 clashes among 3 registered brands
 
-    """
-
-  with_tool(() => {
-    expect run_command("register u --brief --near 3") == CommandResult { exit_code: 1, stdout }
-  })
+    """)
 }
 
-test "--brief doesn't change an error" with scenarios {
-  with_tool(() => {
-    design = "0,0 2,0 2,2 0,2 0,0"
-    brands = "Box: 0,0 2,0 2,2 0,2 0,0\nBar 0,0 4,0"
-    run = compared_with("--brief", design, brands)
-    expect run.exit_code == 2 and run.stdout == "" and run.stderr.contains("line 2")
-    expect run == compared(design, brands)
-  })
+test "--brief doesn't change an error" {
+  brands = "Box: {box}\nBar 0,0 4,0"
+  run = compared(box, brands, "--brief")
+  expect run.exit_code == 2 and run.stdout == "" and run.stderr.contains("line 2")
+  expect run == compared(box, brands)
 }
 
-const box = "0,0 2,0 2,2 0,2 0,0"
-
-fn line_break_refusal(line_number: Int) -> CommandResult {
-  cures = "join the lines if they're one path, or add ';' if they're two"
-  refusal("standard input: line {line_number}: there's no ';' since the last point: {cures}")
+test "a design whose line was wrapped gets no verdict" {
+  expect compared("0,2 1,4 2,2 0,2 0,0 2,0 2,2\n", "Box: {box}\n").exit_code == 1
+  expect compared("0,2 1,4 2,2 0,2 0,0\n2,0 2,2\n", "Box: {box}\n") == line_break_refusal(2)
 }
 
-test "a design whose line was wrapped gets no verdict" with scenarios {
-  with_tool(() => {
-    expect compared("0,2 1,4 2,2 0,2 0,0 2,0 2,2\n", "Box: {box}\n").exit_code == 1
-    expect compared("0,2 1,4 2,2 0,2 0,0\n2,0 2,2\n", "Box: {box}\n") == line_break_refusal(2)
-  })
+test "a blank line doesn't end a path, and nor does a semicolon in a comment" {
+  design = "0,0 2,0 2,2\n\n# top; then left\n2,2 0,2 0,0\n"
+  expect compared(design, "Box: {box}\n", "--brief") == line_break_refusal(4)
 }
 
-test "a blank line doesn't end a path, and nor does a semicolon in a comment" with scenarios {
-  with_tool(() => {
-    design = "0,0 2,0 2,2\n\n# top; then left\n2,2 0,2 0,0\n"
-    expect compared_with("--brief", design, "Box: {box}\n") == line_break_refusal(4)
-  })
-}
-
-test "a semicolon may end a line, start one or have its own" with scenarios {
-  stdout = """
+test "a semicolon may end a line, start one or have its own" {
+  design = "# a box: 0,0 2,0\n0,0 2,0;\n\n2,0 2,2\n# top\n; 2,2 0,2\n;\n0,2 0,0\n"
+  run = compared(design, "Box: {box}\n", "--brief")
+  expect run == not_clear("""
     The design is identical to Box (line 1). Movement: none
     NOT CLEAR: 1 clash among 1 registered brand
 
-    """
-
-  with_tool(() => {
-    design = "# a box: 0,0 2,0\n0,0 2,0;\n\n2,0 2,2\n# top\n; 2,2 0,2\n;\n0,2 0,0\n"
-    expect compared_with("--brief", design, "Box: {box}\n")
-      == CommandResult { exit_code: 1, stdout }
-  })
+    """)
 }
 
-fn warning(message: Str) -> Text { "brand-clash: register: {message}\n" }
-
-test "a brand that was joined to the end of a comment gets a warning" with scenarios {
-  with_tool(() => {
-    expect compared("{box}\n", "Bar: 0,0 9,1\n# endBox: {box}\n") == CommandResult {
-      stdout: "CLEAR: no clashes among 1 registered brand\n",
-      stderr: warning("1 comment reads as a brand and wasn't checked: line 2"),
-    }
-  })
+test "a brand that was joined to the end of a comment gets a warning" {
+  expect compared("{box}\n", "Bar: 0,0 9,1\n# endBox: {box}\n") == clear(
+    "CLEAR: no clashes among 1 registered brand\n",
+    warning("1 comment reads as a brand and wasn't checked: line 2"),
+  )
 }
 
-test "so does one after a tab, or in an indented comment" with scenarios {
-  with_tool(() => {
-    expect compared("0,0 4,0\n", "#\t12: 0,0 4,0\n# Fee: 1,000\n  # 13: 0,0 4,0\n")
-      == CommandResult {
-        stdout: "CLEAR: no clashes among 0 registered brands\n",
-        stderr: warning("2 comments read as brands and weren't checked: lines 1, 3"),
-      }
-  })
+test "so does one after a tab, or in an indented comment" {
+  expect compared("0,0 4,0\n", "#\t12: 0,0 4,0\n# Fee: 1,000\n  # 13: 0,0 4,0\n") == clear(
+    "CLEAR: no clashes among 0 registered brands\n",
+    warning("2 comments read as brands and weren't checked: lines 1, 3"),
+  )
 }
 
-test "the warning is the same under every option, so --scale's limit doesn't hide a comment"
-    with scenarios {
+test "the warning is the same under every option, so --scale's limit doesn't hide a comment" {
   brands = """
     # Date: MayBar: 0,0 2,0
     # Far: 0,0 5000,0
@@ -857,27 +701,20 @@ test "the warning is the same under every option, so --scale's limit doesn't hid
     """
 
   stderr = warning("2 comments read as brands and weren't checked: lines 1, 2")
-  with_tool(() => {
-    expect compared_with("--scale 2 --brief", "{box}\n", brands)
-      == CommandResult { exit_code: 1, stdout, stderr }
-    for options in ["--scale 1", "--scale 2", "--brief", "--near 9"] {
-      expect compared_with(options, box, brands).stderr == stderr
-    }
-  })
+  expect compared("{box}\n", brands, "--scale 2 --brief") == not_clear(stdout, stderr)
+  for options in ["--scale 1", "--scale 2", "--brief", "--near 9"] {
+    expect compared(box, brands, options).stderr == stderr
+  }
 }
 
-test "the warning lists every line in plain digits, however many there are" with scenarios {
+test "the warning lists every line in plain digits, however many there are" {
   listed = List.filled_by(1_200, at => "{at + 1}").join(", ")
-  with_tool(() => {
-    expect compared(box, "# Box: {box}\n".repeat(1_200)).stderr
-      == warning("1,200 comments read as brands and weren't checked: lines {listed}")
-  })
+  expect compared(box, "# Box: {box}\n".repeat(1_200)).stderr
+    == warning("1,200 comments read as brands and weren't checked: lines {listed}")
 }
 
-test "there's no warning without a verdict, or for a design's comments" with scenarios {
-  with_tool(() => {
-    expect compared(box, "# Box: {box}\nBar:") == refusal("register: line 2: there are no strokes")
-    expect compared("0,0 2,0\n2,2 0,2", "# Box: {box}") == line_break_refusal(2)
-    expect compared("# Box: {box}\n{box}", "").stderr == ""
-  })
+test "there's no warning without a verdict, or for a design's comments" {
+  expect compared(box, "# Box: {box}\nBar:") == refusal("register: line 2: there are no strokes")
+  expect compared("0,0 2,0\n2,2 0,2", "# Box: {box}") == line_break_refusal(2)
+  expect compared("# Box: {box}\n{box}", "").stderr == ""
 }
