@@ -1,8 +1,8 @@
 import ./fractions { FinePoint }
 import ./marks { grid_limit }
 import ./model {
-  Link, Place, Sketch, Slope, Split, closest, follow, ink, magnified, standing, stroke_of,
-  strokes_of, traced,
+  FewSketches, Link, Place, Printed, Sketch, Slope, Split, closest, follow, ink, magnified,
+  standing, stroke_of, strokes_of,
 }
 import ./notation { format_strokes, parse_design }
 import ./scales { own_size }
@@ -76,25 +76,29 @@ fn expect_as_modeled(design: Set<Link>, brand: Set<Link>, near_limit: Size) {
   expect clash.movement.orientation.is_mirrored == best.is_mirrored
   expect clash.movement.orientation.degrees == best.degrees
 
-  // Sixtieths can measure any of the model's shifts.
-  parts = if best.is_between_points { 60 } else { 1 }
-  (fixed, moved) = (magnified(design, parts), follow(movement, brand, parts))
-  expect standing(fixed, moved) == best.standing
-  expect fixed.union(traced(format_strokes(clash.add_to_design), parts)) == fixed.union(moved)
-  expect moved.union(traced(format_strokes(clash.add_to_brand), parts)) == fixed.union(moved)
+  printed = Printed {
+    movement,
+    add_to_design: format_strokes(clash.add_to_design),
+    add_to_brand: format_strokes(clash.add_to_brand),
+  }
+
+  printed.expect_true(design, brand, best.standing)
 }
 
-type Sketches = List<Sketch> where 1 <= it.size <= 6
 type Extras = List<Sketch> where it.size <= 2
 type Limit = Int where 0 <= it <= 12
 
-test "unrelated marks match the model" (design: Sketches, brand: Sketches, near_limit: Limit) {
+test "unrelated marks match the model" (
+  design: FewSketches,
+  brand: FewSketches,
+  near_limit: Limit,
+) {
   set_time_limit(120s)
   expect_as_modeled(ink(strokes_of(design)), ink(strokes_of(brand)), near_limit)
 }
 
 test "marks with a moved part in common match the model" (
-  common: Sketches,
+  common: FewSketches,
   extras: (Extras, Extras),
   orientation: Orientation,
   shift: (Place, Place),
@@ -164,7 +168,7 @@ test "a whole shift wins no tie at another size" {
 }
 
 test "a copy at another size is found in a design that has more" (
-  sketches: Sketches,
+  sketches: FewSketches,
   extras: Extras,
   orientation: Orientation,
   sizes: (Split, Split),

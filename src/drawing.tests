@@ -1,5 +1,8 @@
 import ./marks { Mark }
-import ./model { Dot, Link, Place, Sketch, Split, follow, ink, magnified, strokes_of, traced }
+import ./model {
+  Dot, FewSketches, Link, Place, Sketch, Sketches, Split, follow, ink, magnified, strokes_of,
+  traced,
+}
 import ./movements { Orientation, Shift, no_shift }
 import ./notation { format_strokes, parse_design }
 
@@ -75,8 +78,6 @@ test "a picture fits a terminal at every scale" {
   picture = lines[..lines.size - 2]
   expect picture.size <= 33 and picture.all(line => line.size <= 65)
 }
-
-type Sketches = List<Sketch> where it.size > 0
 
 test "what's drawn as missing is what the model finds" (
   first: Sketches,
@@ -193,7 +194,6 @@ test "a short stroke shows beside a long one, at every scale" {
   expect_true_picture(parse_design(design).strokes, parse_design(brand).strokes, in_place)
 }
 
-type FewSketches = List<Sketch> where 1 <= it.size <= 6
 type Scale = Int where 1 <= it <= 12
 
 fn enlarged(sketches: [Sketch], scale: Int) -> List<Stroke> {

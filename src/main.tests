@@ -1,6 +1,6 @@
 // These tests run the real main on a simulated machine.
 import server/scenarios { CommandResult, run_command, start_command, write_file }
-import ./model { Sketch, closest, follow, magnified, standing, strokes_of, traced }
+import ./model { Printed, Sketch, closest, strokes_of }
 
 with scenarios
 
@@ -62,6 +62,14 @@ type FewBrands = List<FewStrokes> where 2 <= it.size <= 4
 // What follows the label, on the line that has it.
 fn labeled(entry: Str, label: Str) -> Text {
   entry.lines().filter_map(line => line.strip_prefix("  {label}: ")).join("")
+}
+
+fn printed_in(entry: Str) -> Printed {
+  Printed {
+    movement: labeled(entry, "Movement of the brand"),
+    add_to_design: labeled(entry, "Add to the design"),
+    add_to_brand: labeled(entry, "Add to the moved brand"),
+  }
 }
 
 test "clashes are listed with the most serious first" {
@@ -343,15 +351,7 @@ test "a whole report reads as the model says" (own: FewStrokes, brands: FewBrand
     entry = entries[place + 1]
     relation = ["is identical to", "contains", "is contained in", "is close to"][best.0]
     expect entry.starts_with("{relation} Brand {at} (line {2 * at + 1})")
-
-    // Sixtieths can measure any of the model's shifts.
-    parts = if entry.contains("/") { 60 } else { 1 }
-    fixed = magnified(design, parts)
-    brand = model.ink(strokes_of(brands[at]))
-    moved = follow(labeled(entry, "Movement of the brand"), brand, parts)
-    expect standing(fixed, moved) == best
-    expect fixed.union(traced(labeled(entry, "Add to the design"), parts))
-      == moved.union(traced(labeled(entry, "Add to the moved brand"), parts))
+    printed_in(entry).expect_true(design, model.ink(strokes_of(brands[at])), best)
   }
 }
 

@@ -178,6 +178,20 @@ pub fn follow(movement: Str, links: Set<Link>, parts: Int = 1) -> Set<Link> {
   now
 }
 
+// A clash as a report prints it.
+pub data Printed { movement: Text, add_to_design: Text, add_to_brand: Text }
+
+// Under the movement the marks have that standing, and with the strokes to add, each has the ink of
+// both and no more.
+pub fn Printed.expect_true(self, design: Set<Link>, brand: Set<Link>, expected: Standing) {
+  // Sixtieths can measure any of the model's shifts.
+  parts = if @movement.contains("/") { 60 } else { 1 }
+  (fixed, laid) = (magnified(design, parts), follow(@movement, brand, parts))
+  expect standing(fixed, laid) == expected
+  expect fixed.union(traced(@add_to_design, parts)) == fixed.union(laid)
+  expect laid.union(traced(@add_to_brand, parts)) == fixed.union(laid)
+}
+
 pub fn stroke_of(ends: Link) -> Stroke {
   (a, b) = link(ends.0, ends.1)
   Segment { start: Point { x: a.0, y: a.1 }, end: Point { x: b.0, y: b.1 } }
@@ -196,6 +210,8 @@ pub table Slope | dx: Int | dy: Int {
 pub type Place = Int where -2 <= it <= 2
 pub type Length = Int where 1 <= it <= 4
 pub data Sketch { x: Place, y: Place, slope: Slope, length: Length }
+pub type Sketches = List<Sketch> where it.size > 0
+pub type FewSketches = List<Sketch> where 1 <= it.size <= 6
 
 pub fn strokes_of(sketches: [Sketch]) -> List<Stroke> {
   sketches.map(sketch => {
