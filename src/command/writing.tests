@@ -1,0 +1,20 @@
+// The different ways to write the same marks.
+import server/scenarios
+import /src/main { box, compared, not_clear, run_tool }
+
+with scenarios
+
+test "a design entered in pieces gets the same report" {
+  expect run_tool("register -", input: "2,2 2,1; 1,0 2,0 2,2;\n0,1 0,2; 1,0 0,0 0,1")
+    == run_tool("register u")
+}
+
+test "a semicolon may end a line, start one or have its own" {
+  design = "# a box: 0,0 2,0\n0,0 2,0;\n\n2,0 2,2\n# top\n; 2,2 0,2\n;\n0,2 0,0\n"
+  run = compared(design, "Box: {box}\n", "--brief")
+  expect run == not_clear("""
+    The design is identical to Box (line 1). Movement: none
+    NOT CLEAR: 1 clash among 1 registered brand
+
+    """)
+}
