@@ -233,6 +233,44 @@ test "a whole shift comes before an equally good one with less of a turn" {
     """)
 }
 
+test "a * stands for a part of each mark, where one would hide the other" {
+  run = compared("0,0 1,0; 0,1 2,1\n", "Ramp: 0,0 5,1; 0,1 2,1\n")
+  expect run == not_clear("""
+    The design is close to Ramp (line 1), 2 strokes apart
+      Movement of the brand: none
+      Add to the moved brand: 0,0 1,0
+      Add to the design: 0,0 5,1
+
+        #########   .  oooooo
+             oooooooooo
+        *****   .   .   .   .
+
+        # in both   o add to the design   * add to each   (0,0 to 5,1)
+
+    NOT CLEAR: 1 clash among 1 registered brand
+
+    """)
+}
+
+test "a wide drawing is reduced, and says so" {
+  run = compared("0,4 0,0 40,0 40,4\n", "Long L: 0,4 0,0 40,0\n")
+  expect run == not_clear("""
+    The design contains Long L (line 1), 1 stroke apart
+      Movement of the brand: none
+      Add to the moved brand: 40,0 40,4
+
+        #                                                               +
+        #                                                               +
+        #                                                               +
+        ################################################################+
+
+        # in both   + add to the brand   (0,0 to 40,4, reduced)
+
+    NOT CLEAR: 1 clash among 1 registered brand
+
+    """)
+}
+
 test "a whole report reads as the model says" (own: FewStrokes, brands: FewBrands) {
   set_time_limit(120s)
   strokes = strokes_of(own + brands[1])

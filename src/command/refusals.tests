@@ -15,6 +15,16 @@ test "input that can't be read gets no verdict" {
   expect run_tool("register").exit_code == 2
 }
 
+test "a stroke that ends where it starts gets no verdict, even after a brand that clashes" {
+  expect compared("{box}\n", "Box: {box}\nBar: 0,0 4,0 4,0\n")
+    == refusal("register: line 2: the stroke from 4,0 ends where it starts")
+}
+
+test "a lone CR can't hide a brand in a comment" {
+  expect compared("{box}\n", "Bar: 0,0 9,1\n# Brands\rBox: {box}\n")
+    == refusal("register: line 2: there's a control character")
+}
+
 test "a design whose line was wrapped gets no verdict" {
   expect compared("0,2 1,4 2,2 0,2 0,0 2,0 2,2\n", "Box: {box}\n").exit_code == 1
   expect compared("0,2 1,4 2,2 0,2 0,0\n2,0 2,2\n", "Box: {box}\n") == line_break_refusal(2)
@@ -35,7 +45,9 @@ test "with other sizes, a coordinate past 1,000 in either file gets no verdict" 
 test "any other --scale is a wrong argument" {
   value = each("0", "11", "2/3", "1.5", "101/100", "")
   rule = "must be from 1 to 10, such as 2 or 3/2, written with numbers from 1 to 100"
-  expect run_tool("register u --scale={value}") == refusal("--scale {rule} (see --help)")
+  refused = refusal("--scale {rule} (see --help)")
+  expect run_tool("register u --scale={value}") == refused
+  expect compared("{box}\n", "Box: {box}\n", "--scale '{value}'") == refused
 }
 
 test "--brief doesn't change an error" {

@@ -51,6 +51,16 @@ test "--brief goes with --near" {
     """)
 }
 
+test "-n is short for --near" {
+  brands = "Plain L: 0,4 0,0 3,0\nWindow: 0,0 3,0 3,4 0,4 0,0; 0,2 3,2\n"
+  run = compared("0,0 0,4; 2,4 0,2 2,0\n", brands, "-n 3 --brief")
+  expect run == not_clear("""
+    The design is close to Plain L (line 1), 3 strokes apart. Movement: none
+    NOT CLEAR: 1 clash among 2 registered brands
+
+    """)
+}
+
 test "the short list's shifts are decimals" {
   run = compared("0,0 4,4; 0,4 4,0", "Small X: 1,0 4,3; 1,3 4,0", "--brief")
   expect run == not_clear("""
@@ -101,6 +111,15 @@ test "nor does the short list round a shift" {
   expect run == not_clear("""
     The design contains Tick (line 1), 2 strokes apart. Movement: shift by 2/3,5/3
     NOT CLEAR: 1 clash among 1 registered brand
+
+    """)
+}
+
+test "one shift may have both a decimal and a fraction" {
+  run = compared("0,0 5,0 5,5 0,5 0,0\n", "Box: 3,1 9,1 9,7 3,7 3,1\n", "--scale 6/5 --brief")
+  expect run == not_clear("""
+    The design is identical to Box (line 1) scaled by 5/6. Movement: scale by 5/6 about 0,0, then shift by -2.5,-5/6
+    NOT CLEAR: 1 clash among 1 registered brand, at scales 5/6 to 6/5
 
     """)
 }
