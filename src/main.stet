@@ -2,15 +2,12 @@
 import cli
 import io
 import system
-import ./clashes { clashes_under, design_contains }
-import ./findings { Finding }
 import ./grammar
-import ./ink
 import ./marks { Mark, grid_limit }
-import ./movements { Placement }
 import ./notation { Brand, Limit, Register }
 import ./report
 import ./scales { ScaleRange, own_size, scaled_grid_limit }
+import ./verdict { Outcome, judge }
 import ./wording
 
 // Checks whether a proposed cattle brand could be turned into a registered one, or the other way
@@ -32,13 +29,6 @@ data Options {
 
 Options is cli.Cli {
   register as "REGISTER", design as "DESIGN", near as "-n --near N", scale as "--scale R"
-}
-
-table Outcome | exit_code: u8 {
-  clear       | 0
-  clash       | 1
-  bad_input   | 2
-  lost_output | 3
 }
 
 data BadInput { message: Text }
@@ -83,93 +73,6 @@ fn Input.parsed<T: Owned>(
 fn read_register(path: Path, limit: Limit) -> (Register, Text) {
   input = read_input(path)
   (input.parsed(notation.parse_register, limit), input.name)
-}
-
-fn entry(design: Mark, finding: Finding, is_brief: Bool) -> Text {
-  claim if is_brief { result == report.describe_briefly(finding) }
-  claim if not is_brief { result == report.describe(design, finding) }
-
-  if is_brief { report.describe_briefly(finding) } else { report.describe(design, finding) }
-}
-
-fn print_report(
-  design: Mark,
-  found: [Finding],
-  brand_count: Size,
-  range: ScaleRange,
-  is_brief: Bool,
-) {
-  // Every finding is printed, once and in order, and then the verdict.
-  claim if succeeds {
-    io.printed()
-      == found.flat_map(finding => "{entry(design, finding, is_brief)}\n".bytes)
-        + "{report.summary(found.size, brand_count, range)}\n"
-  }
-
-  io.with_stdout(add => {
-    for finding in found { add("{entry(design, finding, is_brief)}\n") }
-    add("{report.summary(found.size, brand_count, range)}\n")
-  })
-}
-
-fn judge(
-  design: Mark,
-  register: [Brand],
-  near_limit: Size,
-  range: ScaleRange,
-  is_brief: Bool,
-) -> Outcome {
-  proved require notation.are_in_line_order(register)
-
-  // There's always a verdict, unless the report couldn't be written.
-  claim if succeeds { result is :clear | :clash } else { print_report failed _ }
-
-  // A design is clear exactly when no movement of any brand, at a factor in the range, gives a
-  // clash.
-  claim if succeeds {
-    (result == :clear) == every brand in register {
-      every placement: Placement {
-        not range.allows(placement.mapping)
-          or not clashes_under(design, brand.mark, placement, near_limit)
-      }
-    }
-  }
-
-  // A design that contains a registered brand never gets exit code 0, wherever the brand sits.
-  claim if succeeds and result.exit_code == 0 {
-    every brand in register {
-      every placement: Placement {
-        not range.allows(placement.mapping) or not design_contains(design, brand.mark, placement)
-      }
-    }
-  }
-
-  // Nor does one that has all of a brand's ink, in whichever strokes.
-  claim every brand in register {
-    every placement: Placement {
-      if succeeds
-          and range.allows(placement.mapping)
-          and ink.design_has_all(design, brand.mark, placement) {
-        result.exit_code == 1
-      }
-    }
-  } by {
-    ink.containment_goes_by_ink(design, brand.mark, placement)
-  }
-
-  // There's one report, and it's of all that the search found.
-  claim if succeeds { print_report.calls.size == 1 and print_report never failed }
-  claim before print_report(drawn, listed, brand_count, shown_range, shown_briefly) {
-    drawn == design
-      and brand_count == register.size
-      and shown_range == range
-      and shown_briefly == is_brief
-      and findings.search(design, register, near_limit, range) returned listed
-  }
-
-  found = findings.search(design, register, near_limit, range)
-  print_report(design, found, register.size, range, is_brief)
-  if found.is_empty() { :clear } else { :clash }
 }
 
 fn stop(outcome: Outcome, message: Str) -> u8 {
@@ -266,8 +169,8 @@ fn main() -> u8 {
 
   // Standard output has nothing beside the one report.
   claim judge.calls.size <= 1
-  claim never uses print_report except [judge]
-  claim never uses Stdout except [print_report, cli.read, cli.report]
+  claim never uses report.print_report except [judge]
+  claim never uses Stdout except [report.print_report, cli.read, cli.report]
 
   options = cli.read<Options>("brand-clash") catch e { return cli.report(e) }
   limit = if options.scale.has_other_sizes() { scaled_grid_limit } else { grid_limit }

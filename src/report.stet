@@ -1,4 +1,5 @@
-// Puts the findings into words and pictures.
+// Puts the findings into words and pictures, and prints them.
+import io
 import ./clashes { Kind, brand_contains, design_contains }
 import ./drawing
 import ./findings { Finding }
@@ -8,6 +9,33 @@ import ./movements { Movement }
 import ./notation { format_strokes }
 import ./scales { ScaleRange }
 import ./wording { names_segments }
+
+pub fn print_report(
+  design: Mark,
+  found: [Finding],
+  brand_count: Size,
+  range: ScaleRange,
+  is_brief: Bool,
+) {
+  // Every finding is printed, once and in order, and then the verdict.
+  claim if succeeds {
+    io.printed()
+      == found.flat_map(finding => "{entry(design, finding, is_brief)}\n".bytes)
+        + "{summary(found.size, brand_count, range)}\n"
+  }
+
+  io.with_stdout(add => {
+    for finding in found { add("{entry(design, finding, is_brief)}\n") }
+    add("{summary(found.size, brand_count, range)}\n")
+  })
+}
+
+fn entry(design: Mark, finding: Finding, is_brief: Bool) -> Text {
+  claim if is_brief { result == describe_briefly(finding) }
+  claim if not is_brief { result == describe(design, finding) }
+
+  if is_brief { describe_briefly(finding) } else { describe(design, finding) }
+}
 
 table heading(kind: Kind) -> Str {
   :identical      => "The design is identical to"
@@ -55,7 +83,7 @@ spec fn indented(lines: [Text]) -> [u8] {
   lines.flat_map(line => if line.is_empty() { ['\n'] } else { "    " + line.bytes + "\n" })
 }
 
-pub fn describe(design: Mark, finding: Finding) -> Text {
+fn describe(design: Mark, finding: Finding) -> Text {
   spec shown = finding.clash
 
   // What's under a brand's name is its own clash, with each list for the mark that lacks it.
@@ -90,7 +118,7 @@ pub fn describe(design: Mark, finding: Finding) -> Text {
 }
 
 // The finding's one line in the short list.
-pub fn describe_briefly(finding: Finding) -> Text {
+fn describe_briefly(finding: Finding) -> Text {
   spec movement = finding.clash.movement
 
   claim every design: Mark {
@@ -144,7 +172,7 @@ fn indent(lines: [Text]) -> Text {
   text
 }
 
-pub fn summary(clash_count: Size, brand_count: Size, range: ScaleRange) -> Text {
+fn summary(clash_count: Size, brand_count: Size, range: ScaleRange) -> Text {
   spec among = " among "
     + brand_count.with_noun("registered brand")
     + if range.large == range.small {
