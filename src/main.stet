@@ -3,8 +3,9 @@ import cli
 import io
 import system
 import ./grammar
+import ./input
 import ./marks { Mark, grid_limit }
-import ./notation { Brand, Limit, Register }
+import ./notation { Brand, Register }
 import ./report
 import ./scales { ScaleRange, own_size, scaled_grid_limit }
 import ./verdict { Outcome, judge }
@@ -31,50 +32,6 @@ Options is cli.Cli {
   register as "REGISTER", design as "DESIGN", near as "-n --near N", scale as "--scale R"
 }
 
-data BadInput { message: Text }
-
-data Input { name: Text, text: Text }
-
-// Reads standard input if there's no path.
-fn read_input(path: Path?) -> Input {
-  claim if succeeds {
-    any io.reader_or_stdin(opened) returned reader {
-      opened == path and any io.Reader.read_all(source) returned bytes {
-        identical(source, reader) and result.text == bytes
-      }
-    }
-  }
-
-  // It only refuses what can't be read, or isn't UTF-8.
-  claim if fails {
-    io.reader_or_stdin failed _
-      or io.Reader.read_all failed _
-      or any io.Reader.read_all(_) returned bytes { bytes.utf8() is none }
-  }
-
-  claim before io.Reader.read_all(_, max_bytes) { max_bytes == system.no_limit }
-
-  reader = io.reader_or_stdin(path) catch e { fail BadInput { message: e.unquoted() } }
-  name = copy reader.name
-  bytes = reader.read_all() catch e { fail BadInput { message: e.unquoted() } }
-  text = bytes.into_text() else fail BadInput { message: "{name}: it isn't UTF-8" }
-  Input { name, text }
-}
-
-fn Input.parsed<T: Owned>(
-  self,
-  parse: fn(Str, Limit) -> T fails notation.Invalid,
-  limit: Limit,
-) -> T {
-  parse(@text, limit) catch e { fail BadInput { message: "{@name}: {e.message()}" } }
-}
-
-// Also returns the name that messages give the file.
-fn read_register(path: Path, limit: Limit) -> (Register, Text) {
-  input = read_input(path)
-  (input.parsed(notation.parse_register, limit), input.name)
-}
-
 fn stop(outcome: Outcome, message: Str) -> u8 {
   io.report(outcome.exit_code, "brand-clash: {system.unquoted_line(message)}")
 }
@@ -87,15 +44,15 @@ fn warn_of_comments(file_name: Str, line_numbers: [Int]) {
 }
 
 spec fn is_register_at(path: Path?, register: [Brand], limit: Int) -> Bool {
-  any read_input(opened) returned input {
-    lines = grammar.lines_in(input.text)
+  any input.read_text(opened) returned file {
+    lines = grammar.lines_in(file.contents)
     opened == path and grammar.is_register(lines, limit) and notation.are_read_from(register, lines)
   }
 }
 
 spec fn is_design_at(path: Path?, design: Mark, limit: Int) -> Bool {
-  any read_input(opened) returned input {
-    lines = grammar.lines_in(input.text)
+  any input.read_text(opened) returned file {
+    lines = grammar.lines_in(file.contents)
     opened == path
       and grammar.is_design(lines, limit)
       and design.is_drawn_by(grammar.design_strokes(lines))
@@ -112,8 +69,8 @@ spec fn is_right_limit(limit: Int) -> Bool {
 
 // A warning has named the file's comments that read as brands, or there are none and no warning.
 spec fn has_warned_of(path: Path?) -> Bool {
-  any read_input(opened) returned input {
-    skipped = grammar.commented_brands(grammar.lines_in(input.text))
+  any input.read_text(opened) returned file {
+    skipped = grammar.commented_brands(grammar.lines_in(file.contents))
     opened == path
       and if skipped.size == 0 {
         io.print_error never called
@@ -140,7 +97,7 @@ fn main() -> u8 {
   // The design is always judged, unless an argument or a file was refused.
   claim judge called
     or cli.read<Options> failed _
-    or read_input failed _
+    or input.read_text failed _
     or notation.parse_register failed _
     or notation.parse_design failed _
 
@@ -174,18 +131,19 @@ fn main() -> u8 {
 
   options = cli.read<Options>("brand-clash") catch e { return cli.report(e) }
   limit = if options.scale.has_other_sizes() { scaled_grid_limit } else { grid_limit }
-  (register, register_name) = read_register(options.register.path(), limit) catch e {
+  register = input.read_parsed(options.register.path(), notation.parse_register, limit) catch e {
     return stop(:bad_input, e.message)
   }
 
-  design = read_input(options.design.path()).parsed(notation.parse_design, limit) catch e {
+  design = input.read_parsed(options.design.path(), notation.parse_design, limit) catch e {
     return stop(:bad_input, e.message)
   }
 
-  outcome = judge(design, register.brands, options.near, options.scale, options.brief) catch e {
+  Register { brands, commented_brands } = register.contents
+  outcome = judge(design.contents, brands, options.near, options.scale, options.brief) catch e {
     return stop(:lost_output, "the report is incomplete: {e.unquoted()}")
   }
 
-  warn_of_comments(register_name, register.commented_brands)
+  warn_of_comments(register.name, commented_brands)
   outcome.exit_code
 }
