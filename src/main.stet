@@ -1,14 +1,14 @@
 // brand-clash REGISTER DESIGN [--near N] [--scale R] [--brief]
 import cli
 import io
-import system
 import ./grammar
 import ./input
 import ./marks { Mark, grid_limit }
+import ./messages { stop, warn_of_comments }
 import ./notation { Brand, Register }
 import ./report
 import ./scales { ScaleRange, own_size, scaled_grid_limit }
-import ./verdict { Outcome, judge }
+import ./verdict { judge }
 import ./wording
 
 // Checks whether a proposed cattle brand could be turned into a registered one, or the other way
@@ -30,17 +30,6 @@ data Options {
 
 Options is cli.Cli {
   register as "REGISTER", design as "DESIGN", near as "-n --near N", scale as "--scale R"
-}
-
-fn stop(outcome: Outcome, message: Str) -> u8 {
-  io.report(outcome.exit_code, "brand-clash: {system.unquoted_line(message)}")
-}
-
-// A write that fails is ignored, so that the exit code is still the verdict's.
-fn warn_of_comments(file_name: Str, line_numbers: [Int]) {
-  if line_numbers.is_empty() { return }
-  name = system.unquoted_line(file_name)
-  io.print_error("brand-clash: {name}: {report.comment_warning(line_numbers)}")
 }
 
 spec fn is_register_at(path: Path?, register: [Brand], limit: Int) -> Bool {
