@@ -1,4 +1,6 @@
 // brand-clash REGISTER DESIGN [--near N] [--scale R] [--brief]
+part proofs/main
+
 import cli
 import io
 import ./grammar
@@ -32,45 +34,6 @@ Options is cli.Cli {
   register as "REGISTER", design as "DESIGN", near as "-n --near N", scale as "--scale R"
 }
 
-spec fn is_register_at(path: Path?, register: [Brand], limit: Int) -> Bool {
-  any input.read_text(opened) returned file {
-    lines = grammar.lines_in(file.contents)
-    opened == path and grammar.is_register(lines, limit) and notation.are_read_from(register, lines)
-  }
-}
-
-spec fn is_design_at(path: Path?, design: Mark, limit: Int) -> Bool {
-  any input.read_text(opened) returned file {
-    lines = grammar.lines_in(file.contents)
-    opened == path
-      and grammar.is_design(lines, limit)
-      and design.is_drawn_by(grammar.design_strokes(lines))
-  }
-}
-
-spec fn limit_for(range: ScaleRange) -> Int {
-  if range.large > range.small { 1_000 } else { 100_000_000 }
-}
-
-spec fn is_right_limit(limit: Int) -> Bool {
-  any cli.read<Options>(_, _, _, _, _) returned options { limit == limit_for(options.scale) }
-}
-
-// A warning has named the file's comments that read as brands, or there are none and no warning.
-spec fn has_warned_of(path: Path?) -> Bool {
-  any input.read_text(opened) returned file {
-    skipped = grammar.commented_brands(grammar.lines_in(file.contents))
-    opened == path
-      and if skipped.size == 0 {
-        io.print_error never called
-      } else {
-        any io.print_error(text) returned _ {
-          text.ends_with(": " + wording.comment_warning(skipped))
-        }
-      }
-  }
-}
-
 fn main() -> u8 {
   // What's judged is all that the two named files say, and every line of them could be read.
   claim before judge(design, register, near_limit, range, is_brief) {
@@ -95,7 +58,7 @@ fn main() -> u8 {
   claim before notation.parse_design(_, limit) { is_right_limit(limit) }
 
   // The exit code is the verdict's, and nothing else gives 0 but a request such as --help.
-  claim every judge(_, _, _) returned outcome { result == outcome.exit_code }
+  claim every judge returned outcome { result == outcome.exit_code }
   claim if result == 0 { judge returned :clear or cli.read<Options> failed _ }
 
   // The codes are those that README.md gives.

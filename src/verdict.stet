@@ -1,5 +1,5 @@
 // Decides whether a design is clear of a register, and prints the report that says why.
-import ./clashes { clashes_under, design_contains }
+import ./clashes { clashes_under }
 import ./findings
 import ./ink
 import ./marks { Mark }
@@ -39,16 +39,8 @@ pub fn judge(
     }
   }
 
-  // A design that contains a registered brand never gets exit code 0, wherever the brand sits.
-  claim if succeeds and result.exit_code == 0 {
-    every brand in register {
-      every placement: Placement {
-        not range.allows(placement.mapping) or not design_contains(design, brand.mark, placement)
-      }
-    }
-  }
-
-  // Nor does one that has all of a brand's ink, in whichever strokes.
+  // A design that contains a registered brand gets exit code 1, wherever the brand sits, and
+  // whichever of the design's strokes have its ink.
   claim every brand in register {
     every placement: Placement {
       if succeeds
