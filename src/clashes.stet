@@ -2,6 +2,7 @@
 // brand is moved onto it.
 part proofs/clashes
 
+import ./covering { covers, keeps_every_cover }
 import ./fractions { FineSegment }
 import ./marks { Mark, Stroke }
 import ./movements { ModestTransform, Movement, Orientation, Placement, Shift, Transform }
@@ -79,7 +80,8 @@ pub spec fn design_has(design: Mark, stroke: Stroke, placement: Placement) -> Bo
   }
 }
 
-// The moved brand has this stroke of the design, so shifting the stroke back lands it on the brand.
+// The moved brand has this stroke of the design, so undoing the shift and the scaling lands the
+// stroke on the turned brand.
 pub spec fn brand_has(brand: Mark, stroke: Stroke, placement: Placement) -> Bool {
   any own in brand.strokes {
     lands_on(stroke, placement.mapping.inverse(), placement.orientation.turn(own))
@@ -301,9 +303,10 @@ fn overlay(
   if clash.difference().is_clash(near_limit) { clash } else { none }
 }
 
-// A mark's strokes are joined, so if they cover the shifted stroke, one of them does it alone.
+// Whether the mark lacks any of the stroke, once that's scaled and shifted. A mark's strokes are
+// joined, so if they cover it, one of them does it alone.
 fn lacks(mark: [Stroke], stroke: Stroke, transform: Transform) -> Bool {
-  not mark.any(own => shifts.covers(own, stroke, transform))
+  not mark.any(own => covers(own, stroke, transform))
 }
 
 fn lacks_more_than(limit: Size, mark: [Stroke], strokes: [Stroke], transform: Transform) -> Bool {

@@ -7,6 +7,7 @@
 // An end of the range needs no special care, since moving toward 1 never leaves the range.
 part proofs/scalings
 
+import ./covering { keeps_cover, keeps_every_cover }
 import ./equations {
   Equation, are_alike, cross, factor_of, in_lowest_terms, is_on_the_way, is_solution, meeting,
   solve,
@@ -16,7 +17,6 @@ import ./marks { Stroke }
 import ./movements { ModestTransform, Transform }
 import ./plane { Mapping, lands_on }
 import ./scales { ScaleRange, is_toward_one }
-import ./shifts { keeps_every_cover }
 
 // The equations that line up two parallel strokes, and bring their starts or their ends together.
 data Pair { lines: Equation, starts: Equation, ends: Equation }

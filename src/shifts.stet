@@ -1,4 +1,4 @@
-// Finds the few shifts that are worth trying, however large the marks are.
+// Finds the few shifts that are worth trying at a brand's own size, however large the marks are.
 //
 // The shifts at which one of two parallel strokes covers the other form a straight segment, which
 // we call a slide. A shift is at least as good as another if it's on all of that one's slides. If a
@@ -7,44 +7,14 @@
 // all that we have to try. A start is a whole shift, but a crossing may be any fraction.
 part proofs/shifts
 
+import ./covering { keeps_cover, keeps_every_cover }
 import ./fractions { FinePoint, crossing }
 import ./geometry { Segment }
 import ./marks { Stroke }
-import ./movements { Shift, Transform, is_shift, no_shift, shift_between }
-import ./plane { Mapping, Position, lands_on, position_of, shifting }
+import ./movements { Shift, is_shift, no_shift, shift_between }
+import ./plane { Position, lands_on, position_of, shifting }
 
 type Slide = Segment where is_shift(it.start) and is_shift(it.end)
-
-// Whether `fixed` covers `moving`, once that's scaled and shifted.
-pub fn covers(fixed: Stroke, moving: Stroke, transform: Transform) -> Bool {
-  claim never panics
-  claim result == lands_on(moving, transform.mapping(), fixed)
-
-  proof plane.landing_goes_by_the_ends(moving, transform.mapping(), fixed)
-  if not moving.is_parallel_to(fixed) { return false }
-  (across, up) = transform.overshoot(moving.start, fixed.start)
-  fixed.run() * up == fixed.rise() * across
-    and (across, up) >= (0, 0)
-    and transform.overshoot(moving.end, fixed.end) <= (0, 0)
-}
-
-// Whichever of the two strokes covers the other under `mapping` still does under `better`.
-pub spec fn keeps_cover(moving: Stroke, fixed: Stroke, mapping: Mapping, better: Mapping) -> Bool {
-  (lands_on(moving, better, fixed) or not lands_on(moving, mapping, fixed))
-    and (lands_on(fixed, better.inverse(), moving)
-      or not lands_on(fixed, mapping.inverse(), moving))
-}
-
-pub spec fn keeps_every_cover(
-  moving: [Stroke],
-  fixed: [Stroke],
-  mapping: Mapping,
-  better: Mapping,
-) -> Bool {
-  every stroke in moving {
-    every other in fixed { keeps_cover(stroke, other, mapping, better) }
-  }
-}
 
 pub spec fn is_as_good(
   moving: [Stroke],

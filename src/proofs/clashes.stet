@@ -2,7 +2,7 @@ part of clashes
 
 spec fn is_as_good(moving: [Stroke], fixed: [Stroke], mapping: Mapping, better: Mapping) -> Bool {
   opaque
-  shifts.keeps_every_cover(moving, fixed, mapping, better)
+  keeps_every_cover(moving, fixed, mapping, better)
     and is_as_simple(
       Placement { orientation: :upright, mapping: better },
       Placement { orientation: :upright, mapping },
@@ -58,7 +58,7 @@ proof fn nearer_is_as_good(
   better: Mapping,
 ) {
   require not mapping.keeps_size(), scales.is_toward_one(nearer, mapping)
-  require shifts.keeps_every_cover(moving, fixed, mapping, nearer)
+  require keeps_every_cover(moving, fixed, mapping, nearer)
   require better == nearer or is_as_good(moving, fixed, nearer, better)
   claim is_as_good(moving, fixed, mapping, better)
 
@@ -91,7 +91,7 @@ proof fn both_are_enough(
     every nearer: Mapping {
       if not mapping.keeps_size()
           and scales.is_toward_one(nearer, mapping)
-          and shifts.keeps_every_cover(moving, fixed, mapping, nearer) {
+          and keeps_every_cover(moving, fixed, mapping, nearer) {
         is_as_good(moving, fixed, mapping, nearer)
           and (not nearer.keeps_size()
             or any better in unscaled { is_as_good(moving, fixed, mapping, better.mapping()) })

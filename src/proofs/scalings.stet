@@ -322,7 +322,7 @@ proof fn no_worse_keeps_covers(
   claim keeps_every_cover(moving, fixed, mapping, better), is_toward_one(better, mapping)
 
   prove every stroke in moving {
-    every other in fixed { shifts.keeps_cover(stroke, other, mapping, better) }
+    every other in fixed { keeps_cover(stroke, other, mapping, better) }
   } by {
     plane.landing_goes_by_the_ends(stroke, mapping, other)
     plane.landing_goes_by_the_ends(other, mapping.inverse(), stroke)
