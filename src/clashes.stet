@@ -8,8 +8,8 @@ import ./marks { Mark, Stroke }
 import ./movements { ModestTransform, Movement, Orientation, Placement, Shift, Transform }
 import ./plane { Mapping, Position, lands_on }
 import ./scales { ScaleRange, has_better_factor, have_same_factor, is_factor_better }
-import ./scalings
-import ./shifts
+import ./scalings { scalings_to_try }
+import ./shifts { is_as_good_a_shift, shifts_to_try }
 
 // From the most serious to the least.
 pub type Kind = identical | contains_brand | inside_brand | near
@@ -200,7 +200,7 @@ pub fn find(design: Mark, brand: Mark, near_limit: Size, range: ScaleRange) -> C
     }
 
     turned = brand.strokes.map(stroke => orientation.turn(stroke))
-    tried = worth_trying(turned, design.strokes, range)
+    tried = transforms_to_try(turned, design.strokes, range)
     for count, transform in tried {
       invariant if best is some(known) { Int(known.movement.orientation) <= at }
       invariant every placement: Placement {
@@ -240,13 +240,17 @@ pub fn find(design: Mark, brand: Mark, near_limit: Size, range: ScaleRange) -> C
   best
 }
 
-fn worth_trying(moving: [Stroke], fixed: [Stroke], range: ScaleRange) -> List<ModestTransform> {
+fn transforms_to_try(
+  moving: [Stroke],
+  fixed: [Stroke],
+  range: ScaleRange,
+) -> List<ModestTransform> {
   claim every tried in result { range.allows(tried.mapping()) }
   claim are_enough(result, moving, fixed, range)
 
-  own_shifts = shifts.worth_trying(moving, fixed).keys()
+  own_shifts = shifts_to_try(moving, fixed).keys()
   unscaled = own_shifts.map(shift => Transform.shifting(shift))
-  scaled = scalings.worth_trying(moving, fixed, range)
+  scaled = scalings_to_try(moving, fixed, range)
   proof shifts_are_enough(unscaled, own_shifts, moving, fixed)
   proof both_are_enough(unscaled, scaled, moving, fixed, range)
   unscaled + scaled

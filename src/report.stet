@@ -89,7 +89,7 @@ fn describe(design: Mark, finding: Finding) -> Text {
   // What's under a brand's name is its own clash, with each list for the mark that lacks it.
   claim if shown.is_accurate(design, finding.brand.mark) {
     result
-      == true_headline(design, finding, scaled_by(shown.movement, :fractions))
+      == true_headline(design, finding, scaling_words(shown.movement, :fractions))
         + own_size_line(finding)
         + "\n  Movement of the brand: {shown.movement.describe(:fractions)}\n"
         + addition("moved brand", shown.add_to_brand.size, format_strokes(shown.add_to_brand))
@@ -124,7 +124,7 @@ fn describe_briefly(finding: Finding) -> Text {
   claim every design: Mark {
     if finding.clash.is_accurate(design, finding.brand.mark) {
       result
-        == true_headline(design, finding, scaled_by(movement, :decimals))
+        == true_headline(design, finding, scaling_words(movement, :decimals))
           + ". Movement: {movement.describe(:decimals)}"
     }
   }
@@ -135,7 +135,7 @@ fn describe_briefly(finding: Finding) -> Text {
 fn headline(finding: Finding, style: NumberStyle) -> Text {
   claim every design: Mark {
     if finding.clash.is_accurate(design, finding.brand.mark) {
-      result == true_headline(design, finding, scaled_by(finding.clash.movement, style))
+      result == true_headline(design, finding, scaling_words(finding.clash.movement, style))
     }
   }
 
@@ -144,12 +144,12 @@ fn headline(finding: Finding, style: NumberStyle) -> Text {
   apart = difference.strokes_apart()
 
   var text = "{heading(difference.kind())} {brand.name} (line {brand.line_number})"
-  text += scaled_by(clash.movement, style)
+  text += scaling_words(clash.movement, style)
   if apart > 0 { text += ", {apart.with_noun("stroke", "strokes")} apart" }
   text
 }
 
-fn scaled_by(movement: Movement, style: NumberStyle) -> Text {
+fn scaling_words(movement: Movement, style: NumberStyle) -> Text {
   spec mapping = movement.transform.mapping()
   claim if mapping.keeps_size() {
     result == ""

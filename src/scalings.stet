@@ -66,7 +66,11 @@ pub spec fn is_matched(
 }
 
 // If the range has other sizes, every stroke has to be within scales.scaled_grid_limit of 0.
-pub fn worth_trying(moving: [Stroke], fixed: [Stroke], range: ScaleRange) -> List<ModestTransform> {
+pub fn scalings_to_try(
+  moving: [Stroke],
+  fixed: [Stroke],
+  range: ScaleRange,
+) -> List<ModestTransform> {
   claim every tried in result { range.allows(tried.mapping()) }
   claim every mapping: Mapping {
     if range.rescales(mapping) { is_matched(mapping, result, moving, fixed) }

@@ -16,7 +16,7 @@ import ./plane { Position, lands_on, position_of, shifting }
 
 type Slide = Segment where is_shift(it.start) and is_shift(it.end)
 
-pub spec fn is_as_good(
+pub spec fn is_as_good_a_shift(
   moving: [Stroke],
   fixed: [Stroke],
   shift: Position,
@@ -26,16 +26,16 @@ pub spec fn is_as_good(
     and (better.is_whole() or not shift.is_whole())
 }
 
-pub fn worth_trying(moving: [Stroke], fixed: [Stroke]) -> Set<Shift> {
+pub fn shifts_to_try(moving: [Stroke], fixed: [Stroke]) -> Set<Shift> {
   // No shift is better than all of those that are tried.
   claim every shift: Position {
-    any tried in result { is_as_good(moving, fixed, shift, tried.position()) }
+    any tried in result { is_as_good_a_shift(moving, fixed, shift, tried.position()) }
   }
 
   slides = slides_between(moving, fixed)
   found = landmarks(slides)
   prove every shift: Position {
-    any tried in found { is_as_good(moving, fixed, shift, tried.position()) }
+    any tried in found { is_as_good_a_shift(moving, fixed, shift, tried.position()) }
   } by {
     staying_keeps_covers(
       moving,

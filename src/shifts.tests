@@ -1,7 +1,7 @@
 import ./model { Link, stroke_of }
 
 fn tried(moving: [Link], fixed: [Link]) -> List<Text> {
-  shifts = worth_trying(moving.map(stroke_of), fixed.map(stroke_of))
+  shifts = shifts_to_try(moving.map(stroke_of), fixed.map(stroke_of))
   shifts.map(shift => "{shift}").sorted()
 }
 

@@ -31,7 +31,7 @@ proof fn shifts_are_enough(
 ) {
   require tried == own_shifts.map(shift => Transform.shifting(shift))
   require every shift: Position {
-    any better in own_shifts { shifts.is_as_good(moving, fixed, shift, better.position()) }
+    any better in own_shifts { is_as_good_a_shift(moving, fixed, shift, better.position()) }
   }
 
   claim every mapping: Mapping {
@@ -41,7 +41,7 @@ proof fn shifts_are_enough(
   } by {
     prove plane.shifting(mapping.shift()) == mapping
     if own_shifts.first_where(
-      each => shifts.is_as_good(moving, fixed, mapping.shift(), each.position())
+      each => is_as_good_a_shift(moving, fixed, mapping.shift(), each.position())
     ) is some(shift) {
       better = Transform.shifting(shift)
       prove tried.has(better) and is_as_good(moving, fixed, mapping, better.mapping())
