@@ -4,6 +4,7 @@ import ./model {
   FewSketches, Link, Place, Printed, Sketch, Slope, Split, closest, follow, ink, magnified,
   standing, stroke_of, strokes_of,
 }
+import ./movements { at_own_size }
 import ./notation { format_strokes, parse_design }
 import ./scales { own_size }
 
@@ -43,7 +44,7 @@ test "a stroke isn't contained across a gap" {
 test "a small brand is found in the middle of a design that fills the grid" {
   cross: List<Link> = [((-grid_limit, 7), (grid_limit, 7)), ((5, -grid_limit), (5, grid_limit))]
   expect find(mark_of(cross), mark_of(letter_l), 0, own_size)?.movement
-    == Movement.at_own_size(:upright, FinePoint { x: 5, y: 7, parts: 1 })
+    == at_own_size(:upright, FinePoint { x: 5, y: 7, parts: 1 })
 }
 
 test "marks in opposite corners of the grid are identical" {
@@ -57,9 +58,9 @@ test "a shift that's whole only one way doesn't win a tie" {
   tall_x: List<Link> = [((0, 0), (3, 6)), ((0, 6), (3, 0))]
   roof: List<Link> = [((5, 0), (6, 2)), ((6, 2), (7, 0))]
   expect find(mark_of(tall_x), mark_of(letter_v), 0, own_size)?.movement
-    == Movement.at_own_size(:upright, FinePoint { x: 1, y: 6, parts: 2 })
+    == at_own_size(:upright, FinePoint { x: 1, y: 6, parts: 2 })
   expect find(mark_of(tall_x + roof), mark_of(letter_v), 0, own_size)?.movement
-    == Movement.at_own_size(:half_turn, FinePoint { x: 7, y: 2, parts: 1 })
+    == at_own_size(:half_turn, FinePoint { x: 7, y: 2, parts: 1 })
 }
 
 // Checks the verdict, the movement and the strokes to add.
@@ -104,7 +105,7 @@ test "marks with a moved part in common match the model" (
   shift: (Place, Place),
 ) {
   set_time_limit(120s)
-  movement = Movement.at_own_size(orientation, FinePoint { x: shift.0, y: shift.1, parts: 1 })
+  movement = at_own_size(orientation, FinePoint { x: shift.0, y: shift.1, parts: 1 })
   design = follow(movement.describe(), ink(strokes_of(common + extras.0)))
   expect_as_modeled(design, ink(strokes_of(common + extras.1)), 2)
 }
@@ -174,7 +175,7 @@ test "a copy at another size is found in a design that has more" (
   sizes: (Split, Split),
 ) {
   set_time_limit(120s)
-  turn = Movement.at_own_size(orientation, FinePoint { x: 1, y: 0, parts: 1 }).describe()
+  turn = at_own_size(orientation, FinePoint { x: 1, y: 0, parts: 1 }).describe()
   design = follow(turn, ink(strokes_of(sketches + extras)), sizes.0)
   brand = magnified(ink(strokes_of(sketches)), sizes.1)
   range = ScaleRange { large: max(sizes.0, sizes.1), small: min(sizes.0, sizes.1) }

@@ -3,11 +3,11 @@ import ./model {
   Dot, FewSketches, Link, Place, Sketch, Sketches, Split, follow, ink, magnified, strokes_of,
   traced,
 }
-import ./movements { Orientation, Shift, no_shift }
+import ./movements { Orientation, Shift, at_own_size, no_shift }
 import ./notation { format_strokes, parse_design }
 
 fn drawn(design: Str, brand: Str, shift: Shift = no_shift) -> List<Text> {
-  movement = Movement.at_own_size(:upright, shift)
+  movement = at_own_size(:upright, shift)
   draw(parse_design(design).strokes, parse_design(brand).strokes, movement)
 }
 
@@ -179,7 +179,7 @@ fn expect_true_picture(design: [Stroke], brand: [Stroke], movement: Movement) {
 
 test "a missing part has no # beside it, where its ends are rounded" {
   (design, brand) = (parse_design("-2,-1 4,2; 0,1 2,-3"), parse_design("2,1 0,0 1,-2"))
-  movement = Movement.at_own_size(:upright, FinePoint { x: 2, y: 1, parts: 5 })
+  movement = at_own_size(:upright, FinePoint { x: 2, y: 1, parts: 5 })
   expect_true_picture(design.strokes, brand.strokes, movement)
 }
 
@@ -190,7 +190,7 @@ test "a short stroke shows beside a long one, at every scale" {
   expect key.contains("+ add to the brand") != key.contains("* add to each")
   expect key.contains("o add to the design")
 
-  in_place = Movement.at_own_size(:upright, no_shift)
+  in_place = at_own_size(:upright, no_shift)
   expect_true_picture(parse_design(design).strokes, parse_design(brand).strokes, in_place)
 }
 
@@ -215,8 +215,8 @@ test "every character is where the model has ink of its kind" (
   (design, brand) = (enlarged(first, scale), enlarged([first[0]] + second, scale))
   slope = first[0].slope
   shift = FinePoint { x: slope.dx * distance * scale, y: slope.dy * distance * scale, parts }
-  expect_true_picture(design, brand, Movement.at_own_size(:upright, shift))
-  expect_true_picture(design, brand, Movement.at_own_size(orientation, shift))
+  expect_true_picture(design, brand, at_own_size(:upright, shift))
+  expect_true_picture(design, brand, at_own_size(orientation, shift))
 }
 
 test "a scaled brand is drawn where the model has it" (

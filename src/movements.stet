@@ -1,4 +1,19 @@
 // The ways to move a mark: scale it, mirror it or not, turn it about 0,0, and then shift it.
+//
+// Four types stand for these, in two pairs:
+//
+//                                  in the code    in the claims
+//   a factor and a shift           Transform      Mapping, in plane.stet
+//   those, and an Orientation      Movement       Placement
+//
+// The code's types have numbers of a fixed size, so they can't hold every factor and shift. A claim
+// about every Movement would say nothing of a brand that only fits at some finer fraction. So the
+// claims range over the other two, whose numbers have no limit, and which are never built.
+// `Transform.mapping` and `Movement.placement` say which one a value in the code stands for.
+// FinePoint and Position are a pair in the same way.
+//
+// The search takes one orientation at a time, and turns the brand first. What's left to find is a
+// factor and a shift, which is why those have a type without the orientation.
 part proofs/movements
 
 import ./fractions { FinePoint, FineSegment, NumberStyle, Parts, format_number, is_within }
@@ -115,10 +130,6 @@ pub fn transformed(stroke: Stroke, transform: ModestTransform) -> FineSegment {
 pub spec data Placement { orientation: Orientation, mapping: Mapping }
 
 pub data Movement { orientation: Orientation, transform: ModestTransform }
-
-pub fn Movement.at_own_size(orientation: Orientation, shift: Shift) -> Movement {
-  Movement { orientation, transform: Transform.shifting(shift) }
-}
 
 pub spec fn Movement.placement(self) -> Placement {
   Placement { orientation: @orientation, mapping: @transform.mapping() }

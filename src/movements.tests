@@ -1,10 +1,13 @@
 import ./model { Place, Sketch, Split, follow, ink, stroke_of, strokes_of, traced }
 import ./notation { format_strokes }
 
+pub fn at_own_size(orientation: Orientation, shift: Shift) -> Movement {
+  Movement { orientation, transform: Transform.shifting(shift) }
+}
+
 test "a movement is described in the order that it's made" {
-  expect Movement.at_own_size(:upright, no_shift).describe() == "none"
-  expect Movement.at_own_size(:mirrored_quarter_turn, FinePoint.at(Point { x: 3, y: -1 }))
-      .describe()
+  expect at_own_size(:upright, no_shift).describe() == "none"
+  expect at_own_size(:mirrored_quarter_turn, FinePoint.at(Point { x: 3, y: -1 })).describe()
     == "mirror x to -x, then turn 90 degrees anticlockwise about 0,0, then shift by 3,-1"
 }
 

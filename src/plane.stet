@@ -58,7 +58,8 @@ pub proof fn on_means_between_the_ends(position: Position, segment: Segment) {
       and low * parts <= position.y <= high * parts)
 }
 
-// Scales by scale / parts about 0,0, and then shifts by x / parts and y / parts.
+// Scales by scale / parts about 0,0, and then shifts by x / parts and y / parts. The top of
+// movements.stet says how this relates to a Transform, a Movement and a Placement.
 pub spec data Mapping { scale: Int, x: Int, y: Int, parts: Int } where scale > 0 and parts > 0
 
 pub spec fn shifting(shift: Position) -> Mapping {
