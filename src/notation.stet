@@ -87,17 +87,17 @@ pub fn parse_design(text: Str, limit: Limit = grid_limit) -> Mark {
     invariant is_path_open == grammar.leave_a_path_open(lines[..index])
 
     if is_blank_or_comment(line) { continue }
-    more = parse_paths(line, limit) catch problem {
+    paths = parse_paths(line, limit) catch problem {
       fail Invalid { line_number: index + 1, problem }
     }
 
     // A line break may end a path, or mail may have put it in the middle of one. We don't guess.
-    if is_path_open and starts_with_point(line) {
+    if is_path_open and paths.starts_with_point() {
       fail Invalid { line_number: index + 1, problem: :no_semicolon }
     }
 
-    is_path_open = ends_with_point(line)
-    strokes.append(more)
+    is_path_open = paths.ends_with_point()
+    strokes.append(paths.strokes)
   }
 
   if strokes.is_empty() { fail Invalid { line_number: none, problem: :no_strokes } }
@@ -152,7 +152,7 @@ fn reads_as_brand(comment: Str) -> Bool {
   claim result == grammar.reads_as_brand(comment)
 
   (_, some(paths)) = comment.cut_last(':') else return false
-  strokes = parse_paths(paths, grid_limit) catch _ { return false }
+  Paths { strokes, .. } = parse_paths(paths, grid_limit) catch _ { return false }
   not strokes.is_empty()
 }
 
@@ -160,18 +160,6 @@ fn has_control_character(text: Str) -> Bool {
   claim result == not grammar.is_printable(text)
 
   text.char_list().any(char => char != '\t' and char.is_unsafe_to_print())
-}
-
-fn starts_with_point(paths: Str) -> Bool {
-  claim result == grammar.starts_with_point(paths)
-
-  paths.split(';').first() is some(path) and path.words().first() is not none
-}
-
-fn ends_with_point(paths: Str) -> Bool {
-  claim result == grammar.ends_with_point(paths)
-
-  paths.split(';').list().last() is some(path) and path.words().first() is not none
 }
 
 fn parse_brand(line: Str, line_number: Int, limit: Limit) -> Brand {
@@ -186,17 +174,29 @@ fn parse_brand(line: Str, line_number: Int, limit: Limit) -> Brand {
   name = unicode.trim(label)
   if name.is_empty() { fail Problem.no_name }
 
-  strokes = parse_paths(paths, limit)
+  Paths { strokes, .. } = parse_paths(paths, limit)
   if strokes.is_empty() { fail Problem.no_strokes }
   Brand { name, line_number, mark: Mark(strokes) }
 }
 
-fn parse_paths(text: Str, limit: Limit) -> List<Stroke> {
+// The strokes of one line's paths, with the text of its first and last path, which may be empty.
+data Paths { strokes: List<Stroke>, first: Str, last: Str }
+
+fn Paths.starts_with_point(self) -> Bool { @first.words().first() is not none }
+fn Paths.ends_with_point(self) -> Bool { @last.words().first() is not none }
+
+fn parse_paths(text: Str, limit: Limit) -> Paths {
   claim succeeds == grammar.are_paths(text, limit)
-  claim if succeeds { result == grammar.strokes_in(text) }
+  claim if succeeds {
+    result.strokes == grammar.strokes_in(text)
+      and result.starts_with_point() == grammar.starts_with_point(text)
+      and result.ends_with_point() == grammar.ends_with_point(text)
+  }
 
   if has_control_character(text) { fail Problem.control_character }
-  text.split(';').list().flat_map(path => parse_path(path, limit))
+  paths = text.split(';').list()
+  strokes = paths.flat_map(path => parse_path(path, limit))
+  Paths { strokes, first: paths[0], last: paths[paths.size - 1] }
 }
 
 fn parse_path(path: Str, limit: Limit) -> List<Stroke> {
