@@ -5,7 +5,8 @@ import ./model {
   standing, stroke_of, strokes_of,
 }
 import ./movements { at_own_size }
-import ./notation { format_strokes, parse_design }
+import ./notation { parse_design }
+import ./report { format_strokes }
 import ./scales { own_size }
 
 fn mark_of(strokes: [Link]) -> Mark { Mark(strokes.map(stroke_of)) }

@@ -4,7 +4,8 @@ import ./model {
   traced,
 }
 import ./movements { Orientation, Shift, at_own_size, no_shift }
-import ./notation { format_strokes, parse_design }
+import ./notation { parse_design }
+import ./report { format_strokes }
 
 fn drawn(design: Str, brand: Str, shift: Shift = no_shift) -> List<Text> {
   movement = at_own_size(:upright, shift)

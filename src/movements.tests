@@ -1,5 +1,5 @@
 import ./model { Place, Sketch, Split, follow, ink, stroke_of, strokes_of, traced }
-import ./notation { format_strokes }
+import ./report { format_strokes }
 
 pub fn at_own_size(orientation: Orientation, shift: Shift) -> Movement {
   Movement { orientation, transform: Transform.shifting(shift) }

@@ -226,5 +226,3 @@ fn parse_point(word: Str, limit: Limit) -> GridPoint {
 
   Point { x, y }
 }
-
-pub fn format_strokes<T: Shown>(strokes: [T]) -> Text { strokes.map(each => "{each}").join("; ") }

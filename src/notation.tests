@@ -1,4 +1,5 @@
 import ./model { Sketch, strokes_of }
+import ./report { format_strokes }
 
 fn design_as_read(text: Str, limit: Limit = grid_limit) -> Text {
   mark = parse_design(text, limit) catch invalid { return invalid.message() }

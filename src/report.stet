@@ -6,7 +6,6 @@ import ./findings { Finding }
 import ./fractions { FineSegment, NumberStyle, format_fraction }
 import ./marks { Mark, Stroke }
 import ./movements { Movement }
-import ./notation { format_strokes }
 import ./scales { ScaleRange }
 import ./wording { names_segments }
 
@@ -210,6 +209,8 @@ pub fn comment_warning(line_numbers: [Int]) -> Text {
 
   "{line_numbers.size.with_commas()} comments read as brands and weren't checked: lines {listed}"
 }
+
+pub fn format_strokes<T: Shown>(strokes: [T]) -> Text { strokes.map(each => "{each}").join("; ") }
 
 // The printed lists name just the strokes that were found to be missing.
 pub proof fn strokes_for_brand_read_back(strokes: [Stroke]) {

@@ -2,7 +2,7 @@
 import server/scenarios
 import /src/main { clear, compared, letter_u, not_clear, run_tool }
 import /src/model { Printed, Sketch, closest, strokes_of }
-import /src/notation
+import /src/report { format_strokes }
 
 with scenarios
 
@@ -278,12 +278,12 @@ test "a whole report reads as the model says" (own: FewStrokes, brands: FewBrand
 
   var lines = List<Text>(), clashing = List<(model.Standing, Int)>()
   for at, sketches in brands {
-    lines.push("Brand {at}: {notation.format_strokes(strokes_of(sketches))}")
+    lines.push("Brand {at}: {format_strokes(strokes_of(sketches))}")
     (kind, apart) = closest(design, model.ink(strokes_of(sketches))).standing
     if kind < 3 or apart <= 4 { clashing.push(((kind, apart), at)) }
   }
 
-  run = compared(notation.format_strokes(strokes), lines.join("\n# A comment\n"), "--near 4")
+  run = compared(format_strokes(strokes), lines.join("\n# A comment\n"), "--near 4")
   entries = run.stdout.split_text("The design ")
   expect run.exit_code == 1 and entries.size == clashing.size + 1
 
