@@ -68,11 +68,6 @@ pub proof fn no_stroke_is_dropped(mark: Mark, text: Str, path: [u8], at: Int, li
   prove strokes_in(text).has(stroke)
 }
 
-proof fn stroke_is_along(words: [[u8]], at: Int, stroke: Stroke) {
-  require 1 <= at < words.size, stroke_between(words[at - 1], words[at]) == stroke
-  claim strokes_along(words).has(stroke)
-}
-
 // A blank line or a comment.
 pub spec fn is_ignored(line: Str) -> Bool {
   words = line.word_list()

@@ -118,7 +118,6 @@ pub fn parse_register(text: Str, limit: Limit = grid_limit) -> Register {
 
   var brands = List<Brand>(), commented_brands = List<Int>()
   for index, line in lines_of(text) {
-    prove lines[..index + 1][..index] == lines[..index]
     line_number = index + 1
     if is_blank_or_comment(line) {
       if reads_as_brand(line) { commented_brands.push(line_number) }

@@ -1,5 +1,10 @@
 part of grammar
 
+proof fn stroke_is_along(words: [[u8]], at: Int, stroke: Stroke) {
+  require 1 <= at < words.size, stroke_between(words[at - 1], words[at]) == stroke
+  claim strokes_along(words).has(stroke)
+}
+
 proof fn words_join(a: [u8], b: [u8]) {
   claim (a + " " + b).word_list() == a.word_list() + b.word_list()
 

@@ -45,8 +45,6 @@ proof fn crossing_is_found(
 ) {
   require has_landmarks(found, slides, slides.size), slides.has(a), slides.has(b)
   claim if cross_at(a, b, shift) { has_position(found, shift) }
-
-  if not cross_at(a, b, shift) { return }
 }
 
 // A landmark that's on every slide that the shift is on.
