@@ -3,11 +3,11 @@
 
 The largest marks reach the edge of the grid, where a shift's numerator needs more than 64 bits.
 """
-import os
 import random
 import re
-import subprocess
 from fractions import Fraction
+
+from program import register_of, run_program, written
 
 GRID_LIMIT = 100_000_000
 rng = random.Random(1)
@@ -30,10 +30,6 @@ def contains(mark, other):
     return all(any(all(is_on(end, own) for end in stroke) for own in mark) for stroke in other)
 
 
-def written(strokes):
-    return "; ".join(" ".join(f"{x},{y}" for x, y in sorted(stroke)) for stroke in strokes)
-
-
 def follow(movement, point):
     x, y = point
     if "mirror" in movement:
@@ -51,7 +47,7 @@ def in_a_corner(strokes):
         return rng.choice([max(values) - GRID_LIMIT, min(values) + GRID_LIMIT])
 
     offset = [to_an_edge([end[axis] for stroke in strokes for end in stroke]) for axis in (0, 1)]
-    return [[minus(end, offset) for end in stroke] for stroke in strokes]
+    return [sorted(minus(end, offset) for end in stroke) for stroke in strokes]
 
 
 def x_and_v(size):
@@ -68,13 +64,10 @@ def x_and_v(size):
 
 def compare(design, brand):
     """Returns the report, and the brand as the report moves it."""
-    with open("register", "w") as register:
-        print(f"Brand: {written(brand)}", file=register)
-    command = [os.environ["PROGRAM"], "register", "-", "--near", "0"]
-    run = subprocess.run(command, input=written(design), capture_output=True, text=True, timeout=60)
-    assert run.returncode == 1, (design, brand, run)
-    movement = re.search("Movement of the brand: (.*)", run.stdout)[1]
-    return run.stdout, [[follow(movement, end) for end in stroke] for stroke in brand]
+    result = run_program(register_of([("Brand", brand)]), design, "--near", "0")
+    assert result.returncode == 1, (design, brand, result)
+    movement = re.search("Movement of the brand: (.*)", result.stdout)[1]
+    return result.stdout, [sorted(follow(movement, end) for end in stroke) for stroke in brand]
 
 
 for size in [5, 10_000, GRID_LIMIT // 2] * 50:
@@ -82,7 +75,7 @@ for size in [5, 10_000, GRID_LIMIT // 2] * 50:
     report, moved = compare(x_mark, v_mark)
     assert report.startswith("The design contains") and contains(x_mark, moved), report
 
-    report, moved = compare(v_mark, [[(y, x) for x, y in stroke] for stroke in x_mark])
+    report, moved = compare(v_mark, [sorted((y, x) for x, y in stroke) for stroke in x_mark])
     assert report.startswith("The design is contained in") and contains(moved, v_mark), report
     to_add = re.search("Add to the design: (.*)", report)[1]
     assert sorted(to_add.split("; ")) == sorted(written(moved).split("; ")), report

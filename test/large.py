@@ -1,9 +1,9 @@
 #!/usr/bin/env python3
 """Hides a moved brand in large inputs, and checks that the built program finds it."""
-import os
 import random
-import subprocess
 import time
+
+from program import register_of, run_program
 
 GRID_LIMIT = 100_000_000
 rng = random.Random(1)
@@ -33,25 +33,18 @@ def cut_up(strokes):
     return pieces
 
 
-def written(strokes):
-    return "; ".join(" ".join(f"{x},{y}" for x, y in stroke) for stroke in strokes)
-
-
 def expect_found(title, design, others, *options):
     hidden = [[(y, x) for x, y in stroke] for stroke in design[:-1]]
-    with open("register", "w") as register:
-        for number, mark in enumerate(others):
-            print(f"Brand {number}: {written(mark)}", file=register)
-        print(f"Hidden: {written(hidden)}", file=register)
+    brands = [(f"Brand {number}", mark) for number, mark in enumerate(others)]
+    register = register_of(brands + [("Hidden", hidden)])
 
     started = time.monotonic()
-    command = [os.environ["PROGRAM"], "register", "-", *options]
-    run = subprocess.run(command, input=written(design), capture_output=True, text=True, timeout=120)
+    result = run_program(register, design, *options, timeout=120)
     print(f"{title}: {time.monotonic() - started:.1f} s")
     count = len(others) + 1
-    assert run.returncode == 1, run.stderr
-    assert f"The design contains Hidden (line {count}), 1 stroke apart" in run.stdout
-    assert f"among {count} registered" in run.stdout.splitlines()[-1].replace(",", "")
+    assert result.returncode == 1, result.stderr
+    assert f"The design contains Hidden (line {count}), 1 stroke apart" in result.stdout
+    assert f"among {count} registered" in result.stdout.splitlines()[-1].replace(",", "")
 
 
 expect_found("100,000 brands", random_mark(8, 8), [random_mark(6, 8) for _ in range(100_000)])

@@ -6,14 +6,14 @@ factor and the shift, and eliminating the shift leaves the factors at which it c
 Each short list is compared with the full report that was checked.
 """
 import math
-import os
 import random
 import re
-import subprocess
 import sys
 from collections import Counter
 from decimal import Decimal
 from fractions import Fraction
+
+from program import register_of, run_program, written
 
 LIMIT = 1000
 RELATIONS = ["is identical to", "contains", "is contained in", "is close to"]
@@ -103,10 +103,6 @@ def best_fit(design, brand, largest):
     return best_rank, -negated_factor, orientation
 
 
-def written(strokes):
-    return "; ".join(" ".join(f"{x},{y}" for x, y in stroke) for stroke in strokes)
-
-
 def in_decimals(fraction):
     value = Fraction(fraction[0])
     if round(value, 2) != value:
@@ -121,22 +117,16 @@ def shortened(entry):
     return re.sub(r"-?\d+/\d+", in_decimals, line)
 
 
-def output(design, *options):
-    command = [os.environ["PROGRAM"], "register", "-", *options]
-    return subprocess.run(command, input=written(design), capture_output=True, text=True, timeout=60)
-
-
 def report(design, brands, *options):
     """Returns each brand's entry by its line number, in the report's order."""
-    with open("register", "w") as register:
-        register.writelines(f"B: {written(brand)}\n" for brand in brands)
-    run = output(design, *options)
-    entries = re.findall(r"(The design .*?line (\d+).*?)(?=The design|NOT CLEAR)", run.stdout, re.S)
-    assert run.returncode == bool(entries), run
+    register = register_of(("B", brand) for brand in brands)
+    full = run_program(register, design, *options)
+    entries = re.findall(r"(The design .*?line (\d+).*?)(?=The design|NOT CLEAR)", full.stdout, re.S)
+    assert full.returncode == bool(entries), full
 
-    brief = output(design, *options, "--brief")
-    lines = [shortened(entry) for entry, _ in entries] + run.stdout.splitlines(keepends=True)[-1:]
-    assert (brief.returncode, brief.stdout) == (run.returncode, "".join(lines)), (run, brief)
+    brief = run_program(register, design, *options, "--brief")
+    lines = [shortened(entry) for entry, _ in entries] + full.stdout.splitlines(keepends=True)[-1:]
+    assert (brief.returncode, brief.stdout) == (full.returncode, "".join(lines)), (full, brief)
     return {int(line): entry for entry, line in entries}
 
 
