@@ -13,6 +13,7 @@ from collections import Counter
 from decimal import Decimal
 from fractions import Fraction
 
+from exact import cross, is_on, labeled, lacking, lists_to_add, moved, movement_in, toward
 from program import register_of, run_program, written
 
 LIMIT = 1000
@@ -20,32 +21,6 @@ RELATIONS = ["is identical to", "contains", "is contained in", "is close to"]
 ORIENTATIONS = [(is_mirrored, turns) for is_mirrored in (False, True) for turns in range(4)]
 ROUNDS = int(sys.argv[1]) if len(sys.argv) > 1 else 100
 rng = random.Random(ROUNDS)
-
-
-def cross(a, b):
-    return a[0] * b[1] - a[1] * b[0]
-
-
-def toward(a, b):
-    return (b[0] - a[0], b[1] - a[1])
-
-
-def moved(mark, factor=1, orientation=(False, 0), shift=(0, 0)):
-    def move(x, y):
-        x, y = factor * (-x if orientation[0] else x), factor * y
-        for _ in range(orientation[1]):
-            x, y = -y, x
-        return (x + shift[0], y + shift[1])
-
-    return [sorted(move(*end) for end in stroke) for stroke in mark]
-
-
-def is_on(point, stroke):
-    return cross(toward(*stroke), toward(stroke[0], point)) == 0 and stroke[0] <= point <= stroke[1]
-
-
-def lacking(mark, strokes):
-    return [each for each in strokes if not any(all(is_on(end, own) for end in each) for own in mark)]
 
 
 def rank(design_lacks, brand_lacks):
@@ -130,27 +105,22 @@ def report(design, brands, *options):
     return {int(line): entry for entry, line in entries}
 
 
-def labeled(entry, label):
-    return "".join(re.findall(f"  {label}: (.*)", entry))
-
-
 def check_entry(entry, line, design, brand, fit):
     (kind, apart), factor, orientation = fit
     scaling = f" scaled by {factor}" if factor != 1 else ""
     distance = f", {apart} stroke{'s' * (apart > 1)} apart" if apart else ""
     assert entry.startswith(f"The design {RELATIONS[kind]} B (line {line}){scaling}{distance}\n")
 
-    movement = labeled(entry, "Movement of the brand")
-    turn, shift = re.search(r"turn (\d+)", movement), re.search("shift by (.+),(.+)", movement)
-    printed = ("mirror" in movement, int(turn[1]) // 90 if turn else 0)
+    printed_factor, printed_orientation, shift = movement_in(entry)
+    assert printed_factor == factor
     if factor != 1:
-        assert movement.startswith(f"scale by {factor} about 0,0") and printed == orientation
-    laid = moved(brand, factor, printed, [Fraction(n) for n in shift.groups()] if shift else (0, 0))
+        assert labeled(entry, "Movement of the brand").startswith(f"scale by {factor} about 0,0")
+        assert printed_orientation == orientation
+    laid = moved(brand, factor, printed_orientation, shift)
     missing = {"design": lacking(design, laid), "moved brand": lacking(laid, design)}
     assert rank(*map(len, missing.values())) == (kind, apart)
     for mark, strokes in missing.items():
-        listed = labeled(entry, f"Add to the {mark}")
-        assert sorted(listed.split("; ")) == sorted(written(strokes).split("; "))
+        assert lists_to_add(entry, mark, strokes)
 
 
 def check(design, brands, near, largest):
