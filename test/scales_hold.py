@@ -1,9 +1,8 @@
 #!/usr/bin/env python3
-"""Compares whole reports under --scale with an exact model.
+"""Compares whole reports under --scale with an exact model, and short lists with those reports.
 
 The model tries every way to say which stroke lies on which. Each is a set of inequalities in the
 factor and the shift, and eliminating the shift leaves the factors at which it can be done.
-Each short list is compared with the full report that was checked.
 """
 import math
 import random
@@ -21,6 +20,12 @@ RELATIONS = ["is identical to", "contains", "is contained in", "is close to"]
 ORIENTATIONS = [(is_mirrored, turns) for is_mirrored in (False, True) for turns in range(4)]
 ROUNDS = int(sys.argv[1]) if len(sys.argv) > 1 else 100
 rng = random.Random(ROUNDS)
+
+# The random marks have to reach each of these cases, or the checks could pass without trying one.
+# A report gives a brand at its own size, scaled, or scaled by a very fine fraction. A short list
+# makes a decimal of a fraction, or keeps it.
+CASES = {"own size", "scaled", "fine", "made a decimal", "kept a fraction"}
+seen = Counter()
 
 
 def rank(design_lacks, brand_lacks):
@@ -78,31 +83,12 @@ def best_fit(design, brand, largest):
     return best_rank, -negated_factor, orientation
 
 
-def in_decimals(fraction):
-    value = Fraction(fraction[0])
-    if round(value, 2) != value:
-        seen["kept a fraction"] += 1
-        return fraction[0]
-    seen["made a decimal"] += 1
-    return str(Decimal(value.numerator) / value.denominator)
-
-
-def shortened(entry):
-    line = f"{entry.splitlines()[0]}. Movement: {labeled(entry, 'Movement of the brand')}\n"
-    return re.sub(r"-?\d+/\d+", in_decimals, line)
-
-
-def report(design, brands, *options):
-    """Returns each brand's entry by its line number, in the report's order."""
-    register = register_of(("B", brand) for brand in brands)
-    full = run_program(register, design, *options)
-    entries = re.findall(r"(The design .*?line (\d+).*?)(?=The design|NOT CLEAR)", full.stdout, re.S)
-    assert full.returncode == bool(entries), full
-
-    brief = run_program(register, design, *options, "--brief")
-    lines = [shortened(entry) for entry, _ in entries] + full.stdout.splitlines(keepends=True)[-1:]
-    assert (brief.returncode, brief.stdout) == (full.returncode, "".join(lines)), (full, brief)
-    return {int(line): entry for entry, line in entries}
+def entries_in(report):
+    """Each brand's entry by its line number, in the report's order."""
+    found = re.findall(r"(The design .*?line (\d+).*?)(?=The design|NOT CLEAR)", report.stdout, re.S)
+    entries = {int(line): entry for entry, line in found}
+    assert len(entries) == len(found) and report.returncode == bool(entries), report
+    return entries
 
 
 def check_entry(entry, line, design, brand, fit):
@@ -123,13 +109,11 @@ def check_entry(entry, line, design, brand, fit):
         assert lists_to_add(entry, mark, strokes)
 
 
-def check(design, brands, near, largest):
-    """Returns the factors that were reported."""
+def check_report(entries, plain, design, brands, near, largest):
+    """Compares the entries under --scale with the model, and with the plain ones without it."""
     def is_clash(fit):
         return fit[0][0] < 3 or fit[0][1] <= near
 
-    entries = report(design, brands, f"--near={near}", f"--scale={largest}")
-    plain = report(design, brands, f"--near={near}")
     best = {line: best_fit(design, brand, largest) for line, brand in enumerate(brands, 1)}
     try:
         clashing = [line for line in best if is_clash(best[line])]
@@ -144,7 +128,42 @@ def check(design, brands, near, largest):
     except AssertionError:
         print(written(design), *map(written, brands), near, largest, best, *entries.values(), sep="\n")
         raise
-    return [best[line][1] for line in entries]
+    for line in entries:
+        factor = best[line][1]
+        seen["own size" if factor == 1 else "fine" if factor.denominator > 10_000 else "scaled"] += 1
+
+
+def in_decimals(fraction):
+    value = Fraction(fraction[0])
+    if round(value, 2) != value:
+        seen["kept a fraction"] += 1
+        return fraction[0]
+    seen["made a decimal"] += 1
+    return str(Decimal(value.numerator) / value.denominator)
+
+
+def shortened(entry):
+    line = f"{entry.splitlines()[0]}. Movement: {labeled(entry, 'Movement of the brand')}\n"
+    return re.sub(r"-?\d+/\d+", in_decimals, line)
+
+
+def check_short_list(brief, full):
+    """It has a line for each of the full report's entries, and the same last line and exit code."""
+    lines = [shortened(entry) for entry in entries_in(full).values()]
+    lines += full.stdout.splitlines(keepends=True)[-1:]
+    assert (brief.returncode, brief.stdout) == (full.returncode, "".join(lines)), (full, brief)
+
+
+def check(design, brands, near, largest):
+    register = register_of(("B", brand) for brand in brands)
+
+    def run(*options):
+        return run_program(register, design, f"--near={near}", *options)
+
+    scaled, plain = run(f"--scale={largest}"), run()
+    check_report(entries_in(scaled), entries_in(plain), design, brands, near, largest)
+    check_short_list(run(f"--scale={largest}", "--brief"), scaled)
+    check_short_list(run("--brief"), plain)
 
 
 def unjoined(strokes):
@@ -198,10 +217,8 @@ def large_marks():
             return marks[0], marks[1:]
 
 
-seen = Counter()
 for make_marks in [small_marks, large_marks] * ROUNDS:
     largest = Fraction(rng.choice(["100/99", "5/4", "3/2", "2", "3", "10"]))
-    for factor in check(*make_marks(), rng.choice([0, 2, 3, 8]), largest):
-        seen["own size" if factor == 1 else "fine" if factor.denominator > 10_000 else "scaled"] += 1
+    check(*make_marks(), rng.choice([0, 2, 3, 8]), largest)
 print(seen)
-assert len(seen) == 5
+assert set(seen) == CASES, f"never reached: {CASES - set(seen)}"
