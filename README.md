@@ -1,12 +1,24 @@
 # Cattle Brand Clash Finder
 
-Checks a proposed cattle brand against a register, to see whether either mark could be turned into
-the other by adding strokes. It covers every quarter turn, mirroring and shifts of any amount, even
-part of a square. With `--scale` it covers other sizes too, and with `--brief` it prints just a
-short list.
+A brand is the mark that an owner burns onto cattle to show whose they are. A breeders' association
+keeps a register, which lists each brand's name and the straight strokes that make it up. Strokes
+can be added to a hide, but they can't be taken off. So if one brand can be turned into another by
+adding strokes, as an F can into an E, then one owner's cattle could be passed off as another's.
 
-Build it with `stet build`, which writes `tmp/main`, and run `tmp/main REGISTER DESIGN`. DESIGN is a
-file, or `-` for standard input.
+This program checks a proposed brand, called the design, before it's registered. It reports each
+registered brand that clashes with the design, which means that the two are the same, that one
+contains the other, or that they're only a few strokes apart. An iron can be held any way round, so
+the program tries each brand at every quarter turn, mirrored, and shifted by any amount, even part
+of a square.
+
+## Checking a design
+
+Build the program with `stet build`, which writes `tmp/main`. Then run `tmp/main REGISTER DESIGN`,
+where REGISTER is a file, and DESIGN is a file or `-` for standard input. The examples on this page
+run from the project's top folder, and use the seven brands in examples/register.txt.
+
+This design is an F with one more stroke. The option `--near 1` leaves out the near misses, which
+are always at least two strokes apart.
 
 ```
 $ echo '0,0 0,4 3,4; 0,2 2,2 2,0' | tmp/main examples/register.txt - --near 1
@@ -29,8 +41,11 @@ The design contains Plain F (line 3), 1 stroke apart
 NOT CLEAR: 1 clash among 7 registered brands
 ```
 
-It exits with 0 if the design is clear, 1 if it clashes, 2 if an argument or a file is wrong, and 3
-if the report couldn't be written. A closed pipe, as with `| head`, ends it with 141.
+The report says that the design is Plain F with a stroke added from 2,0 to 2,2, which the drawing
+shows as `+`. A design that clashes with nothing gets just a last line that starts with `CLEAR`.
+
+The program exits with 0 if the design is clear, 1 if it clashes, 2 if an argument or a file is
+wrong, and 3 if the report couldn't be written. A closed pipe, as with `| head`, ends it with 141.
 
 ## Writing marks
 
@@ -43,6 +58,10 @@ on a later line.** It may end the earlier line, start the later one, or have a l
 Blank lines and comments make no difference, and a `;` in a comment doesn't count. Without one the
 design is refused, since the text can't show whether the line break ends a path or was put there by
 mail. Join the lines if they're one path, or add `;` if they're two. The last path needs no `;`.
+
+**That rule covers paths, and not comments.** If mail wraps a comment in a design, the second half
+is read like any other line. If it's valid strokes with a `;`, those strokes join the design, and
+there's no warning. That would happen to `# First try: 0,0 4,0;` if it were wrapped after the colon.
 
 A register has one line for each brand:
 
@@ -81,6 +100,10 @@ once, under the movement that gives its most serious clash. From the most seriou
 3. **is contained in** it, likewise, or
 4. **is close to** it: they're at most 2 strokes apart, or as many as `--near N` says.
 
+Clashes are listed in that order. Those of one kind go by how many strokes apart they are, and then
+by their order in the register. Of equally good movements at a brand's own size, a whole shift is
+chosen first, then one with no mirroring, and then the least turn.
+
 Marks are one stroke apart for each joined stroke that one has and the other lacks, in whole or in
 part. The design stays where you drew it, so the strokes to add are in its coordinates. They're
 listed whole, and the drawing shows just the parts that are missing: `+` for the brand and `o` for
@@ -91,6 +114,8 @@ in `shift by 2/3,5/3`. `--brief` uses decimals where it can. Only the drawing is
 
 ## Other sizes
 
+A mark that's drawn twice as large is a different mark, unless you give `--scale`.
+
 `--scale R` also tries each brand enlarged or shrunk, equally across and up, by every factor from
 1/R to R, ends included, however fine the fraction. The design stays as you drew it.
 
@@ -99,27 +124,47 @@ in `shift by 2/3,5/3`. `--brief` uses decimals where it can. Only the drawing is
 - With R above 1, a coordinate more than 1,000 from 0 in either file is refused.
 
 Each brand is still reported once, with its most serious clash at any factor, and then the fewest
-strokes. A tie goes to the factor nearest 1 as a ratio, and then the larger: 1, 3/2, 2/3, 2. An
-entry at another size gives its factor, and says whether a run without the option would list the
-brand. With `--scale 2`, a box that's drawn twice as large gets these lines, around its drawing:
+strokes. A tie goes to the factor nearest 1 as a ratio, and then the larger: 1, 3/2, 2/3, 2. At a
+factor other than 1, it then goes to no mirroring and the least turn, whatever the shift.
+
+An entry at another size gives its factor, and says whether a run without the option would list the
+brand. This design is the registered Diamond at half its size.
 
 ```
-The design is identical to Box (line 1) scaled by 2
+$ echo '1,0 2,1 1,2 0,1 1,0' | tmp/main examples/register.txt - --scale 2
+The design is identical to Diamond (line 5) scaled by 1/2
   At its own size: no clash
-  Movement of the brand: scale by 2 about 0,0
+  Movement of the brand: scale by 1/2 about 0,0
 
-NOT CLEAR: 1 clash among 1 registered brand, at scales 1/2 to 2
+    .   #   .
+      #   #
+    #   .   #
+      #   #
+    .   #   .
+
+    # in both   (0,0 to 2,2)
+
+NOT CLEAR: 1 clash among 7 registered brands, at scales 1/2 to 2
 ```
 
 ## A short list
 
 `--brief` prints a list to send to the applicant: a line for each clash, with its heading and its
 movement, and then the last line. It has the same brands in the same order as the full report, with
-the same last line and exit code. It works with `--near` and `--scale`.
+the same last line and exit code. It works with `--near` and `--scale`. Here are the two designs
+from above, and without `--near 1` the first has a near miss too.
 
 ```
-The design is identical to Box (line 1) scaled by 1.05. Movement: scale by 1.05 about 0,0, then shift by -1.05,-2.1
-NOT CLEAR: 1 clash among 1 registered brand, at scales 2/3 to 3/2
+$ echo '0,0 0,4 3,4; 0,2 2,2 2,0' | tmp/main examples/register.txt - --brief
+The design contains Plain F (line 3), 1 stroke apart. Movement: none
+The design is close to Lazy E (line 4), 2 strokes apart. Movement: turn 270 degrees anticlockwise about 0,0, then shift by 0,4
+NOT CLEAR: 2 clashes among 7 registered brands
+```
+
+```
+$ echo '1,0 2,1 1,2 0,1 1,0' | tmp/main examples/register.txt - --scale 2 --brief
+The design is identical to Diamond (line 5) scaled by 0.5. Movement: scale by 0.5 about 0,0
+NOT CLEAR: 1 clash among 7 registered brands, at scales 1/2 to 2
 ```
 
 A clash's factor and shift are decimals, with at most two places and no trailing zeros. **A number

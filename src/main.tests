@@ -15,6 +15,8 @@ pub const three_brands = """
   """
 
 const sample_register: Str = embed "../examples/register.txt"
+const sample_f = "0,0 0,4 3,4; 0,2 2,2 2,0\n"
+const sample_diamond = "1,0 2,1 1,2 0,1 1,0\n"
 
 // Starts a new machine, with `three_brands` in the file "register" and `letter_u` in the file "u".
 fn with_tool(scene: fn()) {
@@ -56,8 +58,8 @@ pub fn line_break_refusal(line_number: Int) -> CommandResult {
 
 pub fn warning(message: Str) -> Text { "brand-clash: register: {message}\n" }
 
-test "the example in README.md" {
-  run = compared("0,0 0,4 3,4; 0,2 2,2 2,0\n", sample_register, "--near 1")
+test "the first example in README.md" {
+  run = compared(sample_f, sample_register, "--near 1")
   expect run == not_clear("""
     The design contains Plain F (line 3), 1 stroke apart
       Movement of the brand: none
@@ -76,6 +78,41 @@ test "the example in README.md" {
         # in both   + add to the brand   (0,0 to 3,4)
 
     NOT CLEAR: 1 clash among 7 registered brands
+
+    """)
+}
+
+test "the example of --scale in README.md" {
+  run = compared(sample_diamond, sample_register, "--scale 2")
+  expect run == not_clear("""
+    The design is identical to Diamond (line 5) scaled by 1/2
+      At its own size: no clash
+      Movement of the brand: scale by 1/2 about 0,0
+
+        .   #   .
+          #   #
+        #   .   #
+          #   #
+        .   #   .
+
+        # in both   (0,0 to 2,2)
+
+    NOT CLEAR: 1 clash among 7 registered brands, at scales 1/2 to 2
+
+    """)
+}
+
+test "the examples of --brief in README.md" {
+  expect compared(sample_f, sample_register, "--brief") == not_clear("""
+    The design contains Plain F (line 3), 1 stroke apart. Movement: none
+    The design is close to Lazy E (line 4), 2 strokes apart. Movement: turn 270 degrees anticlockwise about 0,0, then shift by 0,4
+    NOT CLEAR: 2 clashes among 7 registered brands
+
+    """)
+
+  expect compared(sample_diamond, sample_register, "--scale 2 --brief") == not_clear("""
+    The design is identical to Diamond (line 5) scaled by 0.5. Movement: scale by 0.5 about 0,0
+    NOT CLEAR: 1 clash among 7 registered brands, at scales 1/2 to 2
 
     """)
 }

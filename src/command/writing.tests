@@ -19,6 +19,11 @@ test "a semicolon may end a line, start one or have its own" {
     """)
 }
 
+test "the second half of a wrapped comment joins the design, if it's strokes with a semicolon" {
+  expect run_tool("register -", input: "# First try:\n0,0 4,0;\n{letter_u}")
+    == run_tool("register -", input: "0,0 4,0; {letter_u}")
+}
+
 test "a register may have a byte-order mark, CR LF, a name with a # and the same name twice" {
   brands = "\u{feff}#12: {letter_u}\r\n\r\n"
     + " Peña Bar : 5,5 7,5 7,7 5,7 5,5\r\nPeña Bar: 0,2 0,0 2,0\r\n"
