@@ -171,78 +171,101 @@ A clash's factor and shift are decimals, with at most two places and no trailing
 that two places can't give exactly stays a fraction,** as in `shift by 0.5,2/3` or `scale by 9/8`.
 Nothing is rounded, since the brand wouldn't fit under a rounded movement.
 
+## How long it takes
+
+Brands are compared on all cores. These times are for one core, unless they say otherwise.
+
+| The design | The register | Options | Time |
+|-|-|-|-|
+| 8 strokes | 100,000 brands of 6 strokes | | about 3 seconds |
+| a lattice of 20 strokes | the same | | about 45 seconds |
+| two square letters | 5,000 brands of up to three letters | `--scale 2` | under 20 seconds, or 5 on four cores |
+| the same | 5,000 brands of three square letters, of 5 strokes each | `--scale 2` | about four times that |
+| a lattice of 20 strokes | one brand of 20 | `--scale 10` | a second, or ten if `--near` is so large that everything clashes |
+
+The time rises very steeply with the number of joined strokes, most of all where one mark is a
+lattice of long strokes and the other has short ones. One such pair can take a second with 40
+strokes each, and a minute and a half and 350 MB with 100. It rises faster still with `--scale`.
+
 ## What's proved
 
-These hold for any two files, in any run that finishes. A movement is any of the eight ways to turn
-and mirror a brand, with any factor that `--scale` allows and any shift, however large or fine.
-Without `--scale` the only factor is 1. A brand on a comment line isn't registered, so nothing here
-protects it.
+Stet's compiler proves the following for any two files, in any run that finishes. `stet prove`
+checks the proofs.
 
-- **Reading.** Each line of the register that isn't blank or a comment becomes one brand, with that
-  line's name, number and strokes. The design has every stroke of every line but its comments.
-  Nothing is dropped or made up.
-- **Line breaks.** A design that's accepted has just the strokes that it would have on one line,
-  with its comments left out and a space in place of each line break.
-- **Refusing.** A file is refused exactly when it can't be read, isn't UTF-8, is wrongly written or
-  has a coordinate past the limit, and then there's no verdict. `--scale` accepts just the values
-  that "Other sizes" gives.
-- **Joining** strokes doesn't change what they draw. Strokes that draw the same thing make the same
+A movement here is any of the eight ways to turn and mirror a brand, with any factor that `--scale`
+allows and any shift, however large or fine. Without `--scale` the only factor is 1. A brand on a
+comment line isn't registered, so nothing here protects it.
+
+### The verdict
+- A design that contains a registered brand is never judged clear.
+- A design is judged clear exactly when no movement makes any brand clash with it.
+- A larger `--scale` never drops a brand, or makes its clash less serious.
+- Once the arguments are accepted, the exit code is 0 for clear, 1 for a clash, 2 for a refused file
+  and 3 for a report that couldn't be written.
+
+### Reading the files
+- Each line of the register that isn't blank or a comment becomes one brand, with that line's name,
+  number and strokes. The design has every stroke of every line but its comments. Nothing is dropped
+  or made up.
+- A design that's accepted has just the strokes that it would have on one line, with its comment
+  lines left out and a space in place of each line break.
+- Joining strokes doesn't change what they draw. Strokes that draw the same thing make the same
   mark, whatever pieces they come in.
-- **The verdict.** A design that contains a registered brand is never judged clear. It's judged
-  clear exactly when no movement makes any brand clash with it. Once the arguments are accepted, the
-  exit code is 0 for clear, 1 for a clash, 2 for a refused file and 3 for a report that couldn't be
-  written.
-- **The warning.** A verdict is followed by one warning exactly when the register has comments that
-  read as brands. It gives their count and all their line numbers, in order. There's none without a
-  verdict.
-- **Each clash** holds exactly under its movement. No other movement gives a more serious clash, or
-  the same kind with fewer strokes. A tie goes to the factor nearest 1, then the larger, then a
-  whole shift if the factor is 1, then no mirroring, then the least turn. "At its own size" says
-  "also clashes" exactly when a run without `--scale` would list the brand.
-- **A larger `--scale`** never drops a brand, or makes its clash less serious.
-- **The strokes to add** make the two marks the same, and each adds something that its mark lacks.
-- **The report** has each brand that clashes once, and no others. They're ordered by seriousness,
-  then strokes apart, then line. Each heading has the right brand, kind of clash, factor and strokes
-  apart, and the last line has the right verdict, counts and range. The printed movements and
-  strokes are exact, with fractions in lowest terms.
-- **The short list** has the same clashes in the same order, with the same last line and exit code.
-  Each line has just the heading and the movement, and those are exact too. A factor or shift is a
-  decimal with no trailing zeros wherever two places can give it, and otherwise a fraction in lowest
-  terms.
-- **A drawing** uses `+` for just the parts that only the design has, `o` for those that only the
-  moved brand has, and `#` for the rest. Each part is drawn from end to end, though another may then
-  cover it. Every missing part still has its symbol or a `*` somewhere along it. Where the parts
-  fall on the page, and printing the picture, are only tested.
+- A file is refused exactly when it can't be read, isn't UTF-8, is wrongly written or has a
+  coordinate past the limit. There's then no verdict.
+- `--scale` accepts just the values that "Other sizes" gives.
 
-What the claims take a file to say is in src/grammar.stet, and what they take a printed movement,
-stroke or warning to mean is in src/wording.stet. They rely on Stet's library to read the arguments
-and the files' bytes, and to deliver the output. The limits in package.stet let the program write no
-file.
+### Each clash
+- It holds exactly under its movement.
+- No other movement gives a more serious clash, or the same kind with fewer strokes.
+- A tie goes to the factor nearest 1, then the larger, then a whole shift if the factor is 1, then
+  no mirroring, and then the least turn.
+- The strokes to add make the two marks the same, and each adds something that its mark lacks.
+- "At its own size" says "also clashes" exactly when a run without `--scale` would list the brand.
+
+### What's printed
+- The report has each brand that clashes once, and no others. They're ordered by seriousness, then
+  strokes apart, and then line.
+- Each heading has the right brand, kind of clash, factor and strokes apart. The last line has the
+  right verdict, counts and range.
+- The printed movements and strokes are exact, with fractions in lowest terms.
+- The short list has the same clashes in the same order, with the same last line and exit code. Each
+  line has just the heading and the movement, and those are exact too.
+- In the short list, a clash's factor or shift is a decimal with no trailing zeros wherever two
+  places can give it. Otherwise it's a fraction in lowest terms.
+- A verdict is followed by one warning exactly when the register has comments that read as brands.
+  The warning gives their count and all their line numbers, in order. There's none without a
+  verdict.
+
+### Drawings
+- A drawing uses `+` for just the parts that only the design has, `o` for those that only the moved
+  brand has, and `#` for the rest.
+- Each part is drawn from end to end, though another may then cover it. Every missing part still has
+  its symbol or a `*` somewhere along it.
+- That's all that is proved of a drawing. Where the parts fall on the page, and printing the
+  picture, are only tested.
+
+The proofs rely on Stet's library to read the arguments and the files' bytes, and to deliver the
+output. What they take a file to say is in src/grammar.stet, and what they take a printed movement,
+stroke or warning to mean is in src/wording.stet. The limits in package.stet let the program write
+no file.
 
 ## What's only tested
 
-- In a drawing: the frame, the scale and so where an end is rounded to, which symbol shows where two
-  meet, turning the cells into text, and the caption with its key. A test checks each `#`, `+`, `o`
-  and `*` against a slow model, to within one character.
-- The wording of errors, the exit codes for a wrong argument and a closed pipe, and the defaults for
-  `--near` and `--scale`.
-- The file's name in the warning, and that a warning that can't be written changes nothing.
-- That an entry at factor 1 picks the same one of several equally good shifts as a run without the
-  option.
-- That a run finishes. Arithmetic and indexes that aren't proved safe are checked at run time, and
-  would stop it before the verdict.
+`stet test --scripts` runs the tests. They try the following on examples, and nothing proves it for
+every input.
 
-The tests also read whole reports as a user would, and compare them with the slow model, which tries
-shifts one at a time, down to fifths of a square. Reports at other sizes are compared with a second
-model, in test/scales_hold.py, which also checks each short list against its full report.
+- A drawing has the right frame, scale, caption and key, and its ends are rounded to the right
+  characters. The right symbol shows where two meet, and its cells are turned into the right text.
+- Errors have the right wording, and the warning has the right file's name.
+- A wrong argument and a closed pipe give the exit codes above.
+- `--near` is 2 and `--scale` is 1 if you leave them out.
+- A warning that can't be written changes nothing.
+- An entry at factor 1 picks the same one of several equally good shifts as a run without `--scale`.
+- A run finishes. Arithmetic and indexes that aren't proved safe are checked at run time, and would
+  stop it before the verdict.
 
-Brands are compared on all cores, and these times are for one. A design of eight strokes takes about
-3 seconds against 100,000 brands of six, and a lattice of 20 takes about 45. The time rises very
-steeply with the number of joined strokes, most of all where one mark is a lattice of long strokes
-and the other has short ones. One such pair can take a second with 40 strokes each, and a minute and
-a half and 350 MB with 100.
-
-With `--scale 2`, a design of two square letters takes under 20 seconds against 5,000 brands of up
-to three letters, or 5 on four cores. It's about four times that if every brand is three square
-letters of five strokes each. With `--scale 10`, a lattice of 20 strokes takes a second against one
-brand of 20, and ten if `--near` is so large that everything clashes.
+The tests also read whole reports as a user would, and compare them with two slow models. The one in
+src/model.tests tries shifts one at a time, down to fifths of a square. It's also used to check each
+`#`, `+`, `o` and `*` of a drawing, to within one character. The one in test/scales_hold.py covers
+other sizes, and that script also checks each short list against its full report.
