@@ -7,9 +7,8 @@ adding strokes, as an F can into an E, then one owner's cattle could be passed o
 
 This program checks a proposed brand, called the design, before it's registered. It reports each
 registered brand that clashes with the design, which means that the two are the same, that one
-contains the other, or that they're only a few strokes apart. An iron can be held any way round, so
-the program tries each brand at every quarter turn, mirrored, and shifted by any amount, even part
-of a square.
+contains the other, or that they're only a few strokes apart. It tries each brand at every quarter
+turn, mirrored, and shifted by any amount, even part of a square.
 
 ## Checking a design
 
@@ -17,8 +16,8 @@ Build the program with `stet build`, which writes `tmp/main`. Then run `tmp/main
 where REGISTER is a file, and DESIGN is a file or `-` for standard input. The examples on this page
 run from the project's top folder, and use the seven brands in examples/register.txt.
 
-This design is an F with one more stroke. The option `--near 1` leaves out the near misses, which
-are always at least two strokes apart.
+This design is an F with one more stroke. The option `--near 1` keeps the example short, by leaving
+out the near misses, where neither mark contains the other.
 
 ```
 $ echo '0,0 0,4 3,4; 0,2 2,2 2,0' | tmp/main examples/register.txt - --near 1
